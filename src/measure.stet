@@ -1,0 +1,72 @@
+// A length as a table of offsets writes it: 2-10-5 is 2 feet, 10 inches and 5 eighths.
+
+pub type Feet = Int where 0 <= it <= 999
+pub type Inches = Int where 0 <= it <= 11
+pub type Eighths = Int where 0 <= it <= 7
+
+// A designer marks a length that falls between two eighths with a plus or a minus.
+pub table Shade | mark: Str | sixteenths: Int {
+  exact         | ""        | 0
+  over          | "+"       | 1
+  under         | "-"       | -1
+}
+
+pub data Measure { feet: Feet, inches: Inches, eighths: Eighths, shade: Shade = :exact }
+  where feet > 0 or inches > 0 or eighths > 0 or shade is not :under
+
+pub table Problem  | message: Str {
+  malformed        | "write feet-inches-eighths, as in 2-10-5"
+  too_many_feet    | "the feet go up to 999"
+  too_many_inches  | "the inches go up to 11"
+  too_many_eighths | "the eighths go up to 7"
+  below_zero       | "it's less than nothing"
+}
+
+pub fn parse(word: [u8]) -> Measure {
+  shade: Shade = if word.last() == '+' {
+    :over
+  } else if word.last() == '-' {
+    :under
+  } else {
+    :exact
+  }
+
+  figures = if shade is :exact { word } else { word[..word.size - 1] }
+  (feet_digits, some(rest)) = figures.cut('-') else fail Problem.malformed
+  (inch_digits, some(eighth_digits)) = rest.cut('-') else fail Problem.malformed
+
+  feet = Feet.of(parse_figure(feet_digits)) else fail Problem.too_many_feet
+  inches = Inches.of(parse_figure(inch_digits)) else fail Problem.too_many_inches
+  eighths = Eighths.of(parse_figure(eighth_digits)) else fail Problem.too_many_eighths
+  if feet == 0 and inches == 0 and eighths == 0 and shade is :under { fail Problem.below_zero }
+  Measure { feet, inches, eighths, shade }
+}
+
+fn parse_figure(digits: [u8]) -> Int { digits.parse_digits(10) else fail Problem.malformed }
+
+pub Measure is Shown {
+  fn text(self) -> Text { "{@feet}-{@inches}-{@eighths}{@shade.mark}" }
+}
+
+pub proof fn prints_and_reads_back(measure: Measure) { claim parse(measure.text()) == measure }
+
+pub fn Measure.sixteenths(self) -> Int {
+  ((@feet * 12 + @inches) * 8 + @eighths) * 2 + @shade.sixteenths
+}
+
+// This is exact, since a float holds any whole number of sixteenths.
+pub fn Measure.in_inches(self) -> F64 { F64(@sixteenths()) / 16.0 }
+
+const most_eighths = 1000 * 96 - 1
+
+// Returns none for a length that can't be written: one below zero, or of 1,000 feet or more.
+pub fn from_eighths(count: Int) -> Measure? {
+  claim (result is not none) == (0 <= count < 96_000)
+  claim if result is some(measure) { measure.sixteenths() == 2 * count }
+
+  if not 0 <= count <= most_eighths { return none }
+  Measure { feet: count / 96, inches: count / 8 % 12, eighths: count % 8 }
+}
+
+// Rounds a length to the nearest eighth of an inch.
+pub fn nearest(inches: F64) -> Measure? { from_eighths(try (inches * 8.0).round().to_int()) }

@@ -1,0 +1,77 @@
+// A table of offsets: a column for each station, and a row for each line that runs along the hull.
+import unicode
+import ./measure { Measure }
+
+// The parts of a table. `ends` says how far along the boat each line begins and finishes.
+pub table Block | heading: Str    | noun: Str {
+  heights       | "heights"       | "height"
+  half_breadths | "half-breadths" | "half-breadth"
+  diagonals     | "diagonals"     | "distance"
+  ends          | "ends"          | "end"
+}
+
+// An edge is where the planking stops or turns a corner, such as the sheer, a chine or the rabbet.
+// A diagonal starts on the centerline at `height`, and meets the base line `reach` out from there.
+pub type Line =
+  | edge(name: Text)
+  | waterline(height: Measure)
+  | buttock(half_breadth: Measure)
+  | diagonal(height: Measure, reach: Measure)
+
+pub Line is Shown {
+  fn text(self) -> Text {
+    match self {
+      :edge(name) => name
+      :waterline(height) => "waterline {height}"
+      :buttock(half_breadth) => "buttock {half_breadth}"
+      :diagonal(height, reach) => "diagonal {height} {reach}"
+    }
+  }
+}
+
+// A measurement, and the bytes of the file that spell it.
+pub data Entry { measure: Measure, start: Size, end: Size }
+
+// A row has a cell for every station, which is none where the line doesn't reach that station.
+pub data Row { block: Block, line: Line, cells: List<Entry?> }
+
+pub data Station { name: Text, position: Measure }
+
+pub data Table { boat: Text, stations: List<Station>, rows: List<Row> }
+
+pub fn Table.find_row(self, block: Block, line: Line) -> Size? {
+  @rows.find_where(row => row.block == block and row.line == line)
+}
+
+pub fn Table.is_end(self, station: Int) -> Bool { station == 0 or station == @stations.size - 1 }
+
+// Lays the table out in columns, in the form that it's read in.
+pub fn Table.reprint(self) -> Text {
+  var names: List<Text> = ["station"], positions: List<Text> = ["position"]
+  for station in @stations {
+    names.push(station.name)
+    positions.push("{station.position}")
+  }
+
+  var grid: List<List<Text>> = [names, positions], block: Block? = none
+  for row in @rows {
+    if block != row.block { grid.append([[], [row.block.heading]]) }
+    block = row.block
+
+    var cells: List<Text> = ["{row.line}"]
+    for station, cell in row.cells {
+      is_written = row.block is not :ends or @is_end(station)
+      cells.push(
+        if cell is some(entry) { "{entry.measure}" } else if is_written { "-" } else { "" }
+      )
+    }
+
+    grid.push(cells)
+  }
+
+  title = if @boat.is_empty() { "" } else { unicode.format_table([["boat {@boat}"], []], []) }
+  title + unicode.format_table(
+    grid,
+    [unicode.Align.left] + List.filled(@stations.size, unicode.Align.right),
+  )
+}

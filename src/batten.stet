@@ -1,0 +1,153 @@
+// A thin wooden strip, sprung through a row of pins. It takes the shape that bends it least, which
+// is the natural cubic spline, and runs out straight at its ends.
+import vectors { Vec3 }
+
+// In inches: x is along the boat, y is out from the centerline, and z is up from the base line.
+pub type Point = Vec3<F64>
+
+// `along` is how far along the batten the pin is. A pin with no `give` holds the batten exactly,
+// and any other acts as a spring, which is weaker the more give it has.
+pub data Pin { along: F64, point: Point, give: F64 = 0.0 }
+
+// `bend` is the second derivative.
+data Knot { along: F64, point: Point, bend: Point }
+
+pub type Batten { knots: List<Knot> }
+
+// This is Reinsch's smoothing spline, which passes through every pin when none has any give.
+pub fn Batten.new(pins: [Pin]) -> Batten {
+  require pins.size >= 2, every i in 1..pins.size { pins[i - 1].along < pins[i].along }
+
+  bends = solve_bends(pins)
+  var knots = List<Knot>()
+  for i, pin in pins {
+    var force = Point.zero()
+    for j in max(i - 1, 0)..min(i + 2, pins.size) { force += bends[j].scale(turn(pins, j, i)) }
+    knots.push(Knot { along: pin.along, point: pin.point - force.scale(pin.give), bend: bends[i] })
+  }
+
+  Batten { knots }
+}
+
+fn span(pins: [Pin], i: Int) -> F64 { pins[i + 1].along - pins[i].along }
+
+// How much moving pin `moved` by an inch changes the angle between the chords that meet at
+// `corner`.
+fn turn(pins: [Pin], corner: Int, moved: Int) -> F64 {
+  if corner == 0 or corner == pins.size - 1 { return 0.0 }
+  before = 1.0 / span(pins, corner - 1)
+  after = 1.0 / span(pins, corner)
+  match moved - corner {
+    -1 => before
+    0 => -before - after
+    1 => after
+    else => 0.0
+  }
+}
+
+// Finds the bend at each pin. The equations are symmetric, and each has five terms, so
+// `bands[i][d]` holds the factor for pin i + d in pin i's equation.
+fn solve_bends(pins: [Pin]) -> List<Point> {
+  last = pins.size - 1
+  var bands = List.filled(pins.size, [0.0, 0.0, 0.0]), bends = List.filled(pins.size, Point.zero())
+  for i in 1..last {
+    before = span(pins, i - 1)
+    after = span(pins, i)
+    bands[i] = [(before + after) / 3.0, after / 6.0, 0.0]
+    for d in 0..min(3, last - i) {
+      for k in i - 1..=i + 1 {
+        bands[i][d] += turn(pins, i, k) * pins[k].give * turn(pins, i + d, k)
+      }
+    }
+
+    bends[i] = (pins[i + 1].point - pins[i].point).scale(1.0 / after)
+      - (pins[i].point - pins[i - 1].point).scale(1.0 / before)
+  }
+
+  for i in 1..last {
+    for d in 1..min(3, last - i) {
+      factor = bands[i][d] / bands[i][0]
+      for e in d..3 { bands[i + d][e - d] -= factor * bands[i][e] }
+      bends[i + d] -= bends[i].scale(factor)
+    }
+  }
+
+  for i in reverse 1..last {
+    for d in 1..min(3, last - i) { bends[i] -= bends[i + d].scale(bands[i][d]) }
+    bends[i] = bends[i].scale(1.0 / bands[i][0])
+  }
+
+  bends
+}
+
+// Returns the point that's a `fraction` of the way from pin number `bay` to the next one.
+pub fn Batten.between(self, bay: Int, fraction: F64) -> Point {
+  (from, to) = (@knots[bay], @knots[bay + 1])
+  if fraction == 1.0 { return to.point }  // The sum below could miss it by a rounding error.
+  width = to.along - from.along
+  sag = from.bend.scale(2.0 - fraction) + to.bend.scale(1.0 + fraction)
+  from.point
+    + (to.point - from.point).scale(fraction)
+    - sag.scale(fraction * (1.0 - fraction) * width * width / 6.0)
+}
+
+pub fn Batten.at(self, along: F64) -> Point {
+  bay = @knots[1..@knots.size - 1].partition_point(knot => knot.along <= along)
+  @between(bay, (along - @knots[bay].along) / (@knots[bay + 1].along - @knots[bay].along))
+}
+
+// Returns the point that's a `fraction` of the way from the first pin to the last.
+pub fn Batten.part_way(self, fraction: F64) -> Point {
+  @at(@knots[0].along * (1.0 - fraction) + @knots[@knots.size - 1].along * fraction)
+}
+
+// Points nearer than this, in inches, are the same point.
+const same_point = 0.004
+
+// The furthest that a crowded pin lets the batten stray, in inches. It's under an eighth.
+const play = 0.115
+
+// Springs a batten through points in order, however the curve turns.
+//
+// Two measurements can land almost on top of each other, as where a buttock crosses a waterline.
+// Each was rounded, so a batten forced through both would swing out on either side. Such pins are
+// given some play, and all others are met exactly.
+pub fn spring_through(points: [Point]) -> Batten {
+  require points.size >= 2
+
+  var pins = spaced_pins(points)
+  usual_span = pins[pins.size - 1].along / F64(pins.size - 1)
+  for i in 1..pins.size - 1 {
+    is_crowded = min(span(pins, i - 1), span(pins, i)) < usual_span / 3.0
+    if is_crowded { pins[i].give = (usual_span / 5.0).powi(3) }
+  }
+
+  loop {
+    batten = Batten(pins)
+    var is_held = true
+    for i, edit pin in pins {
+      if (batten.knots[i].point - pin.point).length() > play {
+        pin.give /= 2.0
+        is_held = false
+      }
+    }
+
+    if is_held { return batten }
+  }
+}
+
+// Puts a pin at both ends and at each distinct point between, as far apart as the points are.
+fn spaced_pins(points: [Point]) -> List<Pin> {
+  end = points[points.size - 1]
+  var pins: List<Pin> = [Pin { along: 0.0, point: points[0] }]
+  for i in 1..points.size {
+    before = pins[pins.size - 1]
+    step = (points[i] - before.point).length()
+    is_distinct = step >= same_point and (points[i] - end).length() >= same_point
+    if is_distinct or i == points.size - 1 {
+      pins.push(Pin { along: before.along + max(step, same_point), point: points[i] })
+    }
+  }
+
+  pins
+}

@@ -43,6 +43,12 @@ pub fn Table.find_row(self, block: Block, line: Line) -> Size? {
   @rows.find_where(row => row.block == block and row.line == line)
 }
 
+// Returns none if there's no such row, or its cell is blank.
+pub fn Table.inches(self, block: Block, line: Line, station: Size) -> F64? {
+  entry = try @rows[try @find_row(block, line)].cells[station]
+  entry.measure.in_inches()
+}
+
 pub fn Table.is_end(self, station: Int) -> Bool { station == 0 or station == @stations.size - 1 }
 
 // Lays the table out in columns, in the form that it's read in.

@@ -1,0 +1,123 @@
+// Turns one column of the table into the shape of the hull at that station.
+import vectors { Vec2, vec2, vec3 }
+import ./batten { Batten, Point }
+import ./offsets { Line, Row, Table }
+
+// A place as it's seen from the end of the boat: x is the half-breadth and y is the height.
+pub type Spot = Vec2<F64>
+
+// The straight line, seen from the end, along which an entry is measured from `origin`.
+pub data Track { origin: Spot, direction: Spot }
+
+pub fn Track.at(self, distance: F64) -> Spot { @origin + @direction.scale(distance) }
+
+// How far a spot is to the left of the track.
+pub fn Track.offset(self, spot: Spot) -> F64 { @direction.cross(spot - @origin) }
+
+// An edge has no track, since the table gives both its height and its half-breadth.
+pub fn track(line: Line) -> Track? {
+  match line {
+    :edge(_) => none
+    :waterline(height) => Track { origin: vec2(0.0, height.in_inches()), direction: vec2(1.0, 0.0) }
+    :buttock(half_breadth) => Track {
+      origin: vec2(half_breadth.in_inches(), 0.0),
+      direction: vec2(0.0, 1.0),
+    }
+    :diagonal(height, reach) => Track {
+      origin: vec2(0.0, height.in_inches()),
+      direction: vec2(reach.in_inches(), -height.in_inches()).normalize()
+        else panic("a diagonal has a length"),
+    }
+  }
+}
+
+// The place where a line of the table crosses a station.
+pub data Mark { line: Line, spot: Spot }
+
+// Grows all the way around a section from the keel to the sheer, so it puts marks in order. Height
+// alone wouldn't on a flat bottom, nor half-breadth on a side that leans inward.
+fn progress(spot: Spot) -> F64 { spot.x + spot.y }
+
+fn edge_mark(offsets: Table, edge: Line, station: Size) -> Mark {
+  half_breadth = offsets.inches(:half_breadths, edge, station)
+  height = offsets.inches(:heights, edge, station)
+  (some(x), some(y)) = (half_breadth, height) else panic("an edge is measured at every station")
+  Mark { line: edge, spot: vec2(x, y) }
+}
+
+// Returns the edges in order, from the keel to the sheer.
+pub fn edges(offsets: Table) -> List<Line> {
+  lines =
+    offsets.rows.filter(row => row.block is :heights and row.line is :edge(_)).map(row => row.line)
+  lines.sorted_by(edge => {
+    var total = 0.0
+    for station in 0..offsets.stations.size {
+      total += progress(edge_mark(offsets, edge, station).spot)
+    }
+
+    total
+  })
+}
+
+fn tracked_mark(row: Row, station: Size) -> Mark? {
+  if row.block is :ends { return none }
+  entry = try row.cells[station]
+  Mark { line: row.line, spot: (try track(row.line)).at(entry.measure.in_inches()) }
+}
+
+// Returns a station's marks in order, in a list for each panel. A panel runs from one edge to the
+// next, and includes both.
+pub fn panels(offsets: Table, edge_lines: [Line], station: Size) -> List<List<Mark>> {
+  corners = edge_lines.map(edge => edge_mark(offsets, edge, station))
+  var found = List.filled_by(corners.size - 1, panel => copy corners[panel..panel + 1])
+  marks = offsets.rows.filter_map(row => tracked_mark(row, station))
+  for mark in marks.sorted_by(each_mark => progress(each_mark.spot)) {
+    panel =
+      corners[1..corners.size - 1].count(corner => progress(corner.spot) < progress(mark.spot))
+    found[panel].push(mark)
+  }
+
+  for panel, edit marks_in_panel in found { marks_in_panel.push(corners[panel + 1]) }
+  found
+}
+
+// Places a panel's marks along the boat. At a raked stem or transom, those that `ends` doesn't give
+// go on a straight line between the nearest that it does, above and below.
+fn place(offsets: Table, marks: [Mark], rake: [Point], station: Size) -> List<Point> {
+  marks.map(mark => {
+    height = mark.spot.y
+    above = rake.partition_point(point => point.z < height)
+    position = offsets.inches(:ends, mark.line, station)
+      else if above == 0 {
+        rake[0].x
+      } else if above == rake.size {
+        rake[above - 1].x
+      } else {
+        (low, high) = (rake[above - 1], rake[above])
+        low.x + (high.x - low.x) * (height - low.z) / (high.z - low.z)
+      }
+
+    vec3(position, mark.spot.x, height)
+  })
+}
+
+// Returns the points that fix the slope of a stem or a transom, from the lowest to the highest. The
+// sheer and the lowest edge end at the station's own position unless the table says otherwise.
+fn rake_of(offsets: Table, edge_lines: [Line], marks: [Mark], station: Size) -> List<Point> {
+  usual = offsets.stations[station].position.in_inches()
+  points = marks.filter_map(mark => {
+    is_outermost = mark.line == edge_lines[0] or mark.line == edge_lines[edge_lines.size - 1]
+    given = offsets.inches(:ends, mark.line, station)
+    if given is none and not is_outermost { return none }
+    vec3(given else usual, mark.spot.x, mark.spot.y)
+  })
+
+  points.sorted_by(point => point.z)
+}
+
+// Returns a batten for each panel of a station.
+pub fn battens(offsets: Table, edge_lines: [Line], station: Size) -> List<Batten> {
+  marks = panels(offsets, edge_lines, station)
+  rake = rake_of(offsets, edge_lines, marks.flat_map(panel => panel), station)
+  marks.map(panel => batten.spring_through(place(offsets, panel, rake, station)))
+}

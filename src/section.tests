@@ -1,0 +1,40 @@
+import ./reading
+import ./samples
+
+fn names(marks: [Mark]) -> Text { marks.map(mark => "{mark.line}").join(", ") }
+
+test "a section's marks run from the keel to the sheer" {
+  heron = reading.read(samples.fair_heron())
+  expect panels(heron, edges(heron), 4).map(names) == [
+    "rabbet, buttock 0-6-0, diagonal 1-3-0 1-3-0, buttock 1-0-0, buttock 1-6-0, waterline 0-6-0, "
+      + "diagonal 1-9-0 3-0-0, waterline 0-9-0, waterline 1-0-0, waterline 1-3-0, waterline 1-6-0, sheer",
+  ]
+}
+
+test "a chine divides the marks between two panels" {
+  skiff = reading.read("""
+    {samples.skiff()}
+    heights
+    buttock 1-0-0    - - - 0-1-3 - - -
+    half-breadths
+    waterline 1-0-0  - - - 1-10-1 - - -
+    """)
+
+  expect panels(skiff, edges(skiff), 3).map(names)
+    == ["bottom, buttock 1-0-0, chine", "chine, waterline 1-0-0, sheer"]
+}
+
+test "a diagonal is measured down its slope from the centerline" {
+  wedge = reading.read("{samples.skiff()}\ndiagonals\ndiagonal 1-6-0 2-0-0  - - - 2-1-0 - - -")
+  spot = panels(wedge, edges(wedge), 3)[1][1].spot
+  expect (spot - vec2(20.0, 3.0)).length() < 1e-9
+}
+
+test "a raked stem runs straight between the ends that are given" {
+  text = samples.skiff().replace("sheer                   0-0-0  12-0-0", "")
+  skiff = reading.read("{text}\nhalf-breadths\nwaterline 1-3-4  0-0-4 - - - - - -")
+  stem = battens(skiff, edges(skiff), 0)[1]
+  expect stem.part_way(0.0) == vec3(9.0, 0.5, 5.0)
+  expect (stem.part_way(0.5) - vec3(4.5, 0.5, 15.5)).length() < 1e-9
+  expect stem.part_way(1.0) == vec3(0.0, 0.5, 26.0)
+}

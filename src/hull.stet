@@ -1,0 +1,158 @@
+// The outside of one half of the hull, as a single surface. Every view and every mold is cut from
+// it, which is why they agree.
+//
+// It's set up as a builder would set up a boat. Each station gets a batten for each panel, and then
+// ribbands are sprung fore and aft over the stations, each at a fixed fraction of a panel's girth.
+import vectors { vec3 }
+import ./batten { Batten, Pin, Point }
+import ./offsets { Line, Table }
+import ./section
+
+pub data Edge { line: Line, ribband: Size }
+
+// `ribbands` run from the keel to the sheer. Each has the same number of points, in order of x.
+pub type Hull {
+  pub readonly ribbands: List<List<Point>>,
+  pub readonly edges: List<Edge>,
+  steps_per_bay: Size,
+}
+
+// The curve of a raked end reaches the next station, so that the hull would fold back on itself.
+pub data Folded { end: Text, neighbor: Text }
+
+pub Folded is Shown {
+  fn text(self) -> Text {
+    "the curve through the ends at station {@end} runs into station {@neighbor}"
+  }
+}
+
+pub fn Hull.new(offsets: Table) -> Hull {
+  edge_lines = section.edges(offsets)
+  sections =
+    List.filled_by(offsets.stations.size, station => section.battens(offsets, edge_lines, station))
+  steps_per_bay = max(8, 256.ceil_div(offsets.stations.size - 1))
+
+  keel = spring_ribband(offsets, sections.map(battens => battens[0].part_way(0.0)), steps_per_bay)
+  var ribbands: List<List<Point>> = [keel]
+  var edges: List<Edge> = [Edge { line: edge_lines[0], ribband: 0 }]
+  for panel in 0..edge_lines.size - 1 {
+    battens = sections.map(station => station[panel])
+    for fraction in ribband_fractions(battens) {
+      ribbands.push(
+        spring_ribband(
+          offsets,
+          battens.map(each_batten => each_batten.part_way(fraction)),
+          steps_per_bay,
+        )
+      )
+    }
+
+    edges.push(Edge { line: edge_lines[panel + 1], ribband: ribbands.size - 1 })
+  }
+
+  Hull { ribbands, edges, steps_per_bay }
+}
+
+// The most, in inches, that a section may bulge between two ribbands.
+const flatness = 0.004
+
+// Spaces a panel's ribbands, closest where the hull turns most. It leaves out the lower edge.
+fn ribband_fractions(battens: [Batten]) -> List<F64> {
+  var fractions = List<F64>(), done = 0.0
+  while done < 1.0 {
+    var step = 1.0 / 32.0
+    while step > 1e-5
+        and battens.any(each_batten => bulges(each_batten, done, min(done + step, 1.0))) {
+      step /= 2.0
+    }
+
+    done = min(done + step, 1.0)
+    fractions.push(done)
+  }
+
+  fractions
+}
+
+fn bulges(curve: Batten, from: F64, to: F64) -> Bool {
+  (start, end) = (curve.part_way(from), curve.part_way(to))
+  [0.25, 0.5, 0.75].any(
+    share => (curve.part_way(from + (to - from) * share) - start.mix(end, share)).length()
+      > flatness
+  )
+}
+
+// `crossings` has the ribband's point on each station.
+fn spring_ribband(offsets: Table, crossings: [Point], steps_per_bay: Size) -> List<Point> {
+  for bay in 0..crossings.size - 1 {
+    if crossings[bay + 1].x - crossings[bay].x < 0.01 {
+      (end, neighbor) = if bay == 0 { (0, 1) } else { (bay + 1, bay) }
+      fail Folded { end: offsets.stations[end].name, neighbor: offsets.stations[neighbor].name }
+    }
+  }
+
+  ribband = Batten(crossings.map(point => Pin { along: point.x, point }))
+  var points: List<Point> = [crossings[0]]
+  for bay in 0..crossings.size - 1 {
+    for step in 1..=steps_per_bay {
+      points.push(ribband.between(bay, F64(step) / F64(steps_per_bay)))
+    }
+  }
+
+  // Where a batten swings across the centerline it meets the other side, and the hull has no width.
+  points.map(point => vec3(point.x, max(point.y, 0.0), point.z))
+}
+
+// Returns a station's section, from the keel to the sheer.
+pub fn Hull.station(self, station: Size) -> List<Point> {
+  @ribbands.map(ribband => ribband[station * @steps_per_bay])
+}
+
+// A point of a section, and the direction in which the planking runs fore and aft there.
+pub data Crossing { point: Point, run: Point }
+
+// Cuts straight across the hull, and returns the section from the bottom up. It's empty beyond the
+// ends. Through a raked end, it stops where the planking does.
+pub fn Hull.cut_across(self, position: F64) -> List<Crossing> {
+  top = @ribbands.find_last_where(ribband => reaches(ribband, position)) else return []
+  bottom = if @ribbands[..top].find_last_where(ribband => not reaches(ribband, position))
+      is some(short) {
+    short + 1
+  } else {
+    0
+  }
+
+  var crossings = List<Crossing>()
+  if bottom > 0 {
+    crossings.push(cross_end(@ribbands[bottom], @ribbands[bottom - 1], position))
+  }
+
+  for ribband in @ribbands[bottom..top + 1] { crossings.push(cross_ribband(ribband, position)) }
+  if @ribbands.get(top + 1) is some(short) {
+    crossings.push(cross_end(@ribbands[top], short, position))
+  }
+
+  crossings
+}
+
+fn reaches(ribband: [Point], position: F64) -> Bool {
+  ribband[0].x <= position <= ribband[ribband.size - 1].x
+}
+
+fn cross(from: Point, to: Point, position: F64) -> Point {
+  from.mix(to, (position - from.x) / (to.x - from.x))
+}
+
+fn cross_ribband(ribband: [Point], position: F64) -> Crossing {
+  step = ribband[1..ribband.size - 1].partition_point(point => point.x <= position)
+  Crossing {
+    point: cross(ribband[step], ribband[step + 1], position),
+    run: ribband[step + 1] - ribband[step],
+  }
+}
+
+// Finds where the cut meets the stem or the transom, between a ribband that reaches it and one that
+// falls short.
+fn cross_end(long: [Point], short: [Point], position: F64) -> Crossing {
+  end = if position < short[0].x { 0 } else { short.size - 1 }
+  Crossing { point: cross(long[end], short[end], position), run: cross_ribband(long, position).run }
+}

@@ -1,0 +1,87 @@
+import ./designs { Design, distance }
+import ./measure { Measure }
+import ./reading
+import ./samples
+
+// The furthest that any entry is from its station's section, seen from the end of the boat.
+fn worst_miss(offsets: Table) -> F64 {
+  hull = Hull(offsets)
+  var worst = 0.0
+  for station in 0..offsets.stations.size {
+    curve = hull.station(station).map(point => vec3(0.0, point.y, point.z))
+    for row in offsets.rows {
+      entry = row.cells[station] else continue
+      value = entry.measure.in_inches()
+      point = match (row.block, row.line) {
+        (:half_breadths, :waterline(height)) => vec3(0.0, value, height.in_inches())
+        (:heights, :buttock(out)) => vec3(0.0, out.in_inches(), value)
+        (:heights, :edge(_)) => vec3(
+          0.0,
+          offsets.inches(:half_breadths, row.line, station) else panic("it's an edge"),
+          value,
+        )
+        (:diagonals, :diagonal(top, reach)) => {
+          angle = top.in_inches().atan2(reach.in_inches())
+          vec3(0.0, value * angle.cos(), top.in_inches() - value * angle.sin())
+        }
+        else => continue
+      }
+
+      worst = max(worst, distance(point, curve))
+    }
+  }
+
+  worst
+}
+
+test "the examples' sections go through their measurements, misprints and all" {
+  expect worst_miss(reading.read(each(samples.heron(), samples.skiff()))) < 0.125
+  expect worst_miss(reading.read(samples.fair_heron())) < 0.0625
+}
+
+test "any design's sections go through its measurements" (seed: Int) {
+  expect worst_miss(reading.read(Design(seed).offsets())) < 0.125
+}
+
+test "they still do when an entry is wildly wrong" (row: u8, station: u8, wrong: Measure) {
+  var heron = reading.read(samples.fair_heron())
+  edit cell = heron.rows[Int(row) % 14].cells[Int(station) % 9]
+  if edit cell is some(entry) { entry.measure = wrong }
+  miss = worst_miss(heron) catch folded {
+    // On a raked end, it can throw the batten past the next station, and then there's no hull.
+    expect folded.end == heron.stations[Int(station) % 9].name
+    return
+  }
+
+  expect miss < 0.125
+}
+
+test "between stations, it's the hull that was measured" (seed: Int) {
+  design = Design(seed)
+  hull = Hull(reading.read(design.offsets()))
+  for share in [0.06, 0.15, 0.27, 0.45, 0.56, 0.71, 0.84, 0.94] {
+    // Toward the ends the sections change fastest, and the table has the fewest points on them.
+    allowed = design.scale * if 0.2 < share < 0.8 { 0.25 } else { 0.5 }
+    truth = design.section(share * design.length)
+    for crossing in hull.cut_across(share * design.length) {
+      expect distance(crossing.point, truth) < allowed
+    }
+  }
+}
+
+test "a cut at a station is that station's section" {
+  hull = Hull(reading.read(samples.heron()))
+  expect hull.cut_across(84.0).map(crossing => crossing.point) == hull.station(4)
+}
+
+test "a cut through a raked end stops at the stem or the transom" {
+  skiff = Hull(reading.read(samples.skiff()))
+  expect (skiff.cut_across(4.5)[0].point - vec3(4.5, 0.5, 15.5)).length() < 1e-9
+  expect (skiff.cut_across(142.0)[0].point - vec3(142.0, 16.75, 13.0)).length() < 1e-9
+  expect skiff.cut_across(each(-0.1, 144.1)).is_empty()
+}
+
+test "a stem whose curve swings past the next station is refused" {
+  text = samples.heron().replace("0-6-5  13", "1-8-7  13").replace("0-9-7  13", "1-8-7  13")
+  expect Hull(reading.read(text)) fails Folded { end: "stem", neighbor: "1" }
+}

@@ -1,5 +1,5 @@
 // These tests run the real main on a simulated machine.
-import server/scenarios { CommandResult, run_command, write_file }
+import server/scenarios { CommandResult, read_file, run_command, write_file }
 import ./samples
 
 fn with_tool(scene: fn()) {
@@ -29,5 +29,27 @@ test "a table that can't be read is refused, with the place and the reason" with
     expect run_command("table bad")
       == refusal("bad: line 8: can't read 1-11-9: the eighths go up to 7")
     expect run_command("table x") == refusal("\"x\": no such file or folder")
+  })
+}
+
+test "draw writes the three views, and a sheet with all of them" with scenarios {
+  with_tool(() => {
+    expect run_command("draw skiff --out plans") == CommandResult {
+      stdout: "wrote plans/side.svg\nwrote plans/top.svg\nwrote plans/end.svg\nwrote plans/lines.svg\n",
+    }
+
+    for view in ["side", "top", "end"] {
+      for name in [view, "lines"] {
+        expect read_file("plans/{name}.svg") is some(svg) and svg.contains("<g class=\"{view}\"")
+      }
+    }
+  })
+}
+
+test "a drawing never replaces the table" with scenarios {
+  with_tool(() => {
+    write_file("side.svg", samples.skiff())
+    expect run_command("draw side.svg --out .") == refusal("side.svg would overwrite the table")
+    expect read_file("side.svg") == samples.skiff()
   })
 }

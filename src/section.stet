@@ -82,37 +82,39 @@ pub fn panels(offsets: Table, edge_lines: [Line], station: Size) -> List<List<Ma
 }
 
 // Places a panel's marks along the boat. At a raked stem or transom, those that `ends` doesn't give
-// go on a straight line between the nearest that it does, above and below.
-fn place(offsets: Table, marks: [Mark], rake: [Point], station: Size) -> List<Point> {
+// go on a batten through the ones that it does.
+fn place(offsets: Table, marks: [Mark], rake: Batten, station: Size) -> List<Point> {
   marks.map(mark => {
-    height = mark.spot.y
-    above = rake.partition_point(point => point.z < height)
-    position = offsets.inches(:ends, mark.line, station)
-      else if above == 0 {
-        rake[0].x
-      } else if above == rake.size {
-        rake[above - 1].x
-      } else {
-        (low, high) = (rake[above - 1], rake[above])
-        low.x + (high.x - low.x) * (height - low.z) / (high.z - low.z)
-      }
-
-    vec3(position, mark.spot.x, height)
+    position = offsets.inches(:ends, mark.line, station) else position_at_height(rake, mark.spot.y)
+    vec3(position, mark.spot.x, mark.spot.y)
   })
 }
 
-// Returns the points that fix the slope of a stem or a transom, from the lowest to the highest. The
-// sheer and the lowest edge end at the station's own position unless the table says otherwise.
-fn rake_of(offsets: Table, edge_lines: [Line], marks: [Mark], station: Size) -> List<Point> {
+fn position_at_height(rake: Batten, height: F64) -> F64 {
+  top = rake.part_way(1.0)
+  if height >= top.z { return top.x }
+
+  var low = 0.0, high = 1.0
+  for _ in 0..48 {
+    middle = (low + high) / 2.0
+    if rake.part_way(middle).z < height { low = middle } else { high = middle }
+  }
+
+  rake.part_way(low).x
+}
+
+// Returns the profile of a stem or a transom, from the bottom up. The sheer and the lowest edge end
+// at the station's own position unless the table says otherwise, so any other station is upright.
+fn rake_of(offsets: Table, edge_lines: [Line], marks: [Mark], station: Size) -> Batten {
   usual = offsets.stations[station].position.in_inches()
   points = marks.filter_map(mark => {
     is_outermost = mark.line == edge_lines[0] or mark.line == edge_lines[edge_lines.size - 1]
     given = offsets.inches(:ends, mark.line, station)
     if given is none and not is_outermost { return none }
-    vec3(given else usual, mark.spot.x, mark.spot.y)
+    vec3(given else usual, 0.0, mark.spot.y)
   })
 
-  points.sorted_by(point => point.z)
+  batten.spring_through(points.sorted_by(point => point.z))
 }
 
 // Returns a batten for each panel of a station.

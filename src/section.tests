@@ -38,3 +38,11 @@ test "a raked stem runs straight between the ends that are given" {
   expect (stem.part_way(0.5) - vec3(4.5, 0.5, 15.5)).length() < 1e-9
   expect stem.part_way(1.0) == vec3(0.0, 0.5, 26.0)
 }
+
+test "a mark with no end of its own keeps to the curve of the stem" {
+  text = samples.fair_heron().replace("waterline 1-0-0         0-4-4", "waterline 1-0-0 -")
+  heron = reading.read(text)
+
+  // It was 4 1/2 inches. A straight line between its neighbors would put it at 4 13/16.
+  expect (position_at_height(battens(heron, edges(heron), 0)[0], 12.0) - 4.5).abs() < 0.125
+}

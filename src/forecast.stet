@@ -12,7 +12,9 @@ pub data Forecast { value: F64, margin: F64 }
 // These were tuned on made-up hulls, to leave fair tables alone and still notice small misprints.
 const rounding_margin = 0.07
 const spread_margin = 1.3
-const sag_margin = 0.06
+const sag_margin = 0.18
+const bulge_margin = 0.15
+const gap_margin = 0.01
 
 // `samples` are the other pins, in strict order of x. It takes three to say anything.
 pub fn along(samples: [Spot], x: F64) -> Forecast? {
@@ -85,10 +87,11 @@ pub fn across(spots: [Spot], track: Track, near: F64) -> Forecast? {
   steepness =
     min(track.direction.cross(tangent).abs(), track.direction.cross(chord.direction).abs())
   if steepness < 0.05 { return none }
-  Forecast {
-    value: (crossing - track.origin).dot(track.direction),
-    margin: (try along(samples, low)).margin / steepness,
-  }
+
+  // A section turns much faster than a fore-and-aft line, and a wide gap can hide a whole bilge.
+  bulge = try along(samples, low)
+  margin = bulge.margin + bulge_margin * bulge.value.abs() + gap_margin * width
+  Forecast { value: (crossing - track.origin).dot(track.direction), margin: margin / steepness }
 }
 
 // Straightens out the first few spots on one side of a gap. Each becomes its distance around the
@@ -121,4 +124,9 @@ pub fn Forecast.joined(self, other: Forecast) -> Forecast? {
     value: (@value * trust + other.value * other_trust) / (trust + other_trust),
     margin: 1.0 / (trust + other_trust).sqrt(),
   }
+}
+
+// Says whether `value` is a clearly better fit than `rival`.
+pub fn Forecast.favors(self, value: F64, rival: F64) -> Bool {
+  2.0 * (@value - value).abs() < (@value - rival).abs()
 }

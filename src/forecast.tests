@@ -32,3 +32,8 @@ test "the surer of two forecasts counts for more, unless they contradict each ot
     and 10.0 < both.value < 10.05
   expect sure.joined(Forecast { value: 11.0, margin: 0.5 }) is none
 }
+
+test "a forecast favors a value only if it's well over halfway there" {
+  expect Forecast { value: 10.9, margin: 5.0 }.favors(11.0, 10.0)
+  expect not Forecast { value: 10.6, margin: 5.0 }.favors(11.0, 10.0)
+}

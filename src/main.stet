@@ -3,6 +3,7 @@ import cli
 import io
 import printf
 import system
+import ./fairness { Suspect }
 import ./hull { Hull }
 import ./offsets { Table }
 import ./picture { Sheet }
@@ -12,6 +13,7 @@ import ./views
 // Lofts a boat from its table of offsets. Lengths are feet-inches-eighths, as in 2-10-5.
 type Command =
   | table(file: cli.File)       // reprint the table in neat columns
+  | check(file: cli.File)       // list the entries that spoil the flow
   | draw(file: cli.File, Draw)  // draw the side, top and end views
 
 data Draw {
@@ -37,6 +39,19 @@ fn loft(file: cli.File, offsets: Table) -> Hull {
 // Prints a line that may have the table's own words in it.
 fn say(line: Str) { io.write_stdout("{printf.replace_control_chars(line)}\n") }
 
+fn describe(offsets: Table, suspect: Suspect) -> Text {
+  "{suspect.place(offsets)} is {suspect.printed}, but the batten suggests {suspect.suggested}"
+}
+
+// Returns the exit code, which is 1 if there are suspects.
+fn check(file: cli.File) -> u8 {
+  offsets = read_table(file)
+  suspects = fairness.suspects(offsets)
+  for suspect in suspects { say(describe(offsets, suspect)) }
+  say(suspects.size.with_noun("suspect entry", "suspect entries"))
+  if suspects.is_empty() { 0 } else { 1 }
+}
+
 fn save_sheet(table_file: Path, folder: Path, name: Str, sheet: Sheet) {
   path: Path = "{folder}/{name}"
   if io.is_same_file(path, table_file) {
@@ -60,6 +75,7 @@ fn draw(file: cli.File, folder: Path) {
 fn run(command: Command) -> u8 {
   match command {
     :table(file) => io.write_stdout(read_table(file).reprint())
+    :check(file) => return check(file)
     :draw(file, options) => draw(file, options.out.path())
   }
 

@@ -32,6 +32,23 @@ test "a table that can't be read is refused, with the place and the reason" with
   })
 }
 
+test "check lists the suspects with their suggested values, and changes nothing" with scenarios {
+  with_tool(() => {
+    expect run_command("check heron") == CommandResult {
+      exit_code: 1,
+      stdout: """
+        height of buttock 1-0-0 at station 6 is 0-4-1, but the batten suggests 0-4-7
+        half-breadth of waterline 0-9-0 at station 4 is 2-2-2, but the batten suggests 2-1-2
+        2 suspect entries
+
+        """,
+    }
+
+    expect read_file("heron") == samples.heron()
+    expect run_command("check skiff") == CommandResult { stdout: "0 suspect entries\n" }
+  })
+}
+
 test "draw writes the three views, and a sheet with all of them" with scenarios {
   with_tool(() => {
     expect run_command("draw skiff --out plans") == CommandResult {

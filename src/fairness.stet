@@ -1,0 +1,239 @@
+// Finds the entries that spoil the flow of the hull.
+//
+// Most entries lie on two battens: their own line fore and aft, and their station's section. A
+// misprint is off both, and in the same direction, where a real feature of the hull bends just one.
+// It also drags the battens away from its neighbors. So each suspect is put right on a copy of the
+// table before another is accused.
+import vectors { vec2 }
+import ./forecast { Forecast }
+import ./measure { Measure }
+import ./offsets { Line, Table }
+import ./section { Mark, Track }
+
+pub data Suspect { row: Size, station: Size, printed: Measure, suggested: Measure }
+
+// A row and a station.
+type Cell = (Size, Size)
+
+// `excess` is how many margins the entry is from its forecast, and is more than 1.
+data Doubt { excess: F64, suggested: Measure }
+
+// A copy of the table that trial corrections are made on, with the panels of each station.
+type Draft { offsets: Table, edges: List<Line>, sections: List<List<List<Mark>>> }
+
+fn Draft.new(take offsets: Table) -> Draft {
+  edges = section.edges(offsets)
+  sections =
+    List.filled_by(offsets.stations.size, station => section.panels(offsets, edges, station))
+  Draft { offsets, edges, sections }
+}
+
+// Returns the value that was there.
+fn Draft.put(edit self, row: Size, station: Size, value: Measure) -> Measure {
+  edit entry = @offsets.rows[row].cells[station] else panic("only entries are corrected")
+  before = replace(edit entry.measure, value)
+  @sections[station] = section.panels(@offsets, @edges, station)
+  before
+}
+
+// The cells that share a batten with this one, including itself.
+fn Draft.neighbors(self, row: Size, station: Size) -> List<Cell> {
+  var cells = List<Cell>()
+  for other in 0..@offsets.rows.size { cells.push((other, station)) }
+  for other in 0..@offsets.stations.size {
+    if other != station { cells.push((row, other)) }
+  }
+
+  cells
+}
+
+// Returns the suspects, worst first. No entry is named twice.
+pub fn suspects(offsets: Table) -> List<Suspect> {
+  var draft = Draft(offsets), found = List<Suspect>(), doubts = Map<Cell, Doubt>()
+  var settled = Set<Cell>()
+  for row in 0..offsets.rows.size {
+    for station in 0..offsets.stations.size { draft.review(edit doubts, row, station) }
+  }
+
+  while draft.culprit(doubts) is some((row, station)) {
+    doubt = doubts.swap_remove((row, station)) else panic("the culprit is in doubt")
+    printed = draft.put(row, station, doubt.suggested)
+    found.push(Suspect { row, station, printed, suggested: doubt.suggested })
+    settled.add((row, station))
+    for cell in draft.neighbors(row, station) {
+      if not settled.has(cell) { draft.review(edit doubts, cell.0, cell.1) }
+    }
+  }
+
+  // Each is heard again with all the others put right, which may clear it or refine its value.
+  var confirmed = List<Suspect>()
+  for suspect in found {
+    _ = draft.put(suspect.row, suspect.station, suspect.printed)
+    doubt = draft.doubt(suspect.row, suspect.station) else continue
+    _ = draft.put(suspect.row, suspect.station, doubt.suggested)
+    confirmed.push(Suspect { ..suspect, suggested: doubt.suggested })
+  }
+
+  confirmed
+}
+
+// The entry that's furthest out may only be next to the misprint. So this tries the worst few on
+// its battens, and blames the one whose correction clears up the most.
+fn Draft.culprit(edit self, doubts: Map<Cell, Doubt>) -> Cell? {
+  entries = doubts.entry_list()
+  (row, station) = (try entries.max_by(entry => entry.value.excess)).key
+  rivals = entries
+    .filter(entry => entry.key.0 == row or entry.key.1 == station)
+    .sorted_by(entry => -entry.value.excess)
+
+  var reliefs = List<F64>()
+  for rival in rivals.first_items(4) {
+    reliefs.push(@relief(rival.key.0, rival.key.1, rival.value.suggested))
+  }
+
+  rivals[try reliefs.find_max_by(relief => relief)].key
+}
+
+// How much doubt a correction would remove. The draft is left as it was.
+fn Draft.relief(edit self, row: Size, station: Size, value: Measure) -> F64 {
+  before = @doubt_around(row, station)
+  printed = @put(row, station, value)
+  after = @doubt_around(row, station)
+  _ = @put(row, station, printed)
+  before - after
+}
+
+fn Draft.doubt_around(self, row: Size, station: Size) -> F64 {
+  @neighbors(row, station).filter_map(cell => @doubt(cell.0, cell.1)?.excess).sum()
+}
+
+fn Draft.review(self, edit doubts: Map<(Size, Size), Doubt>, row: Size, station: Size) {
+  if @doubt(row, station) is some(doubt) {
+    doubts[(row, station)] = doubt
+  } else {
+    _ = doubts.swap_remove((row, station))
+  }
+}
+
+fn Draft.doubt(self, row: Size, station: Size) -> Doubt? {
+  printed = (try @offsets.rows[row].cells[station]).measure
+  line = @offsets.rows[row].line
+  if @offsets.rows[row].block is :ends {
+    return judge(printed, try @along_profile(line, station, printed))
+  }
+
+  if line is :edge(_) and @offsets.is_end(station) { return @doubt_feet(row, station, printed) }
+
+  cells = @offsets.rows[row].cells
+  is_inside = cells[..station].any(cell => cell is not none)
+    and cells[station + 1..].any(cell => cell is not none)
+  lengthwise = if is_inside { @along_line(row, station) } else { none }
+  match (lengthwise, @around_section(line, station, printed)) {
+    (some(one), some(other)) => {
+      fair = try one.joined(other)
+      is_off_both = [one, other].all(alone => alone.favors(fair.value, printed.in_inches()))
+      if is_off_both { judge(printed, fair) } else { none }
+    }
+    (some(only), none) | (none, some(only)) => judge(printed, only)
+    (none, none) => none
+  }
+}
+
+// Anything under a quarter of an inch could be rounding, and is left for the plane.
+const least_bump = 0.25
+
+fn judge(printed: Measure, fair: Forecast) -> Doubt? {
+  error = (printed.in_inches() - fair.value).abs()
+  if error <= max(fair.margin, least_bump) { return none }
+
+  // A misprint is usually one wrong figure, so a value that keeps the others comes first.
+  nearest =
+    try measure.nearest(if fair.value > -fair.margin { max(fair.value, 0.0) } else { fair.value })
+  suggested = one_figure_from(printed, fair.value, fair.margin / 2.0) else nearest
+  if suggested.sixteenths() == printed.sixteenths() { return none }
+  Doubt { excess: error / fair.margin, suggested }
+}
+
+// Returns the measurement that's `within` reach of a length by a change of the feet or the inches.
+fn one_figure_from(printed: Measure, inches: F64, within: F64) -> Measure? {
+  shift = inches - printed.in_inches()
+  changes =
+    [(shift / 12.0).round() * 12.0, shift.round()].filter_map(change => moved(printed, change))
+  changes.first_where(
+    value => (value.feet == printed.feet or value.inches == printed.inches)
+      and (value.in_inches() - inches).abs() <= within
+  )
+}
+
+// Moves a measurement by a whole number of inches.
+fn moved(printed: Measure, inches: F64) -> Measure? {
+  whole = try measure.nearest(Measure { ..printed, shade: :exact }.in_inches() + inches)
+  if whole.sixteenths() == 0 { whole } else { Measure { ..whole, shade: printed.shade } }
+}
+
+// Nothing lies beyond the end of an edge to hold its batten, so only a wrong number of feet shows.
+fn Draft.doubt_feet(self, row: Size, station: Size, printed: Measure) -> Doubt? {
+  fair = try @along_line(row, station)
+  shift = ((fair.value - printed.in_inches()) / 12.0).round() * 12.0
+  suggested = try moved(printed, shift)
+  is_forefoot =
+    @offsets.rows[row].block is :heights and @offsets.rows[row].line == @edges[0] and shift < 0.0
+  is_clear = shift != 0.0
+    and fair.margin < 6.0
+    and (suggested.in_inches() - fair.value).abs() <= min(fair.margin, 3.0)
+  if is_clear and not is_forefoot {
+    Doubt { excess: shift.abs() / fair.margin, suggested }
+  } else {
+    none
+  }
+}
+
+fn Draft.position(self, line: Line, station: Size) -> F64 {
+  usual = @offsets.stations[station].position.in_inches()
+  if @offsets.is_end(station) { @offsets.inches(:ends, line, station) else usual } else { usual }
+}
+
+// The forecast of the entry's own line, from the other stations.
+fn Draft.along_line(self, row: Size, station: Size) -> Forecast? {
+  line = @offsets.rows[row].line
+  var samples = List<section.Spot>()
+  for other, cell in @offsets.rows[row].cells {
+    if other != station and cell is some(entry) {
+      samples.push(vec2(@position(line, other), entry.measure.in_inches()))
+    }
+  }
+
+  forecast.along(samples, @position(line, station))
+}
+
+// The forecast of the station's section, from its other marks.
+fn Draft.around_section(self, line: Line, station: Size, printed: Measure) -> Forecast? {
+  track = try section.track(line)
+  found = @sections[station].filter_map(panel => {
+    others = panel.filter(mark => mark.line != line).map(mark => mark.spot)
+    forecast.across(others, track, printed.in_inches())
+  })
+
+  found.min_by(fair => (fair.value - printed.in_inches()).abs())
+}
+
+// The forecast of a line's end, from the profile of the stem or the transom.
+fn Draft.along_profile(self, line: Line, station: Size, printed: Measure) -> Forecast? {
+  marks = @sections[station].flat_map(panel => panel)
+  height = (try marks.first_where(mark => mark.line == line)).spot.y
+  profile = marks
+    .filter(mark => mark.line != line)
+    .filter_map(mark => vec2(try @offsets.inches(:ends, mark.line, station), mark.spot.y))
+  if profile.size < 2 or line is :edge(_) { return none }
+  forecast.across(
+    profile,
+    Track { origin: vec2(0.0, height), direction: vec2(1.0, 0.0) },
+    printed.in_inches(),
+  )
+}
+
+// Names a suspect's cell, as in "half-breadth of sheer at station 4".
+pub fn Suspect.place(self, offsets: Table) -> Text {
+  row = offsets.rows[@row]
+  "{row.block.noun} of {row.line} at station {offsets.stations[@station].name}"
+}

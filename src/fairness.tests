@@ -1,0 +1,98 @@
+import random
+import ./designs { Design }
+import ./reading
+import ./samples
+
+fn report(text: Str) -> List<Text> {
+  offsets = reading.read(text)
+  suspects(offsets).map(suspect => "{suspect.place(offsets)}: {suspect.suggested}")
+}
+
+test "finds the heron's two misprints, and what they should have been" {
+  expect report(samples.heron()) == [
+    "height of buttock 1-0-0 at station 6: 0-4-7",
+    "half-breadth of waterline 0-9-0 at station 4: 2-1-2",
+  ]
+}
+
+test "the fair examples are left alone" {
+  expect report(each(samples.fair_heron(), samples.skiff())).is_empty()
+}
+
+fn report_after(right: Str, wrong: Str) -> Text {
+  report(samples.fair_heron().replace(right, wrong)).join("; ")
+}
+
+test report_after {
+  "1-10-1", "1-1-1"  => "height of sheer at station 3: 1-10-1"
+  "2-5-0", "3-5-0"   => "height of sheer at station stem: 2-5-0"
+  "2-3-4", "2-4-3"   => "distance of diagonal 1-9-0 3-0-0 at station 4: 2-3-3"  // An eighth out.
+  "1-3-6", "1-8-6"   => "half-breadth of waterline 1-6-0 at station transom: 1-3-6"
+  "13-9-1", "13-6-1" => "end of waterline 1-0-0 at station transom: 13-9-1"
+}
+
+// Moves an entry by some inches, and returns its true value. That's none if the cell is blank, or
+// would go below zero.
+fn misprint(edit offsets: Table, row: Size, station: Size, error: F64) -> F64? {
+  edit entry = offsets.rows[row].cells[station] else return none
+  truth = entry.measure.in_inches()
+  entry.measure = try measure.nearest(truth + error)
+  truth
+}
+
+fn mends(suspect: Suspect, row: Size, station: Size, truth: F64, within: F64) -> Bool {
+  (suspect.row, suspect.station) == (row, station)
+    and (suspect.suggested.in_inches() - truth).abs() <= within
+}
+
+test "a misprint between the skiff's ends is the only entry that's named" {
+  var skiff = reading.read(samples.skiff())
+  (row, station) = (each(0..6), each(1..6))
+  truth = misprint(edit skiff, row, station, each(-12.0, -3.0, 3.0, 12.0)) else return
+  expect suspects(skiff) is [only] and mends(only, row, station, truth, 0.5)
+}
+
+// Telling a bump from a tight turn is a judgment, so these count how often it's right.
+test "fewer than one fair design in 200 raises a false alarm" {
+  alarms = List.filled_by(500, seed => report(Design(seed).offsets()))
+  expect alarms.count(named => not named.is_empty()) * 200 < alarms.size
+}
+
+// Spoils one entry in each of 200 designs, at a station between the ends. Returns how often that
+// entry alone is named, with a value within a quarter of an inch of the truth.
+fn percent_mended(error: F64) -> Int {
+  var rng = random.new(1), tried = 0, mended = 0
+  while tried < 200 {
+    var offsets = reading.read(Design(rng.below(1_000_000)).offsets())
+    (row, station) = (rng.below(offsets.rows.size), 1 + rng.below(offsets.stations.size - 2))
+    truth = misprint(edit offsets, row, station, [error, -error][rng.below(2)]) else continue
+    tried += 1
+    if suspects(offsets) is [only] and mends(only, row, station, truth, 0.25) { mended += 1 }
+  }
+
+  mended / 2
+}
+
+test "most misprints of an inch are mended, and nearly all larger ones" {
+  (error, least_percent) = each((0.5, 50), (1.0, 75), (2.0, 85), (12.0, 97))
+  expect percent_mended(error) >= least_percent
+}
+
+test "however wild the table, each suspect is a different entry, quoted as it's printed" (
+  changes: List<(u8, u8, Measure)>,
+) {
+  var heron = reading.read(samples.heron())
+  for (row, station, wrong) in changes {
+    // The last rows are the ends, which the reader keeps in their own bays.
+    if edit heron.rows[Int(row) % 14].cells[Int(station) % 9] is some(entry) {
+      entry.measure = wrong
+    }
+  }
+
+  found = suspects(heron)
+  expect Set.of(found.map(suspect => (suspect.row, suspect.station))).size == found.size
+  for suspect in found {
+    expect heron.rows[suspect.row].cells[suspect.station]?.measure == suspect.printed
+    expect suspect.suggested.sixteenths() != suspect.printed.sixteenths()
+  }
+}

@@ -7,7 +7,7 @@
 import vectors { vec2 }
 import ./forecast { Forecast }
 import ./measure { Measure }
-import ./offsets { Line, Table }
+import ./offsets { Entry, Line, Table }
 import ./section { Mark, Track }
 
 pub data Suspect { row: Size, station: Size, printed: Measure, suggested: Measure }
@@ -119,7 +119,8 @@ fn Draft.doubt(self, row: Size, station: Size) -> Doubt? {
   printed = (try @offsets.rows[row].cells[station]).measure
   line = @offsets.rows[row].line
   if @offsets.rows[row].block is :ends {
-    return judge(printed, try @along_profile(line, station, printed))
+    doubt = try judge(printed, try @along_profile(line, station, printed))
+    return if @is_in_end_bay(station, doubt.suggested) { doubt } else { none }
   }
 
   if line is :edge(_) and @offsets.is_end(station) { return @doubt_feet(row, station, printed) }
@@ -188,6 +189,15 @@ fn Draft.doubt_feet(self, row: Size, station: Size, printed: Measure) -> Doubt? 
   }
 }
 
+// A table can't be read if a line ends at or beyond the next station.
+fn Draft.is_in_end_bay(self, station: Size, end: Measure) -> Bool {
+  if station == 0 {
+    end.sixteenths() < @offsets.stations[1].position.sixteenths()
+  } else {
+    end.sixteenths() > @offsets.stations[station - 1].position.sixteenths()
+  }
+}
+
 fn Draft.position(self, line: Line, station: Size) -> F64 {
   usual = @offsets.stations[station].position.in_inches()
   if @offsets.is_end(station) { @offsets.inches(:ends, line, station) else usual } else { usual }
@@ -236,4 +246,8 @@ fn Draft.along_profile(self, line: Line, station: Size, printed: Measure) -> For
 pub fn Suspect.place(self, offsets: Table) -> Text {
   row = offsets.rows[@row]
   "{row.block.noun} of {row.line} at station {offsets.stations[@station].name}"
+}
+
+pub fn Suspect.entry(self, offsets: Table) -> Entry {
+  offsets.rows[@row].cells[@station] else panic("a blank is never a suspect")
 }

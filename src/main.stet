@@ -3,9 +3,10 @@ import cli
 import io
 import printf
 import system
+import ./correction
 import ./fairness { Suspect }
 import ./hull { Hull }
-import ./offsets { Table }
+import ./offsets { Entry, Table }
 import ./picture { Sheet }
 import ./reading
 import ./views
@@ -14,23 +15,29 @@ import ./views
 type Command =
   | table(file: cli.File)       // reprint the table in neat columns
   | check(file: cli.File)       // list the entries that spoil the flow
+  | fix(file: cli.File, Fix)    // ask about each of those, and save a corrected copy
   | draw(file: cli.File, Draw)  // draw the side, top and end views
+
+data Fix {
+  out: cli.File,  // the file for the corrected copy
+}
 
 data Draw {
   out: cli.File,  // the folder for the drawings
 }
 
 Command is cli.Cli
+Fix is cli.Cli { out as "-o --out FILE" }
 Draw is cli.Cli { out as "-o --out FOLDER" }
 
 // A reason to stop, in words for the builder.
 data Refusal { message: Text }
 
-fn read_table(file: cli.File) -> Table {
-  reading.read(io.read_text(file.path())) catch reading.Mistake(mistake) {
-    fail Refusal { message: "{file.text()}: {mistake}" }
-  }
+fn parse_table(file: cli.File, text: Str) -> Table {
+  reading.read(text) catch mistake { fail Refusal { message: "{file.text()}: {mistake}" } }
 }
+
+fn read_table(file: cli.File) -> Table { parse_table(file, io.read_text(file.path())) }
 
 fn loft(file: cli.File, offsets: Table) -> Hull {
   Hull(offsets) catch folded { fail Refusal { message: "{file.text()}: {folded}" } }
@@ -52,15 +59,61 @@ fn check(file: cli.File) -> u8 {
   if suspects.is_empty() { 0 } else { 1 }
 }
 
-fn save_sheet(table_file: Path, folder: Path, name: Str, sheet: Sheet) {
-  path: Path = "{folder}/{name}"
+// The builder's own table is never written to.
+claim never uses files except [files.read, io.make_folders, save]
+
+fn save(table_file: Path, path: Path, contents: [u8]) {
+  claim before io.save(saved, _, _) { io.is_same_file(saved, table_file) returned false }
+  claim never uses files except [files.read, io.save]
+
   if io.is_same_file(path, table_file) {
-    fail Refusal { message: "{name} would overwrite the table" }
+    fail Refusal { message: "{path.display()} would overwrite the table" }
   }
 
-  io.make_folders(folder)
-  io.save(path, sheet.svg())
+  io.save(path, contents)
   say("wrote {path.display()}")
+}
+
+// Anything short of a yes is a no, including the end of the input.
+fn is_accepted(offsets: Table, suspect: Suspect) -> Bool {
+  say("{describe(offsets, suspect)}. Accept? [y/N]")
+  answer = io.read_stdin_line(system.no_limit) else return false
+  ["y", "yes"].any(yes => answer.trim().equals_no_case_ascii(yes))
+}
+
+// `shift` is how far the corrections before this one have moved its entry.
+fn correct(edit text: List<u8>, offsets: Table, suspect: Suspect, shift: Int) {
+  entry = suspect.entry(offsets)
+  moved = Entry { ..entry, start: entry.start + shift, end: entry.end + shift }
+  text = correction.apply(text, moved, suspect.suggested)
+}
+
+fn fix(file: cli.File, out: Path) {
+  // An entry is only corrected just after the builder has accepted that very suggestion.
+  claim before correct(suspect: changed) { last is_accepted(suspect: changed) returned true }
+  claim before save(_, _, _) { is_accepted returned true }
+
+  text = io.read_text(file.path())
+  offsets = parse_table(file, text)
+  if io.is_same_file(out, file.path()) {
+    fail Refusal { message: "the corrected copy needs a name of its own" }
+  }
+
+  suspects = fairness.suspects(offsets).sorted_by(suspect => suspect.entry(offsets).start)
+  var corrected = copy text.bytes, accepted = 0
+  for suspect in suspects {
+    if not is_accepted(offsets, suspect) { continue }
+    correct(edit corrected, offsets, suspect, corrected.size - text.size)
+    accepted += 1
+  }
+
+  say("accepted {accepted} of {suspects.size.with_noun("suggestion", "suggestions")}")
+  if accepted > 0 { save(file.path(), out, corrected) } else { say("wrote nothing") }
+}
+
+fn save_sheet(table_file: Path, folder: Path, name: Str, sheet: Sheet) {
+  io.make_folders(folder)
+  save(table_file, "{folder}/{name}", sheet.svg())
 }
 
 fn draw(file: cli.File, folder: Path) {
@@ -76,6 +129,7 @@ fn run(command: Command) -> u8 {
   match command {
     :table(file) => io.write_stdout(read_table(file).reprint())
     :check(file) => return check(file)
+    :fix(file, options) => fix(file, options.out.path())
     :draw(file, options) => draw(file, options.out.path())
   }
 

@@ -49,6 +49,61 @@ test "check lists the suspects with their suggested values, and changes nothing"
   })
 }
 
+test "fix asks about each suspect, and its copy then passes the check" with scenarios {
+  with_tool(() => {
+    expect run_command("fix heron --out fair", input: "y\nYes \r\n") == CommandResult {
+      stdout: """
+        height of buttock 1-0-0 at station 6 is 0-4-1, but the batten suggests 0-4-7. Accept? [y/N]
+        half-breadth of waterline 0-9-0 at station 4 is 2-2-2, but the batten suggests 2-1-2. Accept? [y/N]
+        accepted 2 of 2 suggestions
+        wrote fair
+
+        """,
+    }
+
+    expect read_file("fair") == samples.fair_heron()
+    expect read_file("heron") == samples.heron()
+    expect run_command("check fair").exit_code == 0
+  })
+}
+
+test "fix changes just the accepted entries, even when their lengths change" with scenarios {
+  // These are in the order of the file.
+  misprints = [("1-10-1", "1-1-1"), ("2-1-6", "2-11-6"), ("1-4-6", "11-4-6")]
+  answers = [each("y", "n"), each("y", "", "yesterday"), each("y", "no")]
+  var printed = "\u{feff}" + samples.fair_heron().replace("\n", "\r\n")
+  var expected = copy printed
+  for i, (right, wrong) in misprints {
+    printed = printed.replace(right, wrong)
+    if answers[i] != "y" { expected = expected.replace(right, wrong) }
+  }
+
+  with_tool(() => {
+    write_file("printed", printed)
+    expect run_command("fix printed -o fixed", input: answers.join("\n")).exit_code == 0
+    expect read_file("fixed") == if answers.has("y") { some(expected) } else { none }
+  })
+}
+
+test "with nobody to answer, fix writes nothing" with scenarios {
+  with_tool(() => {
+    expect run_command("fix heron -o fair").stdout.ends_with("0 of 2 suggestions\nwrote nothing\n")
+    expect read_file("fair") is none
+  })
+}
+
+test "fix refuses to replace the table, before it asks anything" with scenarios {
+  with_tool(() => {
+    expect run_command("fix heron -o ./heron", input: "y\ny\n")
+      == refusal("the corrected copy needs a name of its own")
+    expect read_file("heron") == samples.heron()
+  })
+}
+
+test "a crash never leaves half of a corrected copy" with scenarios {
+  with_tool(() => scenarios.check_all_or_nothing("fix heron -o fair", input: "y\ny\n"))
+}
+
 test "draw writes the three views, and a sheet with all of them" with scenarios {
   with_tool(() => {
     expect run_command("draw skiff --out plans") == CommandResult {
@@ -66,7 +121,7 @@ test "draw writes the three views, and a sheet with all of them" with scenarios 
 test "a drawing never replaces the table" with scenarios {
   with_tool(() => {
     write_file("side.svg", samples.skiff())
-    expect run_command("draw side.svg --out .") == refusal("side.svg would overwrite the table")
+    expect run_command("draw side.svg --out .") == refusal("./side.svg would overwrite the table")
     expect read_file("side.svg") == samples.skiff()
   })
 }

@@ -1,0 +1,98 @@
+import vectors { vec3 }
+import ./designs { Design, distance }
+import ./reading
+import ./samples
+
+// A hull of flat panels, 8 feet long. Each corner is a half-breadth and a height amidships, and
+// those off the centerline get `taper` inches wider in 4 feet.
+fn prism(corners: [(F64, F64)], taper: F64 = 0.0) -> Hull {
+  var text = "station a b c\nposition 0-0-0 4-0-0 8-0-0\n"
+  for i, (out, up) in corners {
+    widths =
+      [-taper, 0.0, taper].map(more => designs.spell(if out > 0.0 { out + more } else { 0.0 }))
+    text += "heights\nedge{i} {"{designs.spell(up)} ".repeat(3)}\n"
+    text += "half-breadths\nedge{i} {widths.join(" ")}\n"
+  }
+
+  Hull(reading.read(text))
+}
+
+// Says whether the mold's edge runs straight from each of these corners to the next.
+fn has_corners(mold: Mold, corners: [(F64, F64)]) -> Bool {
+  expected = corners.map(((out, up)) => vec3(0.0, out, up))
+  edge = mold.inside.map(spot => vec3(0.0, spot.x, spot.y))
+  expected.all(point => distance(point, edge) < 0.01)
+    and edge.all(point => distance(point, expected) < 0.01)
+}
+
+const box = [(0.0, 0.0), (40.0, 0.0), (40.0, 20.0)]
+
+test "a box loses a plank from its side and its bottom" {
+  plank = each(0.0, 0.5, 6.0)
+  expect has_corners(Mold(prism(box), 30.0, plank), [
+    (0.0, plank),
+    (40.0 - plank, plank),
+    (40.0 - plank, 20.0),
+  ])
+}
+
+test "a side that slants 3 in 4 takes a quarter more" {
+  expect has_corners(Mold(prism(box, 36.0), 48.0, 1.0), [(0.0, 1.0), (38.75, 1.0), (38.75, 20.0)])
+}
+
+test "a vee stops at the centerline and at the sheer" {
+  vee = prism([(0.0, 0.0), (15.0, 20.0)])
+  expect has_corners(Mold(vee, 48.0, 0.6), [(0.0, 1.0), (14.25, 20.0)])
+}
+
+test "a side that leans inward still reaches the sheer" {
+  leaning = prism([(0.0, 0.0), (40.0, 0.0), (25.0, 20.0)])
+  expect has_corners(Mold(leaning, 48.0, 1.0), [(0.0, 1.0), (38.0, 1.0), (23.75, 20.0)])
+}
+
+// Measures from the mold's edge to the nearest part of the hull, in any direction, and returns the
+// most that this differs from the plank's thickness.
+fn worst_fit(hull: Hull, position: F64, plank: F64) -> F64 {
+  skin = List.filled_by(
+    21,
+    step => hull.cut_across(position + plank * F64(step - 10) / 12.0)
+      .map(crossing => crossing.point),
+  )
+  edge = Mold(hull, position, plank).inside
+  var worst = 0.0
+  for i in 1..edge.size {
+    middle = edge[i - 1].mix(edge[i], 0.5)
+    gaps = skin.map(cut => distance(vec3(position, middle.x, middle.y), cut))
+    worst = max(worst, ((gaps.min_by(gap => gap) else panic("there are cuts")) - plank).abs())
+  }
+
+  worst
+}
+
+const tolerance = 1.0 / 32.0
+
+test "the planking keeps its thickness around a hollow corner" {
+  box_keel = prism([(0.0, 0.0), (6.0, 0.0), (6.0, 8.0), (30.0, 8.0), (34.0, 24.0)])
+  expect worst_fit(box_keel, 48.0, 1.0) < tolerance
+}
+
+test "the examples' molds, once planked, are the size of the hull" {
+  hull = Hull(reading.read(each(samples.heron(), samples.skiff())))
+  expect worst_fit(hull, each(14.0, 42.0, 84.0, 126.0, 138.0), each(0.375, 1.0)) < tolerance
+}
+
+test "so are any design's, wherever they're cut" (seed: Int, place: u8, thickness: u8) {
+  set_time_limit(120s)
+  design = Design(seed)
+  position = design.length * (0.08 + 0.84 * F64(place) / 255.0)
+  plank = design.scale * 0.75 * F64(thickness) / 255.0
+  expect worst_fit(Hull(reading.read(design.offsets())), position, plank) < tolerance
+}
+
+test "there's no mold off the boat, or where it's all planking" {
+  heron = Hull(reading.read(samples.heron()))
+  expect Mold(heron, 168.125, 0.375) fails Problem.off_the_boat
+  expect Mold(heron, each(0.0, 168.0), 0.375) fails Problem.no_room
+  expect Mold(heron, 1.0, 1.5) fails Problem.no_room
+  expect Mold(heron, 84.0, each(20.0, 30.0, 10_000.0)) fails Problem.no_room
+}

@@ -6,17 +6,21 @@ import system
 import ./correction
 import ./fairness { Suspect }
 import ./hull { Hull }
+import ./measure { Measure }
+import ./mold { Mold }
 import ./offsets { Entry, Table }
+import ./pattern
 import ./picture { Sheet }
 import ./reading
 import ./views
 
 // Lofts a boat from its table of offsets. Lengths are feet-inches-eighths, as in 2-10-5.
 type Command =
-  | table(file: cli.File)       // reprint the table in neat columns
-  | check(file: cli.File)       // list the entries that spoil the flow
-  | fix(file: cli.File, Fix)    // ask about each of those, and save a corrected copy
-  | draw(file: cli.File, Draw)  // draw the side, top and end views
+  | table(file: cli.File)         // reprint the table in neat columns
+  | check(file: cli.File)         // list the entries that spoil the flow
+  | fix(file: cli.File, Fix)      // ask about each of those, and save a corrected copy
+  | draw(file: cli.File, Draw)    // draw the side, top and end views
+  | molds(file: cli.File, Molds)  // draw full-size patterns for the building frames
 
 data Fix {
   out: cli.File,  // the file for the corrected copy
@@ -26,9 +30,19 @@ data Draw {
   out: cli.File,  // the folder for the drawings
 }
 
+data Molds {
+  plank: Measure,     // how thick the planking is, as in 0-0-3
+  at: List<Measure>,  // where to cut a mold, in place of the inner stations
+  out: cli.File,      // the folder for the patterns
+}
+
 Command is cli.Cli
 Fix is cli.Cli { out as "-o --out FILE" }
 Draw is cli.Cli { out as "-o --out FOLDER" }
+
+Molds is cli.Cli {
+  plank as "--plank THICKNESS", at as "--at POSITION", out as "-o --out FOLDER"
+}
 
 // A reason to stop, in words for the builder.
 data Refusal { message: Text }
@@ -125,12 +139,33 @@ fn draw(file: cli.File, folder: Path) {
   save_sheet(file.path(), folder, "lines.svg", sheets.all)
 }
 
+fn molds(file: cli.File, options: Molds) {
+  offsets = read_table(file)
+  hull = loft(file, offsets)
+  inner_stations = offsets.stations[1..offsets.stations.size - 1].map(station => station.position)
+  positions = if options.at.is_empty() { inner_stations } else { options.at }
+
+  // They're all cut first, so that nothing is written if one is refused.
+  sheets = positions.map(position => {
+    shape = Mold(hull, position.in_inches(), options.plank.in_inches()) catch problem {
+      fail Refusal { message: "can't cut a mold at {position}: {problem.message}" }
+    }
+
+    pattern.sheet(offsets, shape, position, options.plank)
+  })
+
+  for i, sheet in sheets {
+    save_sheet(file.path(), options.out.path(), "mold-{positions[i]}.svg", sheet)
+  }
+}
+
 fn run(command: Command) -> u8 {
   match command {
     :table(file) => io.write_stdout(read_table(file).reprint())
     :check(file) => return check(file)
     :fix(file, options) => fix(file, options.out.path())
     :draw(file, options) => draw(file, options.out.path())
+    :molds(file, options) => molds(file, options)
   }
 
   0

@@ -125,3 +125,33 @@ test "a drawing never replaces the table" with scenarios {
     expect read_file("side.svg") == samples.skiff()
   })
 }
+
+test "molds are cut at the inner stations, or wherever the builder asks" with scenarios {
+  with_tool(() => {
+    expect run_command("molds skiff --plank 0-0-3 -o m") == CommandResult {
+      stdout: [2, 4, 6, 8, 10].map(feet => "wrote m/mold-{feet}-0-0.svg\n").join(""),
+    }
+
+    expect run_command("molds skiff --plank 0-0-5 --at 3-1-4 --at 0-6-0+ -o m")
+      == CommandResult { stdout: "wrote m/mold-3-1-4.svg\nwrote m/mold-0-6-0+.svg\n" }
+
+    expect read_file("m/mold-3-1-4.svg") is some(svg)
+      and svg.contains("mold at 3-1-4<")
+      and svg.contains("less 0-0-5 of planking")
+
+    // The bottom is 1 3/8 inches up at station 3, so the mold's is 1 3/4.
+    expect read_file("m/mold-6-0-0.svg") is some(middle) and middle.contains(" 0,-1.75 ")
+  })
+}
+
+test "if one mold can't be cut, none is written" with scenarios {
+  with_tool(() => {
+    expect run_command("molds skiff --plank 0-0-3 --at 4-0-0 --at 12-0-1 -o m")
+      == refusal("can't cut a mold at 12-0-1: that's beyond the end of the hull")
+    expect run_command("molds skiff --plank 3-0-0 --at 4-0-0 -o m")
+      == refusal("can't cut a mold at 4-0-0: there's no room inside the planking")
+    unreadable = run_command("molds skiff --plank 3/8 -o m")
+    expect unreadable.exit_code == 2 and unreadable.stderr.contains("feet-inches-eighths")
+    expect read_file("m/mold-4-0-0.svg") is none
+  })
+}

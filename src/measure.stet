@@ -48,6 +48,14 @@ pub Measure is Shown {
   fn text(self) -> Text { "{@feet}-{@inches}-{@eighths}{@shade.mark}" }
 }
 
+pub Measure is FromText {
+  misfit = "must be feet-inches-eighths, as in 2-10-5"
+
+  fn read(text: Str) -> Measure? {
+    parse(text) catch _ { return none }
+  }
+}
+
 pub proof fn prints_and_reads_back(measure: Measure) { claim parse(measure.text()) == measure }
 
 pub fn Measure.sixteenths(self) -> Int {

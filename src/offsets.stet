@@ -51,6 +51,11 @@ pub fn Table.inches(self, block: Block, line: Line, station: Size) -> F64? {
 
 pub fn Table.is_end(self, station: Int) -> Bool { station == 0 or station == @stations.size - 1 }
 
+// Heads a drawing with the boat's name, if it has one.
+pub fn Table.title(self, subject: Str) -> Text {
+  if @boat.is_empty() { subject } else { "{@boat}: {subject}" }
+}
+
 // Lays the table out in columns, in the form that it's read in.
 pub fn Table.reprint(self) -> Text {
   var names: List<Text> = ["station"], positions: List<Text> = ["position"]

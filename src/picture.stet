@@ -6,6 +6,8 @@ import vectors { Vec2, vec2 }
 // In inches of the boat, with y upward.
 pub type Place = Vec2<F64>
 
+pub fn mirrored(place: Place) -> Place { vec2(-place.x, place.y) }
+
 // `weight` is a line's width, as a fraction of the lettering's height.
 pub table Pen | color: Str | weight: F64 {
   outline     | "#1d1d1b"  | 0.15
@@ -29,6 +31,18 @@ pub table Side | anchor: Str | shift_x: F64 | shift_y: F64 {
 pub data Label { text: Text, pen: Pen, place: Place, side: Side }
 
 pub data Picture { name: Text, strokes: List<Stroke> = [], labels: List<Label> = [] }
+
+// Draws a straight line, and letters it at its start.
+pub fn Picture.add_guide(edit self, label: Label, to: Place) {
+  @strokes.push(Stroke {
+    name: label.text,
+    pen: label.pen,
+    points: [label.place, to],
+    is_guide: true,
+  })
+
+  @labels.push(label)
+}
 
 pub data Bounds { low: Place, high: Place }
 

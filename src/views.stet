@@ -4,7 +4,7 @@ import vectors { vec2 }
 import ./batten { Point }
 import ./hull { Hull }
 import ./offsets { Line, Table }
-import ./picture { Bounds, Inset, Label, Pen, Picture, Place, Sheet, Side, Stroke }
+import ./picture { Bounds, Inset, Label, Pen, Picture, Place, Sheet, Side, Stroke, mirrored }
 import ./section
 import ./slicing
 
@@ -51,8 +51,6 @@ fn from_top(point: Point) -> Place { vec2(point.x, point.y) }
 
 fn from_end(point: Point) -> Place { vec2(point.y, point.z) }
 
-fn mirrored(place: Place) -> Place { vec2(-place.x, place.y) }
-
 table pen_for(line: Line) -> Pen {
   :edge(_)        => :outline
   :waterline(_)   => :waterline
@@ -68,18 +66,6 @@ fn draw(edit view: Picture, curve: Curve, project: fn(Point) -> Place) {
       points: piece.map(project),
     })
   }
-}
-
-// Draws a straight line, and letters it at its start.
-fn guide(edit view: Picture, label: Label, to: Place) {
-  view.strokes.push(Stroke {
-    name: label.text,
-    pen: label.pen,
-    points: [label.place, to],
-    is_guide: true,
-  })
-
-  view.labels.push(label)
 }
 
 fn Plan.draw_station(self, edit view: Picture, station: Size, project: fn(Point) -> Place) {
@@ -98,7 +84,7 @@ fn Plan.draw_station(self, edit view: Picture, station: Size, project: fn(Point)
 fn Plan.rule(self, edit view: Picture, text: Str, pen: Pen, level: F64) {
   from = @offsets.stations[0].position.in_inches()
   to = @offsets.stations[@offsets.stations.size - 1].position.in_inches()
-  guide(edit view, Label { text, pen, place: vec2(from, level), side: :left }, vec2(to, level))
+  view.add_guide(Label { text, pen, place: vec2(from, level), side: :left }, vec2(to, level))
 }
 
 // Adds what the side and top views share: the stem, the transom and a line for each station.
@@ -108,7 +94,7 @@ fn Plan.add_stations(self, edit view: Picture, project: fn(Point) -> Place) {
   for station in @offsets.stations {
     x = station.position.in_inches()
     label = Label { text: station.name, pen: :station, place: vec2(x, bounds.low.y), side: :below }
-    guide(edit view, label, vec2(x, bounds.high.y))
+    view.add_guide(label, vec2(x, bounds.high.y))
   }
 }
 
@@ -177,13 +163,11 @@ fn Plan.end_view(self) -> Picture {
 
 fn Plan.add_end_guides(self, edit view: Picture) {
   edge = @half_beam * 1.05
-  guide(
-    edit view,
+  view.add_guide(
     Label { text: "base line", pen: :station, place: vec2(edge, 0.0), side: :right },
     vec2(-edge, 0.0),
   )
-  guide(
-    edit view,
+  view.add_guide(
     Label { text: "CL", pen: :station, place: vec2(0.0, 0.0), side: :below },
     vec2(0.0, @height),
   )
@@ -192,15 +176,13 @@ fn Plan.add_end_guides(self, edit view: Picture) {
       :edge(_) => {}
       :waterline(height) => {
         place = vec2(edge, height.in_inches())
-        guide(
-          edit view,
+        view.add_guide(
           Label { text: "WL {height}", pen: :waterline, place, side: :right },
           mirrored(place),
         )
       }
       :buttock(out) => for x in [out.in_inches(), -out.in_inches()] {
-        guide(
-          edit view,
+        view.add_guide(
           Label { text: "{out}", pen: :buttock, place: vec2(x, 0.0), side: :below },
           vec2(x, @height),
         )
@@ -231,7 +213,7 @@ fn sheet(offsets: Table, subject: Str, insets: [Inset]) -> Sheet {
   }
 
   Sheet {
-    title: if offsets.boat.is_empty() { subject } else { "{offsets.boat}: {subject}" },
+    title: offsets.title(subject),
     caption: "Scale 1:{scale}. Waterlines (WL) are blue, buttocks (B) green and diagonals brown.",
     scale,
     letter_height: 0.13,

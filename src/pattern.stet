@@ -1,0 +1,101 @@
+// Draws a mold at full size, to be printed and pricked through onto the wood.
+import vectors { vec2 }
+import ./measure { Measure }
+import ./mold { Mold }
+import ./offsets { Table }
+import ./picture { Bounds, Inset, Label, Picture, Place, Sheet, Stroke, mirrored }
+
+pub fn sheet(offsets: Table, mold: Mold, position: Measure, plank: Measure) -> Sheet {
+  var drawing = Picture { name: "mold" }
+  outside = both_sides(mold.outside)
+  bounds = Bounds.around(outside)
+  add_guides(edit drawing, offsets, bounds)
+  add_ruler(edit drawing, bounds.low - vec2(0.0, ruler_height + 1.5))
+
+  edge = both_sides(mold.inside)
+  drawing.strokes.push(Stroke {
+    name: "outside of planking",
+    pen: :station,
+    points: outside,
+    is_guide: true,
+  })
+
+  drawing.strokes.push(Stroke { name: "mold", pen: :outline, points: edge + [edge[0]] })
+
+  station =
+    offsets.stations.first_where(listed => listed.position.sixteenths() == position.sixteenths())
+  aside = if station is some(found) { " (station {found.name})" } else { "" }
+  Sheet {
+    title: offsets.title("mold at {position}{aside}"),
+    caption: "Full size, less {plank} of planking. Cut to the heavy line. The faint one is the outside of the hull.",
+    scale: 1,
+    letter_height: 0.3,
+    insets: [Inset { picture: drawing }],
+  }
+}
+
+// Runs from one sheer down to the keel, and up to the other.
+fn both_sides(side: [Place]) -> List<Place> { side.reversed().map(mirrored) + side }
+
+// The heights of the level lines, which are the same on every mold so that they can be lined up.
+// They're the table's waterlines, or every six inches up to `top` if it has none.
+fn levels(offsets: Table, top: F64) -> List<Measure> {
+  var heights = List<Measure>()
+  for row in offsets.rows {
+    if row.line is :waterline(height) { heights.push_unique(height) }
+  }
+
+  if heights.is_empty() {
+    while measure.from_eighths(48 * heights.size) is some(next) and next.in_inches() <= top {
+      heights.push(next)
+    }
+  }
+
+  heights
+}
+
+// Adds the lines that a mold is set up by.
+fn add_guides(edit drawing: Picture, offsets: Table, bounds: Bounds) {
+  drawing.add_guide(
+    Label { text: "CL", pen: :station, place: vec2(0.0, bounds.low.y - 0.5), side: :below },
+    vec2(0.0, bounds.high.y + 0.5),
+  )
+
+  for level in levels(offsets, bounds.high.y) {
+    if not bounds.low.y <= level.in_inches() <= bounds.high.y { continue }
+    place = vec2(bounds.high.x + 0.5, level.in_inches())
+    drawing.add_guide(
+      Label { text: "WL {level}", pen: :waterline, place, side: :right },
+      mirrored(place),
+    )
+  }
+}
+
+const ruler_length = 12
+const ruler_height = 2.0
+
+// Adds a box to measure, since printers like to shrink a page to fit.
+fn add_ruler(edit drawing: Picture, corner: Place) {
+  size = vec2(F64(ruler_length), ruler_height)
+  box = [vec2(0.0, 0.0), vec2(size.x, 0.0), size, vec2(0.0, size.y), vec2(0.0, 0.0)]
+  drawing.strokes.push(Stroke {
+    name: "ruler",
+    pen: :station,
+    points: box.map(place => corner + place),
+  })
+
+  for inch in 1..ruler_length {
+    foot = corner + vec2(F64(inch), 0.0)
+    drawing.add_guide(
+      Label { text: "{inch}", pen: :station, place: foot + vec2(0.0, 0.4), side: :above },
+      foot,
+    )
+  }
+
+  drawing.labels.push(Label {
+    text: "Before you cut, check that this box is {size.x} inches by {size.y}.",
+    pen: :station,
+    place: corner + vec2(size.x / 2.0, size.y - 0.2),
+    side: :below,
+  })
+}

@@ -198,22 +198,17 @@ fn Draft.is_in_end_bay(self, station: Size, end: Measure) -> Bool {
   }
 }
 
-fn Draft.position(self, line: Line, station: Size) -> F64 {
-  usual = @offsets.stations[station].position.in_inches()
-  if @offsets.is_end(station) { @offsets.inches(:ends, line, station) else usual } else { usual }
-}
-
 // The forecast of the entry's own line, from the other stations.
 fn Draft.along_line(self, row: Size, station: Size) -> Forecast? {
   line = @offsets.rows[row].line
   var samples = List<section.Spot>()
   for other, cell in @offsets.rows[row].cells {
     if other != station and cell is some(entry) {
-      samples.push(vec2(@position(line, other), entry.measure.in_inches()))
+      samples.push(vec2(@offsets.position(line, other), entry.measure.in_inches()))
     }
   }
 
-  forecast.along(samples, @position(line, station))
+  forecast.along(samples, @offsets.position(line, station))
 }
 
 // The forecast of the station's section, from its other marks.

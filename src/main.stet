@@ -64,12 +64,16 @@ fn describe(offsets: Table, suspect: Suspect) -> Text {
   "{suspect.place(offsets)} is {suspect.printed}, but the batten suggests {suspect.suggested}"
 }
 
+fn tally(suspects: [Suspect]) -> Text {
+  suspects.size.with_noun("suspect entry", "suspect entries")
+}
+
 // Returns the exit code, which is 1 if there are suspects.
 fn check(file: cli.File) -> u8 {
   offsets = read_table(file)
   suspects = fairness.suspects(offsets)
   for suspect in suspects { say(describe(offsets, suspect)) }
-  say(suspects.size.with_noun("suspect entry", "suspect entries"))
+  say(tally(suspects))
   if suspects.is_empty() { 0 } else { 1 }
 }
 
@@ -125,6 +129,16 @@ fn fix(file: cli.File, out: Path) {
   if accepted > 0 { save(file.path(), out, corrected) } else { say("wrote nothing") }
 }
 
+// Drawings and molds follow the table as it's printed, so the builder should know if it has bumps.
+fn warn_of_suspects(offsets: Table) -> List<Suspect> {
+  suspects = fairness.suspects(offsets)
+  if not suspects.is_empty() {
+    io.print_error("loft: warning: using {tally(suspects)} as printed (see loft check)")
+  }
+
+  suspects
+}
+
 fn save_sheet(table_file: Path, folder: Path, name: Str, sheet: Sheet) {
   io.make_folders(folder)
   save(table_file, "{folder}/{name}", sheet.svg())
@@ -132,7 +146,8 @@ fn save_sheet(table_file: Path, folder: Path, name: Str, sheet: Sheet) {
 
 fn draw(file: cli.File, folder: Path) {
   offsets = read_table(file)
-  sheets = views.sheets(offsets, loft(file, offsets))
+  suspects = warn_of_suspects(offsets)
+  sheets = views.sheets(offsets, loft(file, offsets), suspects)
   save_sheet(file.path(), folder, "side.svg", sheets.side)
   save_sheet(file.path(), folder, "top.svg", sheets.top)
   save_sheet(file.path(), folder, "end.svg", sheets.end)
@@ -141,6 +156,7 @@ fn draw(file: cli.File, folder: Path) {
 
 fn molds(file: cli.File, options: Molds) {
   offsets = read_table(file)
+  _ = warn_of_suspects(offsets)
   hull = loft(file, offsets)
   inner_stations = offsets.stations[1..offsets.stations.size - 1].map(station => station.position)
   positions = if options.at.is_empty() { inner_stations } else { options.at }

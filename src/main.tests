@@ -155,3 +155,15 @@ test "if one mold can't be cut, none is written" with scenarios {
     expect read_file("m/mold-4-0-0.svg") is none
   })
 }
+
+test "drawing from a table with suspects gives a warning" with scenarios {
+  with_tool(() => {
+    for command in ["draw heron -o plans", "molds heron --plank 0-0-3 --at 7-0-0 -o plans"] {
+      ran = run_command(command)
+      expect ran.exit_code == 0
+      expect ran.stderr == "loft: warning: using 2 suspect entries as printed (see loft check)\n"
+    }
+
+    expect read_file("plans/lines.svg") is some(svg) and svg.contains("Red rings")
+  })
+}

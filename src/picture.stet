@@ -15,6 +15,7 @@ pub table Pen | color: Str | weight: F64 {
   waterline   | "#1668b0"  | 0.08
   buttock     | "#2a8245"  | 0.08
   diagonal    | "#b06a12"  | 0.08
+  suspect     | "#d0202a"  | 0.12
 }
 
 // A guide is the faint straight line that a curve becomes when it's seen edge-on.

@@ -1,7 +1,9 @@
 // The lines plan: the hull seen from the side, the top and the end. Each curve is cut from the hull
 // just once, and the views only look at it from different directions.
+import math { tau }
 import vectors { vec2 }
 import ./batten { Point }
+import ./fairness { Suspect }
 import ./hull { Hull }
 import ./offsets { Line, Table }
 import ./picture { Bounds, Inset, Label, Pen, Picture, Place, Sheet, Side, Stroke, mirrored }
@@ -130,6 +132,11 @@ fn Plan.top_view(self) -> Picture {
   view
 }
 
+// Moves a place to the half of the end view that its station is drawn in.
+fn Plan.on_own_side(self, station: Size, place: Place) -> Place {
+  if station <= @widest { place } else { mirrored(place) }
+}
+
 fn Plan.end_view(self) -> Picture {
   var view = Picture { name: "end" }
   @add_end_guides(edit view)
@@ -153,7 +160,7 @@ fn Plan.end_view(self) -> Picture {
       @draw_station(edit view, station, point => mirrored(from_end(point)))
     }
 
-    place = if station <= @widest { top } else { mirrored(top) }
+    place = @on_own_side(station, top)
     side: Side = if station == @widest { :right } else { :above }  // Its neighbors crowd it.
     view.labels.push(Label { text, pen: :station, place, side })
   }
@@ -201,6 +208,24 @@ fn Plan.add_end_guides(self, edit view: Picture) {
   }
 }
 
+// Returns the point of the hull that a suspect entry measures.
+fn Plan.locate(self, suspect: Suspect) -> Point {
+  line = @offsets.rows[suspect.row].line
+  marks =
+    section.panels(@offsets, section.edges(@offsets), suspect.station).flat_map(panel => panel)
+  mark = marks.first_where(each_mark => each_mark.line == line) else panic("an entry has a mark")
+  Point { x: @offsets.position(line, suspect.station), y: mark.spot.x, z: mark.spot.y }
+}
+
+fn Plan.ring(self, suspect: Suspect, center: Place) -> Stroke {
+  points = List.filled_by(25, step => {
+    angle = tau * F64(step) / 24.0
+    center + vec2(angle.cos(), angle.sin()).scale(@half_beam / 24.0)
+  })
+
+  Stroke { name: "suspect {suspect.place(@offsets)}", pen: :suspect, points }
+}
+
 // The most paper that a drawing takes, in inches each way, before its margins.
 const paper_size = 16.0
 
@@ -212,9 +237,11 @@ fn sheet(offsets: Table, subject: Str, insets: [Inset]) -> Sheet {
     scale = if scale % 3 == 0 { scale / 3 * 4 } else { scale / 2 * 3 }
   }
 
+  has_rings = insets.any(inset => inset.picture.strokes.any(stroke => stroke.pen is :suspect))
+  warning = if has_rings { " Red rings mark suspect entries." } else { "" }
   Sheet {
     title: offsets.title(subject),
-    caption: "Scale 1:{scale}. Waterlines (WL) are blue, buttocks (B) green and diagonals brown.",
+    caption: "Scale 1:{scale}. Waterlines (WL) are blue, buttocks (B) green and diagonals brown.{warning}",
     scale,
     letter_height: 0.13,
     insets,
@@ -224,9 +251,23 @@ fn sheet(offsets: Table, subject: Str, insets: [Inset]) -> Sheet {
 // `all` has the side view in line with the other two, as a draftsman would set them out.
 pub data Sheets { side: Sheet, top: Sheet, end: Sheet, all: Sheet }
 
-pub fn sheets(offsets: Table, hull: Hull) -> Sheets {
+pub fn sheets(offsets: Table, hull: Hull, suspects: [Suspect] = []) -> Sheets {
   plan = Plan(offsets, hull)
-  (side, top, end) = (plan.side_view(), plan.top_view(), plan.end_view())
+  var side = plan.side_view(), top = plan.top_view(), end = plan.end_view()
+
+  // A suspect is ringed on its section, and in the view that shows its own line's curve.
+  for suspect in suspects {
+    (row, point) = (offsets.rows[suspect.row], plan.locate(suspect))
+    in_end_view = plan.on_own_side(suspect.station, from_end(point))
+    if row.block is not :ends { end.strokes.push(plan.ring(suspect, in_end_view)) }
+    match row.block {
+      :heights | :ends => side.strokes.push(plan.ring(suspect, from_side(point)))
+      :half_breadths => top.strokes.push(plan.ring(suspect, from_top(point)))
+      :diagonals =>
+        top.strokes.push(plan.ring(suspect, vec2(point.x, -suspect.printed.in_inches())))
+    }
+  }
+
   side_bounds = side.bounds()
   gap = side_bounds.size().x / 16.0
   together = [

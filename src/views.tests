@@ -138,3 +138,19 @@ test "the end view has the bow on the right and the stern on the left" {
   expect passes_through(end, "station transom", -17.0, 25.0)
   expect passes_through(end, "station 5", each(27.25, -27.25), 21.0)
 }
+
+// The center of each ring, to the nearest eighth.
+fn rings(view: Sheet) -> List<(F64, F64)> {
+  svg_reader.curves(view.svg()).filter(curve => curve.name.starts_with("suspect")).map(ring => {
+    center = ring.points[0].mix(ring.points[12], 0.5).map(inches => (inches * 8.0).round() / 8.0)
+    (center.x, center.y)
+  })
+}
+
+test "a suspect is ringed where it's printed, on its section and on its own line" {
+  heron = reading.read(samples.heron())
+  made = sheets(heron, Hull(heron), fairness.suspects(heron))
+  expect rings(made.side) == [(126.0, 4.125)]
+  expect rings(made.top) == [(84.0, 26.25)]
+  expect rings(made.end) == [(-12.0, 4.125), (26.25, 9.0)]
+}

@@ -28,6 +28,34 @@ mv out reprint.txt
 expect_exit 0 "$PROGRAM" table reprint.txt
 diff reprint.txt out
 
+# Accepting one of two suggestions changes one byte.
+expect_exit 1 "$PROGRAM" check heron.txt
+printf 'n\ny\n' > answers
+expect_exit 0 "$PROGRAM" fix heron.txt --out half.txt < answers
+sed 's/1-9-6   2-2-2/1-9-6   2-1-2/' heron.txt | diff - half.txt
+
+# The table is safe under another name too.
+ln -s heron.txt link.txt
+expect_exit 2 "$PROGRAM" fix heron.txt --out link.txt < answers
+diff heron.txt "$examples/heron.txt"
+
+# A hull of nearly 1,000 feet, with 201 stations and 60 waterlines, goes through every command.
+yacht() {
+  awk -v long=11900 -v bays=200 -v waterlines=60 -v misprint="$1" -f "$(dirname "$0")/yacht.awk"
+}
+
+yacht 1 > yacht.txt
+expect_exit 0 "$PROGRAM" table yacht.txt
+expect_exit 1 "$PROGRAM" check yacht.txt
+echo y > answers
+expect_exit 0 "$PROGRAM" fix yacht.txt --out fair.txt < answers
+expect_text out 'accepted 1 of 1 suggestion'
+yacht 0 | diff - fair.txt
+expect_exit 0 "$PROGRAM" check fair.txt
+expect_exit 0 "$PROGRAM" draw fair.txt --out plans
+expect_exit 0 "$PROGRAM" molds fair.txt --plank 0-2-0 --out plans
+[ "$(grep -l '</svg>' plans/*.svg | wc -l)" -eq $((4 + 199)) ]
+
 expect_exit 2 "$PROGRAM" table missing
 expect_text err 'no such file or folder'
 

@@ -3,6 +3,7 @@
 ## Open questions
 - SPEC.md says that the views agree "within tolerance", and gives no figure. We take 1/32 inch on the full-size boat.
 - SPEC.md doesn't say how plank thickness is subtracted. We measure it square to the planking, so more comes off a mold near the bow, where the planks cross it at a slant.
+- SPEC.md doesn't say how small a bump counts. Rule 5 is a judgment, and we'd rather miss a small misprint than accuse a fair entry.
 
 ## Rules that must always hold
 1. A measurement is reprinted just as I wrote it, to the eighth of an inch.
@@ -11,3 +12,18 @@
 4. Where two views show the same point, they agree.
 5. A misprint that makes a bump is pointed out with a value that fairs it, and a fair table is left alone.
 6. A mold with the planks laid on it is the size of the hull, and its pattern is full size.
+
+## Other rules
+- Nothing within a quarter of an inch of its batten is a suspect.
+- An entry that lies on two battens, its own line and its section, is a suspect only if it's off both in the same direction.
+- A line needs three other entries before its batten can judge one.
+- An edge's entry at the first or last station is a suspect only for a wrong number of feet, and its `ends` never are. A smaller misprint there is missed, or blamed on its neighbor.
+- A suggestion that changes just the feet or just the inches is preferred, if it's close to the batten.
+- Each suggestion assumes that the others are accepted.
+- `fix` asks in the order of the file. Only y or yes accepts, in either case, and the end of the input declines the rest.
+- `draw` and `molds` use the table as it's printed, and warn if it has suspects.
+- An output replaces any file of the same name, other than the table.
+- Lengths run from 0 to under 1,000 feet, so the base line has to be at or below the keel.
+- A section is put in order by height plus half-breadth, so a side can't lean inward by more than 45 degrees, and there's no deck.
+- A mold ends level with the sheer. Below, it closes straight across where the planking stops, and nothing is taken off for a keel, a stem or a transom.
+- If any mold that's asked for is off the boat, or has no room inside the planking, none is written.

@@ -77,8 +77,14 @@ fn check(file: cli.File) -> u8 {
   if suspects.is_empty() { 0 } else { 1 }
 }
 
-// The builder's own table is never written to.
-claim never uses files except [files.read, io.make_folders, save]
+// The builder's own table is never written to: no command saves over a file that it has read.
+claim never uses files except [io.read_text, io.make_folders, io.is_same_file, save]
+
+claim before io.save(saved, _, _) {
+  io.read_text returned _ and every io.read_text(table_file, _) returned _ {
+    io.is_same_file(saved, table_file) returned false
+  }
+}
 
 fn save(table_file: Path, path: Path, contents: [u8]) {
   claim before io.save(saved, _, _) { io.is_same_file(saved, table_file) returned false }

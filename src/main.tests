@@ -118,12 +118,24 @@ test "draw writes the three views, and a sheet with all of them" with scenarios 
   })
 }
 
-test "a drawing never replaces the table" with scenarios {
+// Runs a command on a table that has the name of one of its outputs.
+fn expect_spared(command: Str, name: Str) {
   with_tool(() => {
-    write_file("side.svg", samples.skiff())
-    expect run_command("draw side.svg --out .") == refusal("./side.svg would overwrite the table")
-    expect read_file("side.svg") == samples.skiff()
+    write_file(name, samples.skiff())
+    ran = run_command("{command} {name} --out .")
+    expect (ran.exit_code, ran.stderr) == (2, "loft: ./{name} would overwrite the table\n")
+    expect not ran.stdout.contains(name)
+    expect read_file(name) == samples.skiff()
   })
+}
+
+test "a drawing never replaces the table" with scenarios {
+  expect_spared("draw", each("side.svg", "top.svg", "end.svg", "lines.svg"))
+}
+
+test "a mold never replaces the table" with scenarios {
+  expect_spared("molds --plank 0-0-3", each("mold-2-0-0.svg", "mold-10-0-0.svg"))
+  expect_spared("molds --plank 0-0-3 --at 3-1-4", "mold-3-1-4.svg")
 }
 
 test "molds are cut at the inner stations, or wherever the builder asks" with scenarios {

@@ -37,6 +37,12 @@ sed 's/1-9-6   2-2-2/1-9-6   2-1-2/' heron.txt | diff - half.txt
 # The table is safe under another name too.
 ln -s heron.txt link.txt
 expect_exit 2 "$PROGRAM" fix heron.txt --out link.txt < answers
+mkdir linked
+ln -s ../heron.txt linked/mold-7-0-0.svg
+expect_exit 2 "$PROGRAM" molds heron.txt --plank 0-0-3 --out linked
+ln heron.txt linked/top.svg
+expect_exit 2 "$PROGRAM" draw heron.txt --out linked
+expect_text err 'would overwrite the table'
 diff heron.txt "$examples/heron.txt"
 
 # A hull of nearly 1,000 feet, with 201 stations and 60 waterlines, goes through every command.

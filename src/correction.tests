@@ -1,3 +1,6 @@
+import ./reading
+import ./samples
+
 const row = "sheer  1-1-1  1-1-1  # 1-1-1\r\n"
 
 fn entry_at(start: Size) -> Entry {
@@ -7,4 +10,20 @@ fn entry_at(start: Size) -> Entry {
 test "changes one entry, and not others that are spelled the same" {
   expect apply(row, entry_at(14), measure.parse("1-10-1+")).utf8()
     == "sheer  1-1-1  1-10-1+  # 1-1-1\r\n"
+}
+
+test "each correction goes to its own entry, though the ones before it change their lengths" {
+  text = samples.skiff()
+  skiff = reading.read(text)
+  accepted = [(1, "10-10-1"), (2, "0-0-1+"), (6, "1-1-1")].map(((station, value)) => Suspect {
+    row: 5,
+    station,
+    printed: measure.parse("0-0-0"),
+    suggested: measure.parse(value),
+  })
+
+  expect apply_all(text, skiff, accepted).utf8() == text.replace(
+    "0-0-0   0-0-0   0-0-0   0-0-0   0-0-0   0-0-0   0-0-0",
+    "0-0-0   10-10-1   0-0-1+   0-0-0   0-0-0   0-0-0   1-1-1",
+  )
 }

@@ -8,7 +8,7 @@ import ./fairness { Suspect }
 import ./hull { Hull }
 import ./measure { Measure }
 import ./mold { Mold }
-import ./offsets { Entry, Table }
+import ./offsets { Table }
 import ./pattern
 import ./picture { Sheet }
 import ./reading
@@ -88,6 +88,8 @@ claim before io.save(saved, _, _) {
 
 fn save(table_file: Path, path: Path, contents: [u8]) {
   claim before io.save(saved, _, _) { io.is_same_file(saved, table_file) returned false }
+  claim before io.save(saved, bytes, _) { saved == path and bytes == contents }
+  claim if succeeds { io.save returned _ }
   claim never uses files except [files.read, io.save]
 
   if io.is_same_file(path, table_file) {
@@ -98,24 +100,68 @@ fn save(table_file: Path, path: Path, contents: [u8]) {
   say("wrote {path.display()}")
 }
 
+spec fn is_yes(answer: [u8]) -> Bool {
+  answer.trim().lower_ascii() == "y".bytes or answer.trim().lower_ascii() == "yes".bytes
+}
+
 // Anything short of a yes is a no, including the end of the input.
 fn is_accepted(offsets: Table, suspect: Suspect) -> Bool {
+  claim io.read_stdin_line.calls.size <= 1
+  claim before io.read_stdin_line(_) {
+    any describe(_, shown) returned words {
+      shown == suspect and any say(line) returned _ { line.starts_with(words) }
+    }
+  }
+
+  claim if succeeds {
+    result == any io.read_stdin_line(_) returned line { line is some(answer) and is_yes(answer) }
+  }
+
   say("{describe(offsets, suspect)}. Accept? [y/N]")
   answer = io.read_stdin_line(system.no_limit) else return false
   ["y", "yes"].any(yes => answer.trim().equals_no_case_ascii(yes))
 }
 
-// `shift` is how far the corrections before this one have moved its entry.
-fn correct(edit text: List<u8>, offsets: Table, suspect: Suspect, shift: Int) {
-  entry = suspect.entry(offsets)
-  moved = Entry { ..entry, start: entry.start + shift, end: entry.end + shift }
-  text = correction.apply(text, moved, suspect.suggested)
+// Returns the suspects whose suggestions the builder accepts.
+fn ask_about(offsets: Table, suspects: [Suspect]) -> List<Suspect> {
+  claim if succeeds {
+    every chosen in result { is_accepted(suspect: chosen) returned true }
+  }
+
+  claim if succeeds {
+    every is_accepted(_, asked) returned answer {
+      if answer { result.has(asked) }
+    }
+  }
+
+  var accepted = List<Suspect>()
+  for suspect in suspects {
+    if is_accepted(offsets, suspect) { accepted.push(suspect) }
+  }
+
+  accepted
 }
 
 fn fix(file: cli.File, out: Path) {
-  // An entry is only corrected just after the builder has accepted that very suggestion.
-  claim before correct(suspect: changed) { last is_accepted(suspect: changed) returned true }
+  // The copy is the text that was read, with the accepted suggestions and no other change.
+  claim before save(_, _, contents) {
+    any io.read_text(_, _) returned text {
+      any parse_table(_, parsed) returned offsets {
+        any ask_about(asked_of, _) returned accepted {
+          parsed == text
+            and asked_of == offsets
+            and contents == correction.rewritten(text.bytes, offsets, accepted, 0)
+        }
+      }
+    }
+  }
+
   claim before save(_, _, _) { is_accepted returned true }
+  claim if succeeds {
+    after is_accepted(_, _) returned true { save(path: out) returned _ }
+  }
+
+  claim ask_about.calls.size <= 1
 
   text = io.read_text(file.path())
   offsets = parse_table(file, text)
@@ -124,15 +170,10 @@ fn fix(file: cli.File, out: Path) {
   }
 
   suspects = fairness.suspects(offsets).sorted_by(suspect => suspect.entry(offsets).start)
-  var corrected = copy text.bytes, accepted = 0
-  for suspect in suspects {
-    if not is_accepted(offsets, suspect) { continue }
-    correct(edit corrected, offsets, suspect, corrected.size - text.size)
-    accepted += 1
-  }
-
-  say("accepted {accepted} of {suspects.size.with_noun("suggestion", "suggestions")}")
-  if accepted > 0 { save(file.path(), out, corrected) } else { say("wrote nothing") }
+  accepted = ask_about(offsets, suspects)
+  say("accepted {accepted.size} of {suspects.size.with_noun("suggestion", "suggestions")}")
+  if accepted.is_empty() { return say("wrote nothing") }
+  save(file.path(), out, correction.apply_all(text, offsets, accepted))
 }
 
 // Drawings and molds follow the table as it's printed, so the builder should know if it has bumps.

@@ -1,5 +1,7 @@
 // These tests run the real main on a simulated machine.
+import random
 import server/scenarios { CommandResult, read_file, run_command, write_file }
+import ./designs
 import ./samples
 
 fn with_tool(scene: fn()) {
@@ -82,6 +84,102 @@ test "fix changes just the accepted entries, even when their lengths change" wit
     write_file("printed", printed)
     expect run_command("fix printed -o fixed", input: answers.join("\n")).exit_code == 0
     expect read_file("fixed") == if answers.has("y") { some(expected) } else { none }
+  })
+}
+
+// A word of a table, and the spacing or comments after it. An entry has its `place`, as `fix` would
+// name it.
+data Piece { word: Text, after: Text, place: Text? }
+
+// Takes a table apart without the program's reader, and spaces it out at random.
+fn pieces_of(text: Str, edit rng: random.Rng) -> List<Piece> {
+  nouns = Map.of_pairs([
+    ("heights", "height"),
+    ("half-breadths", "half-breadth"),
+    ("diagonals", "distance"),
+    ("ends", "end"),
+  ])
+  var pieces = List<Piece>(), stations = List<Str>(), noun = ""
+  for line in text.lines().filter(each_line => not each_line.starts_with("#")) {
+    words = line.words().list()
+    first = words.first() else continue
+    if first == "station" { stations = copy words[1..] }
+    if nouns.get(first) is some(next) { noun = next }
+
+    columns = if noun == "end" { [stations[0], stations[stations.size - 1]] } else { stations }
+    label_size = if noun.is_empty() or words.size == 1 {
+      words.size
+    } else {
+      words.size - columns.size
+    }
+
+    for i, word in words {
+      place: Text? = if i >= label_size and word != "-" {
+        "{noun} of {words[..label_size].join(" ")} at station {columns[i - label_size]}"
+      } else {
+        none
+      }
+
+      gaps: List<Text> = if i + 1 < words.size {
+        [" ", "\t", "    "]
+      } else {
+        ["\n", "\r\n", " # ½ {line}\n\n"]
+      }
+
+      pieces.push(Piece { word, after: gaps[rng.below(3)], place })
+    }
+  }
+
+  pieces
+}
+
+fn joined(pieces: [Piece]) -> Text { pieces.map(piece => piece.word + piece.after).join("") }
+
+// Misprints some entries by a few inches or by feet, and gives some others a leading zero.
+fn spoil(edit pieces: List<Piece>, edit rng: random.Rng) {
+  for edit piece in pieces {
+    place = piece.place else continue
+
+    // A misprint in `ends` could make the table unreadable.
+    if not place.starts_with("end") and rng.below(12) == 0 {
+      inches = measure.parse(piece.word).in_inches() + [2.0, 5.0, 12.0, 120.0][rng.below(4)]
+      piece.word = designs.spell(inches) + ["", "+", "-"][rng.below(3)]
+    }
+
+    if rng.below(8) == 0 { piece.word = "0{piece.word}" }
+  }
+}
+
+test "whatever the misprints and the answers, fix does just what its questions say" (seed: Int)
+    with scenarios {
+  set_time_limit(120s)
+  var rng = random.new(seed)
+  tables = [samples.heron(), samples.skiff(), designs.Design(seed).offsets()]
+  var pieces = pieces_of(tables[rng.below(3)], edit rng)
+  spoil(edit pieces, edit rng)
+  printed = joined(pieces)
+  answers = List.filled_by(pieces.size, _ => ["y", "YES", "n", "", "yy"][rng.below(5)])
+
+  with_tool(() => {
+    write_file("printed", printed)
+    ran = run_command("fix printed -o fixed", input: answers.join("\n"))
+    expect ran.exit_code == 0
+
+    var expected = copy pieces, asked = List<Int>()
+    for i, question in ran.stdout.lines().filter(line => line.ends_with("[y/N]")) {
+      at = pieces.find_where(
+        piece => piece.place is some(place) and question.starts_with("{place} is ")
+      ) else panic("no entry fits: {question}")
+      expect question.contains(" is {measure.parse(pieces[at].word)}, but ")
+      expect asked.all(earlier => earlier < at)
+      asked.push(at)
+
+      (_, some(suggestion)) = question.cut_text(" suggests ") else panic("it has a suggestion")
+      if answers[i] == "y" or answers[i] == "YES" { expected[at].word = suggestion.cut('.').0 }
+    }
+
+    expect read_file("fixed") == if expected == pieces { none } else { some(joined(expected)) }
+    expect read_file("printed") == printed
   })
 }
 

@@ -1,4 +1,4 @@
-import ./designs { Design, distance }
+import ./designs { Design, Form, distance }
 import ./measure { Measure }
 import ./reading
 import ./samples
@@ -40,7 +40,7 @@ test "the examples' sections go through their measurements, misprints and all" {
 }
 
 test "any design's sections go through its measurements" (seed: Int) {
-  expect worst_miss(reading.read(Design(seed).offsets())) < 0.125
+  expect worst_miss(reading.read(Design(seed, each(Form.all)).offsets())) < 0.125
 }
 
 test "they still do when an entry is wildly wrong" (row: u8, station: u8, wrong: Measure) {
@@ -57,15 +57,23 @@ test "they still do when an entry is wildly wrong" (row: u8, station: u8, wrong:
 }
 
 test "between stations, it's the hull that was measured" (seed: Int) {
-  design = Design(seed)
+  design = Design(seed, each(Form.all))
   hull = Hull(reading.read(design.offsets()))
   for share in [0.06, 0.15, 0.27, 0.45, 0.56, 0.71, 0.84, 0.94] {
     // Toward the ends the sections change fastest, and the table has the fewest points on them.
     allowed = design.scale * if 0.2 < share < 0.8 { 0.25 } else { 0.5 }
-    truth = design.section(share * design.length)
-    for crossing in hull.cut_across(share * design.length) {
-      expect distance(crossing.point, truth) < allowed
+    position = share * design.length
+    truth = design.section(position)
+    cut = hull.cut_across(position).map(crossing => crossing.point)
+
+    // An edge that ends on a raked stem or transom may stop short of the cut.
+    for point in design.edge_points(truth).filter(corner => corner.x == position) {
+      expect distance(point, cut) < allowed
     }
+
+    // A table of edges alone doesn't say how a panel is rounded.
+    if not design.has_slices { continue }
+    for point in cut { expect distance(point, truth) < allowed }
   }
 }
 

@@ -1,5 +1,5 @@
 import vectors { vec3 }
-import ./designs { Design, distance }
+import ./designs { Design, Form, distance }
 import ./reading
 import ./samples
 
@@ -83,7 +83,7 @@ test "the examples' molds, once planked, are the size of the hull" {
 
 test "so are any design's, wherever they're cut" (seed: Int, place: u8, thickness: u8) {
   set_time_limit(120s)
-  design = Design(seed)
+  design = Design(seed, each(Form.all))
   position = design.length * (0.08 + 0.84 * F64(place) / 255.0)
   plank = design.scale * 0.75 * F64(thickness) / 255.0
   expect worst_fit(Hull(reading.read(design.offsets())), position, plank) < tolerance

@@ -1,6 +1,6 @@
 // These measure the finished SVG files against each other, as a builder would with dividers.
 import vectors { vec3 }
-import ./designs { Design, distance }
+import ./designs { Design, Form, distance }
 import ./reading
 import ./samples
 import ./svg_reader
@@ -109,7 +109,8 @@ test "the examples' views agree, misprints and all" {
 
 test "any design's views agree" (seed: Int) {
   set_time_limit(120s)
-  expect check_agreement(reading.read(Design(seed).offsets())) > 80
+  design = Design(seed, each(Form.all))
+  expect check_agreement(reading.read(design.offsets())) > if design.has_slices { 80 } else { 13 }
 }
 
 test "the side and top views go through the table's entries" {

@@ -107,6 +107,9 @@ const same_point = 0.004
 // The furthest that a crowded pin lets the batten stray, in inches. It's under an eighth.
 const play = 0.115
 
+// How far rounding can seem to put a point out of line with its neighbor, in inches.
+const rounding = 0.25
+
 // Springs a batten through points in order, however the curve turns.
 //
 // Two measurements can land almost on top of each other, as where a buttock crosses a waterline.
@@ -119,16 +122,21 @@ pub fn spring_through(points: [Point]) -> Batten {
   usual_span = pins[pins.size - 1].along / F64(pins.size - 1)
   for i in 1..pins.size - 1 {
     is_crowded = min(span(pins, i - 1), span(pins, i)) < usual_span / 3.0
-    if is_crowded { pins[i].give = (usual_span / 5.0).powi(3) }
+    reach = max(usual_span, max(span(pins, i - 1), span(pins, i)))
+    if is_crowded { pins[i].give = (reach / 5.0).powi(3) }
   }
 
   loop {
-    batten = Batten(pins)
+    var batten = Batten(pins)
     var is_held = true
     for i, edit pin in pins {
-      if (batten.knots[i].point - pin.point).length() > play {
+      stray = batten.knots[i].point - pin.point
+      if stray.length() > rounding {
         pin.give /= 2.0
         is_held = false
+      } else if stray.length() > play {
+        // A stiffer pin would make it swing, so it's moved at this one place, and keeps its bends.
+        batten.knots[i].point = pin.point + stray.scale(play / stray.length())
       }
     }
 

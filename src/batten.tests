@@ -62,6 +62,13 @@ test "two crowded points that differ by an eighth don't throw it out" {
   for step in 0..=100 { expect batten.part_way(F64(step) / 100.0).y.abs() < 0.125 }
 }
 
+test "nor does a point that's an eighth from the end, and square to the rest" {
+  batten = side([(0.0, 5.0), (15.0, 5.0), (30.0, 5.0), (30.0, 5.125)])
+  for step in 0..=100 {
+    expect (batten.part_way(F64(step) / 100.0).z - 5.0).abs() < 0.13
+  }
+}
+
 test "a crowded point that's really out of line is still met" {
   batten = side([(0.0, 0.0), (0.0, 10.0), (1.0, 10.0), (0.0, 20.0)])
   expect List

@@ -56,8 +56,7 @@ test "they still do when an entry is wildly wrong" (row: u8, station: u8, wrong:
   expect miss < 0.125
 }
 
-test "between stations, it's the hull that was measured" (seed: Int) {
-  design = Design(seed, each(Form.all))
+fn expect_true_shape(design: Design) {
   hull = Hull(reading.read(design.offsets()))
   for share in [0.06, 0.15, 0.27, 0.45, 0.56, 0.71, 0.84, 0.94] {
     // Toward the ends the sections change fastest, and the table has the fewest points on them.
@@ -75,6 +74,16 @@ test "between stations, it's the hull that was measured" (seed: Int) {
     if not design.has_slices { continue }
     for point in cut { expect distance(point, truth) < allowed }
   }
+}
+
+test "between stations, it's the hull that was measured" (seed: Int) {
+  expect_true_shape(Design(seed, each(Form.all)))
+}
+
+test "a mark that's rounded to just beside a chine doesn't put a bulge in its panel" {
+  (seed, form) =
+    each((837, Form.double_chine), (-34131, :double_chine), (2359, :flat), (550, :wedge))
+  expect_true_shape(Design(seed, form))
 }
 
 test "a cut at a station is that station's section" {

@@ -9,8 +9,9 @@ pub type Point = Vec3<F64>
 // and any other acts as a spring, which is weaker the more give it has.
 pub data Pin { along: F64, point: Point, give: F64 = 0.0 }
 
-// `bend` is the second derivative.
-data Knot { along: F64, point: Point, bend: Point }
+// `bend` is the second derivative. `loose_pin` is the pin's own place, if the batten may stray from
+// it.
+data Knot { along: F64, point: Point, bend: Point, loose_pin: Point? }
 
 pub type Batten { knots: List<Knot> }
 
@@ -23,7 +24,12 @@ pub fn Batten.new(pins: [Pin]) -> Batten {
   for i, pin in pins {
     var force = Point.zero()
     for j in max(i - 1, 0)..min(i + 2, pins.size) { force += bends[j].scale(turn(pins, j, i)) }
-    knots.push(Knot { along: pin.along, point: pin.point - force.scale(pin.give), bend: bends[i] })
+    knots.push(Knot {
+      along: pin.along,
+      point: pin.point - force.scale(pin.give),
+      bend: bends[i],
+      loose_pin: if pin.give > 0.0 { pin.point } else { none },
+    })
   }
 
   Batten { knots }
@@ -122,8 +128,9 @@ pub fn spring_through(points: [Point]) -> Batten {
   usual_span = pins[pins.size - 1].along / F64(pins.size - 1)
   for i in 1..pins.size - 1 {
     is_crowded = min(span(pins, i - 1), span(pins, i)) < usual_span / 3.0
-    reach = max(usual_span, max(span(pins, i - 1), span(pins, i)))
-    if is_crowded { pins[i].give = (reach / 5.0).powi(3) }
+
+    // Rounding is no finer on a narrow panel, so the give doesn't shrink below an inch's worth.
+    if is_crowded { pins[i].give = max(usual_span / 5.0, 1.0).powi(3) }
   }
 
   loop {
@@ -142,6 +149,30 @@ pub fn spring_through(points: [Point]) -> Batten {
 
     if is_held { return batten }
   }
+}
+
+// Makes the batten cross a plane within its play of the pin that was measured in that plane, and
+// says whether it had to move. `normal` is square to the plane, and an inch long.
+//
+// Where a waterline grazes a shallow bottom, a little play at a pin moves the crossing a long way,
+// and the waterline's own curve would miss its entry. Stiffening that pin would make the batten
+// swing, so it's pressed over at that one place, and keeps its bends.
+pub fn Batten.press_to(edit self, pin: Point, normal: Point) -> Bool {
+  at = @knots.find_where(
+    knot => knot.loose_pin is some(loose) and (loose - pin).length() < same_point
+  ) else return false
+  along = @knots[at].along
+  (from, to) = (@at(along - play), @at(along + play))
+  (before, after) = ((from - pin).dot(normal), (to - pin).dot(normal))
+  if before * after < 0.0 and (from.mix(to, before / (before - after)) - pin).length() <= play {
+    return false
+  }
+
+  // It goes a hair past, or it might only touch the plane on its way to a chine at the same level.
+  hair = (after - before).abs() / 4.0
+  @knots[at].point = pin + normal.scale(if before + after < 0.0 { hair } else { -hair })
+  @knots[at].loose_pin = none
+  true
 }
 
 // Puts a pin at both ends and at each distinct point between, as far apart as the points are.

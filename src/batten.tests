@@ -76,6 +76,21 @@ test "a crowded point that's really out of line is still met" {
     .any(point => is_at(point, 1.0, 10.0, 0.125))
 }
 
+test "pressing it to a waterline that it grazes moves the crossing, and doesn't make it swing" {
+  // The last point is a chine, which was rounded to the height of the waterline.
+  loose = side([(0.0, 2.0), (7.0, 3.25), (14.0, 4.5), (21.5, 6.0), (22.0, 6.0)])
+  var pressed = copy loose
+  expect pressed.press_to(vec3(0.0, 21.5, 6.0), vec3(0.0, 0.0, 1.0))
+
+  steps = List.filled_by(1001, step => F64(step) / 1000.0)
+  [before, after] = [loose, pressed].map(
+    batten => steps.map(step => batten.part_way(step)).first_where(point => point.z >= 6.0)
+  ) else panic("there are two")
+  expect before is some(far) and not is_at(far, 21.5, 6.0, 0.25)
+  expect after is some(near) and is_at(near, 21.5, 6.0, 0.1)
+  expect steps.all(step => (pressed.part_way(step) - loose.part_way(step)).length() < 0.125)
+}
+
 test "repeated points count once" {
   expect is_at(side([(1.0, 2.0), (1.0, 2.0), (1.0, 2.0)]).part_way(0.5), 1.0, 2.0, 0.0)
   expect is_at(side([(0.0, 0.0), (0.0, 0.0), (4.0, 2.0), (4.0, 2.0)]).part_way(0.5), 2.0, 1.0, 1e-9)

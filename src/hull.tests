@@ -56,6 +56,10 @@ test "they still do when an entry is wildly wrong" (row: u8, station: u8, wrong:
   expect miss < 0.125
 }
 
+test "a crowded mark is still met beside one that's hundreds of feet out" {
+  expect worst_miss(reading.read(samples.fair_heron().replace("0-3-7", "891-0-0"))) < 0.125
+}
+
 fn expect_true_shape(design: Design) {
   hull = Hull(reading.read(design.offsets()))
   for share in [0.06, 0.15, 0.27, 0.45, 0.56, 0.71, 0.84, 0.94] {

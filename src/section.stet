@@ -121,5 +121,21 @@ fn rake_of(offsets: Table, edge_lines: [Line], marks: [Mark], station: Size) -> 
 pub fn battens(offsets: Table, edge_lines: [Line], station: Size) -> List<Batten> {
   marks = panels(offsets, edge_lines, station)
   rake = rake_of(offsets, edge_lines, marks.flat_map(panel => panel), station)
-  marks.map(panel => batten.spring_through(place(offsets, panel, rake, station)))
+  marks.map(panel => spring_panel(panel, place(offsets, panel, rake, station)))
+}
+
+// `points` has the place of each mark.
+fn spring_panel(marks: [Mark], points: [Point]) -> Batten {
+  var curve = batten.spring_through(points)
+
+  // Pressing it to one mark can move it off the next, but each is pressed only once.
+  loop {
+    var has_moved = false
+    for i, mark in marks {
+      direction = (track(mark.line) else continue).direction
+      if curve.press_to(points[i], vec3(0.0, -direction.y, direction.x)) { has_moved = true }
+    }
+
+    if not has_moved { return curve }
+  }
 }

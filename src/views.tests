@@ -58,8 +58,8 @@ fn crossings(view: [svg_reader.Curve], name: Str, level: fn(Point) -> F64) -> Li
 }
 
 // Checks each point that two views share, and returns how many there were.
-fn check_agreement(offsets: Table) -> Int {
-  Drawn { side, top, end } = drawn(offsets)
+fn check_agreement(drawing: Drawn, offsets: Table) -> Int {
+  Drawn { side, top, end } = drawing
   var count = 0
   for row in offsets.rows.filter(each_row => each_row.block is not :ends) {
     name = "{row.line}"
@@ -102,34 +102,143 @@ fn check_agreement(offsets: Table) -> Int {
   count
 }
 
-test "the examples' views agree, misprints and all" {
-  expect check_agreement(reading.read(samples.heron())) > 100
-  expect check_agreement(reading.read(samples.skiff())) == 30
+// How far along the boat the side view has a station at some height. At a stem or a transom, that's
+// read off its profile.
+fn positions_at(side: [svg_reader.Curve], offsets: Table, station: Size, height: F64) -> List<F64> {
+  if 0 < station < offsets.stations.size - 1 {
+    return [offsets.stations[station].position.in_inches()]
+  }
+
+  profile = named(side, "station {offsets.stations[station].name}")
+  level = profile.points.min_by(point => (point.y - height).abs()) else panic("it has points")
+  [level.x] + crossings([profile], profile.name, point => point.y - height).map(point => point.x)
 }
 
-test "any design's views agree" (seed: Int) {
-  set_time_limit(120s)
-  design = Design(seed, each(Form.all))
-  expect check_agreement(reading.read(design.offsets())) > if design.has_slices { 80 } else { 13 }
+fn named(view: [svg_reader.Curve], name: Str) -> svg_reader.Curve {
+  view.first_where(curve => curve.name == name) else panic("{name} isn't drawn")
 }
 
-test "the side and top views go through the table's entries" {
-  heron = reading.read(samples.fair_heron())
-  Drawn { side, top, .. } = drawn(heron)
-  for row in heron.rows {
-    for station in 1..8 {
-      entry = row.cells[station] else continue
-      (x, value) = (heron.stations[station].position.in_inches(), entry.measure.in_inches())
-      y = if row.block is :diagonals { -value } else { value }
-      expect passes_through(
-        if row.block is :heights { side } else { top },
-        "{row.line}",
-        x,
-        y,
-        0.125,
-      )
+// Checks that the views have one shape for the stem or the transom, and that the edges end on it.
+fn check_outline(drawing: Drawn, offsets: Table, station: Size) {
+  Drawn { side, top, end } = drawing
+  name = "station {offsets.stations[station].name}"
+  for point in named(end, name).points {
+    expect positions_at(side, offsets, station, point.y)
+      .any(x => passes_through(side, name, x, point.y) and passes_through(top, name, x, point.x))
+  }
+
+  for row in offsets.rows.filter(
+    each_row => each_row.block is :heights and each_row.line is :edge(_)
+  ) {
+    [in_side, in_top] = [side, top].map(view => {
+      points = named(view, "{row.line}").points
+      points[if station == 0 { 0 } else { points.size - 1 }]
+    }) else panic("there are two")
+
+    expect (in_side.x - in_top.x).abs() <= tolerance
+    expect passes_through(side, name, in_side.x, in_side.y)
+    expect passes_through(top, name, in_top.x, in_top.y)
+    expect passes_through(end, name, in_top.y, in_side.y)
+    expect passes_through(end, "{row.line}", in_top.y, in_side.y)
+  }
+}
+
+// Checks that wherever a section meets a waterline, a buttock or a diagonal in the end view, that
+// line's own curve is there too.
+fn check_section(drawing: Drawn, offsets: Table, station: Size) {
+  Drawn { side, top, end } = drawing
+  var section = named(end, "station {offsets.stations[station].name}")
+
+  // It's closed across the top.
+  if offsets.is_end(station) { section.points.truncate(section.points.size - 1) }
+
+  for row in offsets.rows.filter(each_row => each_row.block is not :ends) {
+    places = crossings([section], section.name, p => match row.line {
+      :edge(_) => 1.0
+      :waterline(height) => p.y - height.in_inches()
+      :buttock(out) => p.x - out.in_inches()
+      :diagonal(height, reach) => p.y - height.in_inches() * (1.0 - p.x / reach.in_inches())
+    })
+
+    for place in places {
+      value = match row.line {
+        :waterline(_) => place.x
+        :diagonal(height, _) => -place.x.hypot(place.y - height.in_inches())
+        :edge(_) | :buttock(_) => place.y
+      }
+
+      view = if row.block is :heights { side } else { top }
+      expect positions_at(side, offsets, station, place.y)
+        .any(x => passes_through(view, "{row.line}", x, value))
     }
   }
+}
+
+// Checks that the side or the top view goes through each entry, at the position that `ends` gives.
+fn check_entries(drawing: Drawn, offsets: Table) {
+  Drawn { side, top, .. } = drawing
+  for row in offsets.rows.filter(each_row => each_row.block is not :ends) {
+    ends = offsets.rows.first_where(other => other.block is :ends and other.line == row.line)
+    for station, cell in row.cells {
+      value = (cell else continue).measure.in_inches()
+      positions: List<F64> = match (ends?.cells[station], row.line) {
+        (some(given), _) => [given.measure.in_inches()]
+        (none, :waterline(height)) => positions_at(side, offsets, station, height.in_inches())
+        (none, :diagonal(height, reach)) => {
+          drop = value * height.in_inches().atan2(reach.in_inches()).sin()
+          positions_at(side, offsets, station, height.in_inches() - drop)
+        }
+        (none, :buttock(_)) => positions_at(side, offsets, station, value)
+        (none, :edge(_)) => [offsets.stations[station].position.in_inches()]
+      }
+
+      (view, y) = match row.block {
+        :heights => (side, value)
+        :diagonals => (top, -value)
+        :half_breadths | :ends => (top, value)
+      }
+
+      expect positions.any(x => passes_through(view, "{row.line}", x, y, 0.125))
+    }
+  }
+}
+
+// Measures the views against each other and against the table. Returns how many points of the side
+// and top views were found in another.
+fn check_views(text: Str) -> Int {
+  offsets = reading.read(text)
+  drawing = drawn(offsets)
+  check_entries(drawing, offsets)
+  for station in 0..offsets.stations.size { check_section(drawing, offsets, station) }
+  for station in [0, offsets.stations.size - 1] { check_outline(drawing, offsets, station) }
+  check_agreement(drawing, offsets)
+}
+
+test "the examples' views agree and go through their entries, misprints and all" {
+  expect check_views(each(samples.heron(), samples.fair_heron())) > 100
+  expect check_views(samples.skiff()) == 30
+}
+
+test "so do any design's" (seed: Int) {
+  set_time_limit(120s)
+  design = Design(seed, each(Form.all))
+  expect check_views(design.offsets()) > if design.has_slices { 80 } else { 13 }
+}
+
+// In each of these, a waterline or a buttock meets a panel at a glancing angle, close to another
+// mark.
+test "a line that grazes the hull still goes through its entry" {
+  (seed, form) = each(
+    (16, Form.round),
+    (4, :vee),
+    (705, :vee),
+    (284, :flat),
+    (1129, :double_chine),
+    (1604, :double_chine),
+    (3779, :flat),
+    (4006, :flat),
+  )
+  expect check_views(Design(seed, form).offsets()) > 80
 }
 
 test "the end view has the bow on the right and the stern on the left" {

@@ -3,6 +3,7 @@ import random
 import server/scenarios { CommandResult, read_file, run_command, write_file }
 import ./designs
 import ./samples
+import ./svg_reader
 
 fn with_tool(scene: fn()) {
   scenarios.run(main, autostart: false, () => {
@@ -208,11 +209,12 @@ test "draw writes the three views, and a sheet with all of them" with scenarios 
       stdout: "wrote plans/side.svg\nwrote plans/top.svg\nwrote plans/end.svg\nwrote plans/lines.svg\n",
     }
 
-    for view in ["side", "top", "end"] {
-      for name in [view, "lines"] {
-        expect read_file("plans/{name}.svg") is some(svg) and svg.contains("<g class=\"{view}\"")
-      }
-    }
+    shown = ["side", "top", "end", "lines"].map(name => {
+      svg = read_file("plans/{name}.svg") else panic("it was written")
+      svg_reader.views(svg).map(view => view.name).join(" ")
+    })
+
+    expect shown == ["side", "top", "end", "side top end"]
   })
 }
 

@@ -241,6 +241,105 @@ test "a line that grazes the hull still goes through its entry" {
   expect check_views(Design(seed, form).offsets()) > 80
 }
 
+// Checks that a view prints whole, and that a rule laid on it gives the scale in the caption.
+fn check_scale(svg: Str, view: svg_reader.View) {
+  paper = svg_reader.paper(svg)
+  foot = paper.place(view, vec3(12.0, 12.0, 0.0)) - paper.place(view, vec3(0.0, 0.0, 0.0))
+  expect (foot.scale(svg_reader.stated_scale(svg)) - vec2(12.0, 12.0)).length() < 1e-6
+  expect paper.holds(view)
+}
+
+// A view's guides are the stations and the slices that it sees edge-on, so each has to be where the
+// table puts that line.
+fn check_guides(
+  offsets: Table,
+  side: [svg_reader.Curve],
+  top: [svg_reader.Curve],
+  end: [svg_reader.Curve],
+) {
+  expect lies_on(side, "base line", p => p.y) and lies_on(end, "base line", p => p.y)
+  expect lies_on(top, "centerline", p => p.y) and lies_on(end, "CL", p => p.x)
+  for station in offsets.stations {
+    x = station.position.in_inches()
+    expect lies_on(side, station.name, p => p.x - x) and lies_on(top, station.name, p => p.x - x)
+  }
+
+  for row in offsets.rows {
+    match row.line {
+      :edge(_) => {}
+      :waterline(height) => for view in [side, end] {
+        expect lies_on(view, "WL {height}", p => p.y - height.in_inches())
+      }
+      :buttock(out) => {
+        expect lies_on(top, "B {out}", p => p.y - out.in_inches())
+        expect lies_on(end, "{out}", p => p.x.abs() - out.in_inches())
+      }
+      :diagonal(height, reach) => {
+        slope = height.in_inches() / reach.in_inches()
+        expect lies_on(end, "{row.line}", p => p.y - height.in_inches() + p.x.abs() * slope)
+      }
+    }
+  }
+}
+
+// Says whether there's a guide of this name, and `level` is zero all along it.
+fn lies_on(guides: [svg_reader.Curve], name: Str, level: fn(Point) -> F64) -> Bool {
+  points = guides.filter(guide => guide.name == name).flat_map(guide => guide.points)
+  points.size >= 2 and points.all(point => level(point).abs() <= tolerance)
+}
+
+fn check_sheets(text: Str) {
+  offsets = reading.read(text)
+  made = sheets(offsets, Hull(offsets))
+  lines = made.all.svg()
+  [side, top, end] = svg_reader.views(lines) else panic("lines.svg has three views")
+  expect [side.name, top.name, end.name] == ["side", "top", "end"]
+  check_guides(offsets, side.guides, top.guides, end.guides)
+
+  // Each view is the same on its own sheet, so what's been measured there holds here too.
+  for (view, own_sheet) in [(side, made.side), (top, made.top), (end, made.end)] {
+    svg = own_sheet.svg()
+    [alone] = svg_reader.views(svg) else panic("it has one view")
+    expect (alone.name, alone.curves, alone.guides) == (view.name, view.curves, view.guides)
+    check_scale(svg, alone)
+    check_scale(lines, view)
+  }
+
+  // A square carries a point down to the top view, and across to the end view.
+  expect side.origin.x == top.origin.x and side.origin.y == end.origin.y
+  paper = svg_reader.paper(lines)
+  ((side_low, side_high), (_, top_high), (end_low, _)) =
+    (paper.extent(side), paper.extent(top), paper.extent(end))
+  expect top_high.y < side_low.y and max(side_high.x, top_high.x) < end_low.x
+}
+
+test "lines.svg has the same three views in line, and every sheet prints at the scale it states" {
+  check_sheets(each(samples.heron(), samples.skiff()))
+}
+
+test "so it is for any design" (seed: Int, form: Form) {
+  set_time_limit(120s)
+  check_sheets(Design(seed, form).offsets())
+}
+
+fn spelled(lengths: [F64], size: F64) -> Text {
+  lengths.map(length => designs.spell(length * size)).join(" ")
+}
+
+test "and for a model or a ship, wherever its stations start" {
+  (start, size) = (each(0.0, 600.0), each(0.125, 1.0, 3.0, 8.0, 11.0, 20.0, 100.0, 900.0))
+  check_sheets("""
+    station a b c
+    position {[0.0, 6.0, 12.0].map(x => designs.spell(start + x * size)).join(" ")}
+    heights
+    sheer {spelled([3.0, 2.0, 3.0], size)}
+    keel {spelled([1.0, 0.0, 1.0], size)}
+    half-breadths
+    sheer {spelled([0.0, 2.0, 1.0], size)}
+    keel {spelled([0.0, 0.0, 0.0], size)}
+    """)
+}
+
 test "the end view has the bow on the right and the stern on the left" {
   heron = reading.read(samples.heron())
   end = svg_reader.curves(sheets(heron, Hull(heron)).end.svg())

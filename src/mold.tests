@@ -71,6 +71,15 @@ fn worst_fit(hull: Hull, position: F64, plank: F64) -> F64 {
 
 const tolerance = 1.0 / 32.0
 
+// A mold that stopped short would still fit. So its edge has to begin on the centerline, or just
+// inside the lowest planking, and end level with the sheer.
+fn expect_whole(hull: Hull, position: F64, plank: F64) {
+  (edge, cut) = (Mold(hull, position, plank).inside, hull.cut_across(position))
+  (foot, keel) = (edge[0], cut[0].point)
+  expect foot.x < tolerance or (foot.x - keel.y).hypot(foot.y - keel.z) < 1.5 * plank + tolerance
+  expect (edge[edge.size - 1].y - cut[cut.size - 1].point.z).abs() < tolerance
+}
+
 test "the planking keeps its thickness around a hollow corner" {
   box_keel = prism([(0.0, 0.0), (6.0, 0.0), (6.0, 8.0), (30.0, 8.0), (34.0, 24.0)])
   expect worst_fit(box_keel, 48.0, 1.0) < tolerance
@@ -78,7 +87,9 @@ test "the planking keeps its thickness around a hollow corner" {
 
 test "the examples' molds, once planked, are the size of the hull" {
   hull = Hull(reading.read(each(samples.heron(), samples.skiff())))
-  expect worst_fit(hull, each(14.0, 42.0, 84.0, 126.0, 138.0), each(0.375, 1.0)) < tolerance
+  (position, plank) = (each(14.0, 42.0, 84.0, 126.0, 138.0), each(0.375, 1.0))
+  expect worst_fit(hull, position, plank) < tolerance
+  expect_whole(hull, position, plank)
 }
 
 test "so are any design's, wherever they're cut" (seed: Int, place: u8, thickness: u8) {
@@ -86,7 +97,9 @@ test "so are any design's, wherever they're cut" (seed: Int, place: u8, thicknes
   design = Design(seed, each(Form.all))
   position = design.length * (0.08 + 0.84 * F64(place) / 255.0)
   plank = design.scale * 0.75 * F64(thickness) / 255.0
-  expect worst_fit(Hull(reading.read(design.offsets())), position, plank) < tolerance
+  hull = Hull(reading.read(design.offsets()))
+  expect worst_fit(hull, position, plank) < tolerance
+  expect_whole(hull, position, plank)
 }
 
 test "there's no mold off the boat, or where it's all planking" {

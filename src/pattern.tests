@@ -1,5 +1,5 @@
 import vectors { vec3 }
-import ./designs { distance }
+import ./designs { Design, Form, distance }
 import ./hull { Hull }
 import ./reading
 import ./samples
@@ -35,4 +35,42 @@ test "a pattern says where it goes, and has level lines to set it up by" {
   svg = pattern_svg(samples.skiff(), "4-0-0", "0-0-4")
   expect svg.contains("skiff: mold at 4-0-0 (station 2)<")
   expect svg.contains(">WL {each("0-6-0", "1-0-0", "1-6-0")}<")
+}
+
+test "any design's pattern prints its whole mold, at full size and square to its guides" (
+  seed: Int,
+  form: Form,
+  place: u8,
+) {
+  set_time_limit(120s)
+  design = Design(seed, form)
+  at = measure.parse(designs.spell(design.length * (0.08 + 0.84 * F64(place) / 255.0)))
+  svg = pattern_svg(design.offsets(), at.text(), "0-0-3")
+  paper = svg_reader.paper(svg)
+  [view] = svg_reader.views(svg) else panic("it has one view")
+  expect paper.holds(view)
+
+  // The builder sets a mold up by its centerline and a waterline, so it's measured from those.
+  center = view.guides.first_where(guide => guide.name == "CL") else panic("it has a centerline")
+  level =
+    view.guides.first_where(guide => guide.name.starts_with("WL ")) else panic("it has a level")
+  height = measure.parse(level.name.trim_prefix("WL ")).in_inches()
+  origin =
+    vec2(paper.place(view, center.points[0]).x, paper.place(view, level.points[0]).y - height)
+  [_, outline] = view.curves else panic("it has two")
+  printed = outline.points
+    .map(point => paper.place(view, point) - origin)
+    .map(spot => vec3(spot.x, spot.y, 0.0))
+
+  inside = Mold(Hull(reading.read(design.offsets())), at.in_inches(), 0.375).inside
+  edge = inside.map(spot => vec3(spot.x, spot.y, 0.0))
+  for point in printed {
+    expect distance(vec3(point.x.abs(), point.y, 0.0), edge) < 0.002
+  }
+
+  for point in edge {
+    for side in [-1.0, 1.0] {
+      expect distance(vec3(side * point.x, point.y, 0.0), printed) < 0.002
+    }
+  }
 }

@@ -69,9 +69,12 @@ fn expect_true_shape(design: Design) {
     truth = design.section(position)
     cut = hull.cut_across(position).map(crossing => crossing.point)
 
-    // An edge that ends on a raked stem or transom may stop short of the cut.
-    for point in design.edge_points(truth).filter(corner => corner.x == position) {
-      expect distance(point, cut) < allowed
+    // An edge that ends on a raked stem or transom may stop short of the cut. The table only gives
+    // that end to the nearest eighth.
+    outward = position + if share < 0.5 { -0.0625 } else { 0.0625 }
+    beyond = design.edge_points(design.section(outward))
+    for edge, point in design.edge_points(truth) {
+      if beyond[edge].x == outward { expect distance(point, cut) < allowed }
     }
 
     // A table of edges alone doesn't say how a panel is rounded.
@@ -88,6 +91,10 @@ test "a mark that's rounded to just beside a chine doesn't put a bulge in its pa
   (seed, form) =
     each((837, Form.double_chine), (-34131, :double_chine), (2359, :flat), (550, :wedge))
   expect_true_shape(Design(seed, form))
+}
+
+test "a cut may fall between an edge's true end and its rounded one" {
+  expect_true_shape(Design(17_179_869_218, :flat))
 }
 
 test "a cut at a station is that station's section" {

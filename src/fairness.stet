@@ -125,10 +125,7 @@ fn Draft.doubt(self, row: Size, station: Size) -> Doubt? {
 
   if line is :edge(_) and @offsets.is_end(station) { return @doubt_feet(row, station, printed) }
 
-  cells = @offsets.rows[row].cells
-  is_inside = cells[..station].any(cell => cell is not none)
-    and cells[station + 1..].any(cell => cell is not none)
-  lengthwise = if is_inside { @along_line(row, station) } else { none }
+  lengthwise = @along_line(row, station)
   match (lengthwise, @around_section(line, station, printed)) {
     (some(one), some(other)) => {
       fair = try one.joined(other)
@@ -198,18 +195,41 @@ fn Draft.is_in_end_bay(self, station: Size, end: Measure) -> Bool {
   }
 }
 
-// The forecast of the entry's own line, from the other stations.
+// Says whether a line crosses an inner edge between a station and the next. It turns a corner
+// there.
+fn Draft.turns_corner(self, line: Line, bay: Size) -> Bool {
+  track = section.track(line) else return false
+  for panel in 1..@edges.size - 1 {
+    (here, next) = (@sections[bay][panel][0].spot, @sections[bay + 1][panel][0].spot)
+    if track.offset(here) * track.offset(next) <= 0.0 { return true }
+  }
+
+  false
+}
+
+// The forecast of the entry's own line, from the other stations as far as a corner each way.
 fn Draft.along_line(self, row: Size, station: Size) -> Forecast? {
-  line = @offsets.rows[row].line
+  (line, cells) = (@offsets.rows[row].line, @offsets.rows[row].cells)
+  var first = station, last = station
+  while first > 0 and not @turns_corner(line, first - 1) { first -= 1 }
+  while last + 1 < cells.size and not @turns_corner(line, last) { last += 1 }
+
+  is_inside = cells[first..station].any(cell => cell is not none)
+    and cells[station + 1..last + 1].any(cell => cell is not none)
+  if not is_inside and line is not :edge(_) { return none }
+
   var samples = List<section.Spot>()
-  for other, cell in @offsets.rows[row].cells {
-    if other != station and cell is some(entry) {
+  for other in first..=last {
+    if other != station and cells[other] is some(entry) {
       samples.push(vec2(@offsets.position(line, other), entry.measure.in_inches()))
     }
   }
 
   forecast.along(samples, @offsets.position(line, station))
 }
+
+// A line that meets a chine, to within rounding, may really cross either panel, and may graze one.
+const corner_margin = 0.75
 
 // The forecast of the station's section, from its other marks.
 fn Draft.around_section(self, line: Line, station: Size, printed: Measure) -> Forecast? {
@@ -219,7 +239,9 @@ fn Draft.around_section(self, line: Line, station: Size, printed: Measure) -> Fo
     forecast.across(others, track, printed.in_inches())
   })
 
-  found.min_by(fair => (fair.value - printed.in_inches()).abs())
+  fair = try found.min_by(each_fair => (each_fair.value - printed.in_inches()).abs())
+  is_at_corner = @sections[station][1..].any(panel => track.offset(panel[0].spot).abs() <= 0.0625)
+  if is_at_corner { Forecast { ..fair, margin: max(fair.margin, corner_margin) } } else { fair }
 }
 
 // The forecast of a line's end, from the profile of the stem or the transom.

@@ -1,5 +1,5 @@
 import random
-import ./designs { Design }
+import ./designs { Design, Form }
 import ./reading
 import ./samples
 
@@ -52,18 +52,44 @@ test "a misprint between the skiff's ends is the only entry that's named" {
   expect suspects(skiff) is [only] and mends(only, row, station, truth, 0.5)
 }
 
+test "a fair line that runs into a chine at a station is left alone" {
+  (seed, form) = each((1503, Form.vee), (1481, :vee), (4047, :flat), (3746, :double_chine))
+  expect report(Design(seed, form).offsets()).is_empty()
+}
+
+// A form of hull, and whether its table has slices as well as edges.
+type Kind = (Form, Bool)
+
+const kinds: List<Kind> =
+  [(:round, true)] + Form.all[1..].flat_map(form => [(form, true), (form, false)])
+
+// Returns the first designs of a kind, from some seed on.
+fn tables(kind: Kind, count: Int, first_seed: Int) -> List<Table> {
+  var found = List<Table>(), seed = first_seed
+  while found.size < count {
+    design = Design(seed, kind.0)
+    if design.has_slices == kind.1 { found.push(reading.read(design.offsets())) }
+    seed += 1
+  }
+
+  found
+}
+
 // Telling a bump from a tight turn is a judgment, so these count how often it's right.
 test "fewer than one fair design in 200 raises a false alarm" {
-  alarms = List.filled_by(500, seed => report(Design(seed).offsets()))
-  expect alarms.count(named => not named.is_empty()) * 200 < alarms.size
+  set_time_limit(120s)
+  fair = tables(each(kinds), 500, 0)
+  expect fair.count(offsets => not suspects(offsets).is_empty()) * 200 < fair.size
 }
 
 // Spoils one entry in each of 200 designs, at a station between the ends. Returns how often that
 // entry alone is named, with a value within a quarter of an inch of the truth.
-fn percent_mended(error: F64) -> Int {
+fn percent_mended(kind: Kind, error: F64) -> Int {
   var rng = random.new(1), tried = 0, mended = 0
   while tried < 200 {
-    var offsets = reading.read(Design(rng.below(1_000_000)).offsets())
+    design = Design(rng.below(1_000_000), kind.0)
+    if design.has_slices != kind.1 { continue }
+    var offsets = reading.read(design.offsets())
     (row, station) = (rng.below(offsets.rows.size), 1 + rng.below(offsets.stations.size - 2))
     truth = misprint(edit offsets, row, station, [error, -error][rng.below(2)]) else continue
     tried += 1
@@ -74,8 +100,9 @@ fn percent_mended(error: F64) -> Int {
 }
 
 test "most misprints of an inch are mended, and nearly all larger ones" {
+  set_time_limit(120s)
   (error, least_percent) = each((0.5, 50), (1.0, 75), (2.0, 85), (12.0, 97))
-  expect percent_mended(error) >= least_percent
+  expect percent_mended(each(kinds), error) >= least_percent
 }
 
 test "however wild the table, each suspect is a different entry, quoted as it's printed" (

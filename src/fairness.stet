@@ -118,12 +118,8 @@ fn Draft.review(self, edit doubts: Map<(Size, Size), Doubt>, row: Size, station:
 fn Draft.doubt(self, row: Size, station: Size) -> Doubt? {
   printed = (try @offsets.rows[row].cells[station]).measure
   line = @offsets.rows[row].line
-  if @offsets.rows[row].block is :ends {
-    doubt = try judge(printed, try @along_profile(line, station, printed))
-    return if @is_in_end_bay(station, doubt.suggested) { doubt } else { none }
-  }
-
-  if line is :edge(_) and @offsets.is_end(station) { return @doubt_feet(row, station, printed) }
+  if @offsets.rows[row].block is :ends { return @doubt_end(line, station, printed) }
+  if line is :edge(_) { return @doubt_edge(row, station, printed) }
 
   lengthwise = @along_line(row, station)
   match (lengthwise, @around_section(line, station, printed)) {
@@ -169,6 +165,23 @@ fn moved(printed: Measure, inches: F64) -> Measure? {
   if whole.sixteenths() == 0 { whole } else { Measure { ..whole, shade: printed.shade } }
 }
 
+// An edge lies on just one batten, so no section can tell its misprint from the entries beside it.
+// An entry is let off if moving one of those would fair the edge better.
+fn Draft.doubt_edge(self, row: Size, station: Size, printed: Measure) -> Doubt? {
+  if @offsets.is_end(station) { return @doubt_feet(row, station, printed) }
+
+  doubt = try judge(printed, try @along_line(row, station))
+  samples = @samples(row, 0, @offsets.stations.size - 1, none)
+
+  // With only four stations every entry ties, and rounding mustn't settle that.
+  own = forecast.blame(samples, station) * 1.001
+  if [station - 1, station + 1].any(other => forecast.blame(samples, other) > own) {
+    none
+  } else {
+    doubt
+  }
+}
+
 // Nothing lies beyond the end of an edge to hold its batten, so only a wrong number of feet shows.
 fn Draft.doubt_feet(self, row: Size, station: Size, printed: Measure) -> Doubt? {
   fair = try @along_line(row, station)
@@ -184,6 +197,14 @@ fn Draft.doubt_feet(self, row: Size, station: Size, printed: Measure) -> Doubt? 
   } else {
     none
   }
+}
+
+// A chine's own end is never checked, so a line's end has to be off the profile without it too.
+fn Draft.doubt_end(self, line: Line, station: Size, printed: Measure) -> Doubt? {
+  chines = @edges[1..@edges.size - 1]
+  doubt = try judge(printed, try @along_profile(line, station, printed, []))
+  _ = try judge(printed, try @along_profile(line, station, printed, chines))
+  if @is_in_end_bay(station, doubt.suggested) { doubt } else { none }
 }
 
 // A table can't be read if a line ends at or beyond the next station.
@@ -218,14 +239,20 @@ fn Draft.along_line(self, row: Size, station: Size) -> Forecast? {
     and cells[station + 1..last + 1].any(cell => cell is not none)
   if not is_inside and line is not :edge(_) { return none }
 
+  forecast.along(@samples(row, first, last, station), @offsets.position(line, station))
+}
+
+// The positions and values of a row's entries, from one station to another.
+fn Draft.samples(self, row: Size, first: Size, last: Size, left_out: Size?) -> List<section.Spot> {
+  (line, cells) = (@offsets.rows[row].line, @offsets.rows[row].cells)
   var samples = List<section.Spot>()
-  for other in first..=last {
-    if other != station and cells[other] is some(entry) {
-      samples.push(vec2(@offsets.position(line, other), entry.measure.in_inches()))
+  for station in first..=last {
+    if station != left_out and cells[station] is some(entry) {
+      samples.push(vec2(@offsets.position(line, station), entry.measure.in_inches()))
     }
   }
 
-  forecast.along(samples, @offsets.position(line, station))
+  samples
 }
 
 // A line that meets a chine, to within rounding, may really cross either panel, and may graze one.
@@ -245,11 +272,17 @@ fn Draft.around_section(self, line: Line, station: Size, printed: Measure) -> Fo
 }
 
 // The forecast of a line's end, from the profile of the stem or the transom.
-fn Draft.along_profile(self, line: Line, station: Size, printed: Measure) -> Forecast? {
+fn Draft.along_profile(
+  self,
+  line: Line,
+  station: Size,
+  printed: Measure,
+  left_out: [Line],
+) -> Forecast? {
   marks = @sections[station].flat_map(panel => panel)
   height = (try marks.first_where(mark => mark.line == line)).spot.y
   profile = marks
-    .filter(mark => mark.line != line)
+    .filter(mark => mark.line != line and not left_out.has(mark.line))
     .filter_map(mark => vec2(try @offsets.inches(:ends, mark.line, station), mark.spot.y))
   if profile.size < 2 or line is :edge(_) { return none }
   forecast.across(

@@ -31,6 +31,32 @@ test report_after {
   "13-9-1", "13-6-1" => "end of waterline 1-0-0 at station transom: 13-9-1"
 }
 
+test "a misprint in an edge isn't put on the entry beside it" {
+  // The rabbet's height at station 1. That might be the sweep of the forefoot, so it's let off too.
+  expect report_after("0-3-5", "0-4-5") == ""
+}
+
+test "an edge with just four stations still has a wild entry named" {
+  expect report("""
+    station a b c d
+    position 0-0-0 4-0-0 8-0-0 12-0-0
+    heights
+    sheer 2-0-0 3-0-0 2-0-0 2-0-0
+    keel  0-0-0 0-0-0 0-0-0 0-0-0
+    half-breadths
+    sheer 1-0-0 1-0-0 1-0-0 1-0-0
+    keel  0-0-0 0-0-0 0-0-0 0-0-0
+    """)
+    == ["height of sheer at station b: 2-0-0"]
+}
+
+test "a misprint in a chine's end isn't put on a waterline's" {
+  var offsets = reading.read(Design(0, :vee).offsets())
+  row = offsets.find_row(:ends, :edge("chine")) else panic("it has a chine")
+  _ = misprint(edit offsets, row, 0, each(-2.0, 2.0))
+  expect suspects(offsets).is_empty()
+}
+
 // Moves an entry by some inches, and returns its true value. That's none if the cell is blank, or
 // would go below zero.
 fn misprint(edit offsets: Table, row: Size, station: Size, error: F64) -> F64? {
@@ -82,27 +108,49 @@ test "fewer than one fair design in 200 raises a false alarm" {
   expect fair.count(offsets => not suspects(offsets).is_empty()) * 200 < fair.size
 }
 
-// Spoils one entry in each of 200 designs, at a station between the ends. Returns how often that
-// entry alone is named, with a value within a quarter of an inch of the truth.
-fn percent_mended(kind: Kind, error: F64) -> Int {
-  var rng = random.new(1), tried = 0, mended = 0
-  while tried < 200 {
+// In percent: how often a misprint alone is named, with a value within a quarter of an inch of the
+// truth, and how often any fair entry is accused.
+data Score { mended: F64, accused: F64 }
+
+const trials = 400
+
+// Spoils one entry in each of many designs: at the first or last station, or else between those.
+fn score(kind: Kind, error: F64, is_at_end: Bool) -> Score {
+  var rng = random.new(1), tried = 0, mended = 0, accused = 0
+  while tried < trials {
     design = Design(rng.below(1_000_000), kind.0)
     if design.has_slices != kind.1 { continue }
     var offsets = reading.read(design.offsets())
-    (row, station) = (rng.below(offsets.rows.size), 1 + rng.below(offsets.stations.size - 2))
+    (row, last) = (rng.below(offsets.rows.size), offsets.stations.size - 1)
+    station = if is_at_end { last * rng.below(2) } else { 1 + rng.below(last - 1) }
     truth = misprint(edit offsets, row, station, [error, -error][rng.below(2)]) else continue
+
+    // The reader refuses an end that's beyond the next station.
+    if offsets.rows[row].block is :ends {
+      _ = reading.read(offsets.reprint()) catch _ { continue }
+    }
+
     tried += 1
-    if suspects(offsets) is [only] and mends(only, row, station, truth, 0.25) { mended += 1 }
+    found = suspects(offsets)
+    if found is [only] and mends(only, row, station, truth, 0.25) { mended += 1 }
+    if found.any(suspect => (suspect.row, suspect.station) != (row, station)) { accused += 1 }
   }
 
-  mended / 2
+  Score { mended: F64(100 * mended) / F64(trials), accused: F64(100 * accused) / F64(trials) }
 }
 
-test "most misprints of an inch are mended, and nearly all larger ones" {
+test "most misprints of an inch are mended, nearly all larger ones, and few are put on another entry" {
   set_time_limit(120s)
-  (error, least_percent) = each((0.5, 50), (1.0, 75), (2.0, 85), (12.0, 97))
-  expect percent_mended(each(kinds), error) >= least_percent
+  (error, least_mended, most_accused) =
+    each((0.5, 50.0, 4.0), (1.0, 75.0, 4.0), (2.0, 85.0, 2.0), (12.0, 97.0, 1.0))
+  found = score(each(kinds), error, false)
+  expect found.mended >= least_mended
+  expect found.accused <= most_accused
+}
+
+test "a misprint at the first or last station is seldom put on another entry" {
+  set_time_limit(120s)
+  expect score(each(kinds), each(0.5, 1.0, 2.0, 12.0), true).accused <= 6.0
 }
 
 test "however wild the table, each suspect is a different entry, quoted as it's printed" (

@@ -55,6 +55,37 @@ fn weight(samples: [Spot], pin: Size, x: F64) -> F64 {
   product
 }
 
+// One bump makes several pins look wrong. This says how much of a line's unfairness would go if
+// just this pin were moved to its best place. It's a least-squares fit to each run of four pins.
+pub fn blame(samples: [Spot], pin: Size) -> F64 {
+  require samples.size >= 4
+
+  var pull = 0.0, stiffness = 0.0
+  for first in max(pin - 3, 0)..=min(pin, samples.size - 4) {
+    run = samples[first..first + 4]
+    weights = kink_weights(run)
+    var kink = 0.0
+    for i, sample in run { kink += weights[i] * sample.y }
+    pull += kink * weights[pin - first]
+    stiffness += weights[pin - first].powi(2)
+  }
+
+  pull * pull / stiffness
+}
+
+// Weighs four pins so that any parabola adds up to nothing. The weights' squares add up to 1.
+fn kink_weights(run: [Spot]) -> List<F64> {
+  var weights = List.filled(run.size, 1.0)
+  for pin, edit factor in weights {
+    for other, sample in run {
+      if other != pin { factor /= run[pin].x - sample.x }
+    }
+  }
+
+  size = weights.map(factor => factor * factor).sum().sqrt()
+  weights.map(factor => factor / size)
+}
+
 // Says how far along a track the curve through `spots` crosses it. The curve may turn any way. If
 // it crosses more than once, this takes the crossing that's nearest to `near`.
 pub fn across(spots: [Spot], track: Track, near: F64) -> Forecast? {

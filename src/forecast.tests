@@ -14,6 +14,15 @@ test "the margin allows for a keel that sweeps up at the stem" {
 
 expect along([vec2(0.0, 0.0), vec2(2.0, 2.0)], 1.0) is none
 
+test "a bump in a parabola is blamed on its own pin, however the pins are spaced" {
+  var samples = sampled([12.0, 21.0, 42.0, 63.0, 84.0, 100.0], x => x * x / 400.0)
+  bumped = each(0..samples.size)
+  expect blame(samples, bumped) < 1e-9
+  samples[bumped].y += each(-1.0, 0.25)
+  expect List.filled_by(samples.size, pin => blame(samples, pin)).find_max_by(share => share)
+    == bumped
+}
+
 const level = Track { origin: vec2(0.0, -12.0), direction: vec2(1.0, 0.0) }
 
 test "a curve that turns a corner is forecast where a track crosses it" {

@@ -233,7 +233,7 @@ pub fn Design.offsets(self) -> Text {
   if @has_slices { text } else { without_slices(text) }
 }
 
-fn without_slices(text: Str) -> Text {
+pub fn without_slices(text: Str) -> Text {
   slices = ["waterline", "buttock", "diagonal"]
   text.lines().filter(line => not slices.any(word => line.starts_with(word))).join("\n")
 }

@@ -187,8 +187,12 @@ fn Draft.doubt_feet(self, row: Size, station: Size, printed: Measure) -> Doubt? 
   fair = try @along_line(row, station)
   shift = ((fair.value - printed.in_inches()) / 12.0).round() * 12.0
   suggested = try moved(printed, shift)
-  is_forefoot =
-    @offsets.rows[row].block is :heights and @offsets.rows[row].line == @edges[0] and shift < 0.0
+
+  // A keel may really sweep up at its end, but not above the rest of its own section.
+  is_forefoot = @offsets.rows[row].block is :heights
+    and @offsets.rows[row].line == @edges[0]
+    and shift < 0.0
+    and @sections[station][0].all(mark => mark.spot.y > printed.in_inches() - 1.0)
   is_clear = shift != 0.0
     and fair.margin < 6.0
     and (suggested.in_inches() - fair.value).abs() <= min(fair.margin, 3.0)

@@ -153,6 +153,58 @@ test "a misprint at the first or last station is seldom put on another entry" {
   expect score(each(kinds), each(0.5, 1.0, 2.0, 12.0), true).accused <= 6.0
 }
 
+// Misprints each end of each edge of some designs. Returns how many there were, and how many were
+// named. That's for the lowest edge's heights if `is_keel`, and otherwise for all the rest.
+fn named_at_edge_ends(error: F64, is_keel: Bool) -> (Int, Int) {
+  var tried = 0, named = 0
+  for fair in kinds.flat_map(kind => tables(kind, 10, 0)) {
+    lowest = fair.find_row(:heights, section.edges(fair)[0])
+    for row, listed in fair.rows {
+      if listed.line is not :edge(_) or listed.block is :ends or (row == lowest) != is_keel {
+        continue
+      }
+
+      for station in [0, fair.stations.size - 1] {
+        var offsets = copy fair
+        truth = misprint(edit offsets, row, station, error) else continue
+        tried += 1
+        found =
+          suspects(offsets).first_where(suspect => (suspect.row, suspect.station) == (row, station))
+        if found is some(suspect) {
+          expect suspect.suggested.in_inches() == truth
+          named += 1
+        }
+      }
+    }
+  }
+
+  (tried, named)
+}
+
+test "a wrong number of feet at the end of an edge is nearly always mended" {
+  (tried, named) = named_at_edge_ends(each(-12.0, 12.0, 24.0), false)
+  expect tried > 100 and named * 100 >= tried * 95
+}
+
+// These are the limits that NOTES.md gives, so it has to change if they do.
+test "but an error there that's well off a whole number of feet isn't named" {
+  expect named_at_edge_ends(each(2.0, 6.0, 18.0), each(false, true)).1 == 0
+}
+
+test "a keel that ends a foot too high is mended three times in four" {
+  (tried, named) = named_at_edge_ends(12.0, true)
+  expect tried == 180 and named * 4 >= tried * 3
+}
+
+test "it's named only if the rest of its section is below it" {
+  expect report_after("0-2-0   0-2-0\n", "0-2-0   1-2-0\n")
+    == "height of rabbet at station transom: 0-2-0"
+
+  // With no other line that low, it could be a keel that sweeps up.
+  bare = designs.without_slices(samples.fair_heron())
+  expect report(bare.replace("0-2-0   0-2-0\n", "0-2-0   1-2-0\n")).is_empty()
+}
+
 test "however wild the table, each suspect is a different entry, quoted as it's printed" (
   changes: List<(u8, u8, Measure)>,
 ) {

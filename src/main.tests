@@ -141,8 +141,9 @@ fn spoil(edit pieces: List<Piece>, edit rng: random.Rng) {
   for edit piece in pieces {
     place = piece.place else continue
 
-    // A misprint in `ends` could make the table unreadable.
-    if not place.starts_with("end") and rng.below(12) == 0 {
+    // The reader would refuse a line that begins aft of the second station.
+    is_start = place.starts_with("end") and (place.ends_with(" stem") or place.ends_with(" 0"))
+    if not is_start and rng.below(12) == 0 {
       inches = measure.parse(piece.word).in_inches() + [2.0, 5.0, 12.0, 120.0][rng.below(4)]
       piece.word = designs.spell(inches) + ["", "+", "-"][rng.below(3)]
     }
@@ -181,6 +182,7 @@ test "whatever the misprints and the answers, fix does just what its questions s
 
     expect read_file("fixed") == if expected == pieces { none } else { some(joined(expected)) }
     expect read_file("printed") == printed
+    expect expected == pieces or run_command("table fixed").exit_code == 0
   })
 }
 

@@ -220,10 +220,8 @@ fn Draft.is_in_end_bay(self, station: Size, end: Measure) -> Bool {
   }
 }
 
-// Says whether a line crosses an inner edge between a station and the next. It turns a corner
-// there.
-fn Draft.turns_corner(self, line: Line, bay: Size) -> Bool {
-  track = section.track(line) else return false
+// Says whether a line crosses a chine between a station and the next, and so turns a corner.
+fn Draft.turns_corner(self, track: Track, bay: Size) -> Bool {
   for panel in 1..@edges.size - 1 {
     (here, next) = (@sections[bay][panel][0].spot, @sections[bay + 1][panel][0].spot)
     if track.offset(here) * track.offset(next) <= 0.0 { return true }
@@ -232,13 +230,22 @@ fn Draft.turns_corner(self, line: Line, bay: Size) -> Bool {
   false
 }
 
+// The first and last stations that a line reaches from this one without turning a corner.
+fn Draft.smooth_run(self, line: Line, station: Size) -> (Size, Size) {
+  end = @offsets.stations.size - 1
+  track = section.track(line) else return (0, end)
+  if @edges.size == 2 { return (0, end) }
+
+  var first = station, last = station
+  while first > 0 and not @turns_corner(track, first - 1) { first -= 1 }
+  while last < end and not @turns_corner(track, last) { last += 1 }
+  (first, last)
+}
+
 // The forecast of the entry's own line, from the other stations as far as a corner each way.
 fn Draft.along_line(self, row: Size, station: Size) -> Forecast? {
   (line, cells) = (@offsets.rows[row].line, @offsets.rows[row].cells)
-  var first = station, last = station
-  while first > 0 and not @turns_corner(line, first - 1) { first -= 1 }
-  while last + 1 < cells.size and not @turns_corner(line, last) { last += 1 }
-
+  (first, last) = @smooth_run(line, station)
   is_inside = cells[first..station].any(cell => cell is not none)
     and cells[station + 1..last + 1].any(cell => cell is not none)
   if not is_inside and line is not :edge(_) { return none }

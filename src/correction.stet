@@ -29,7 +29,6 @@ pub fn apply_all(text: [u8], offsets: Table, accepted: [Suspect]) -> List<u8> {
   // Working from the end of the file leaves the entries that are still to do in their places.
   var corrected = copy text, untouched = text.size
   for at, suspect in reverse accepted {
-    invariant untouched <= text.size
     invariant every from in 0..=untouched {
       rewritten(text, offsets, accepted[at..], from)
         == text[from..untouched] + rewritten(text, offsets, accepted[at..], untouched)

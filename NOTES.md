@@ -17,6 +17,7 @@
 - Nothing within a quarter of an inch of its batten is a suspect.
 - An entry that lies on two battens, its own line and its section, is a suspect only if it's off both in the same direction.
 - A line needs three other entries before its batten can judge one. It turns a corner where it crosses a chine, so only the entries between two such corners count.
+- Where a line meets a chine right at a station, the section allows its entry 3/4 inch either way.
 - An edge's entry isn't a suspect if moving the one beside it would fair the edge better. Then neither may be named, most often next to the stem or the transom.
 - An edge's entry at the first or last station is a suspect only if it's out by a whole number of feet, give or take at most 3 inches, and only its feet are corrected. Any other misprint there, large or small, is missed, or now and then blamed on a neighbor.
 - Even a wrong number of feet is missed there if the edge curves too sharply to forecast, or if it makes the lowest edge too high and no waterline, buttock, diagonal or next edge is over an inch below it at that station. A keel may really sweep up like that, at the bow or the stern.

@@ -270,6 +270,20 @@ test "if one mold can't be cut, none is written" with scenarios {
   })
 }
 
+test "a section that doubles back gets no molds, and a warning from check and draw" with scenarios {
+  // Without the edge down its middle, the skiff has no planking where this buttock is.
+  open_bottom = samples.skiff().lines().filter(line => not line.starts_with("bottom")).join("\n")
+  reason = "the section at station 2 doubles back between chine and buttock 1-0-0"
+  with_tool(() => {
+    write_file("open", "{open_bottom}\nheights\nbuttock 1-0-0  - - 0-1-6 0-1-3 0-2-0 0-3-4 -")
+    expect run_command("molds open --plank 0-0-3 -o m") == refusal("open: {reason}")
+    expect read_file("m/mold-6-0-0.svg") is none
+
+    ran = run_command(each("check open", "draw open -o plans"))
+    expect (ran.exit_code, ran.stderr) == (0, "loft: warning: {reason}\n")
+  })
+}
+
 test "drawing from a table with suspects gives a warning" with scenarios {
   with_tool(() => {
     for command in ["draw heron -o plans", "molds heron --plank 0-0-3 --at 7-0-0 -o plans"] {

@@ -1,5 +1,6 @@
-import vectors { vec3 }
+import vectors { Vec3, vec3 }
 import ./designs { Design, Form, distance }
+import ./offsets { Table }
 import ./reading
 import ./samples
 
@@ -17,12 +18,16 @@ fn prism(corners: [(F64, F64)], taper: F64 = 0.0) -> Hull {
   Hull(reading.read(text))
 }
 
+fn are_alike(one: [Spot], other: [Spot], within: F64) -> Bool {
+  first = one.map(spot => vec3(0.0, spot.x, spot.y))
+  second = other.map(spot => vec3(0.0, spot.x, spot.y))
+  first.all(point => distance(point, second) < within)
+    and second.all(point => distance(point, first) < within)
+}
+
 // Says whether the mold's edge runs straight from each of these corners to the next.
 fn has_corners(mold: Mold, corners: [(F64, F64)]) -> Bool {
-  expected = corners.map(((out, up)) => vec3(0.0, out, up))
-  edge = mold.inside.map(spot => vec3(0.0, spot.x, spot.y))
-  expected.all(point => distance(point, edge) < 0.01)
-    and edge.all(point => distance(point, expected) < 0.01)
+  are_alike(mold.inside, corners.map(((out, up)) => vec2(out, up)), 0.01)
 }
 
 const box = [(0.0, 0.0), (40.0, 0.0), (40.0, 20.0)]
@@ -100,6 +105,72 @@ test "so are any design's, wherever they're cut" (seed: Int, place: u8, thicknes
   hull = Hull(reading.read(design.offsets()))
   expect worst_fit(hull, position, plank) < tolerance
   expect_whole(hull, position, plank)
+}
+
+// Each step is a half-breadth, and how far it's above the corner before.
+type Steps = List<(u8, u8)> where 1 <= it.size <= 4
+
+test "a mold is cut from the section that was measured, or refused if its top leans in too far" (
+  steps: Steps,
+) {
+  var corners: List<(F64, F64)> = [(0.0, 0.0)], leans_in = false
+  for (width, rise) in steps {
+    (last_out, last_up) = corners[corners.size - 1]
+    (out, up) = (2.0 + F64(width % 32), last_up + 1.0 + F64(rise % 16))
+    corners.push((out, up))
+    leans_in = last_out - out > up - last_up
+
+    // A section that went out again from here could be read as a hull with a spray rail.
+    if leans_in { break }
+  }
+
+  mold = Mold(prism(corners), 48.0, 0.0) catch _ {
+    expect leans_in
+    return
+  }
+
+  expect has_corners(mold, corners)
+}
+
+// Returns a row whose one entry is some way past the keel or the sheer, in line with the section.
+fn stray_row(offsets: Table, station: Size, edge: Vec3<F64>, outward: Vec3<F64>) -> Text {
+  (out, up) =
+    (designs.spell(max(edge.y + outward.y, 0.0)), designs.spell(max(edge.z + outward.z, 0.0)))
+  is_steep = outward.z.abs() > outward.y.abs()
+  (label, entry) = if is_steep {
+    ("half-breadths\nwaterline {up}", out)
+  } else {
+    ("heights\nbuttock {out}", up)
+  }
+
+  cells = List.filled_by(offsets.stations.size, i => if i == station { entry } else { "-" })
+  "\n{label} {cells.join(" ")}"
+}
+
+test "an entry beyond the keel or the sheer is refused, or leaves the mold as it was" (
+  seed: Int,
+  form: Form,
+  place: u8,
+  eighths: u8,
+) {
+  set_time_limit(120s)
+  design = Design(seed, form)
+  offsets = reading.read(design.offsets())
+  station = 1 + Int(place) % (offsets.stations.size - 2)
+  position = offsets.stations[station].position.in_inches()
+  truth = design.section(position)
+  (edge, inner) = each((truth[0], truth[1]), (truth[truth.size - 1], truth[truth.size - 2]))
+  reach = F64(eighths % each(6, 64)) / 8.0
+  row = stray_row(offsets, station, edge, (edge - inner).scale(reach / (edge - inner).length()))
+
+  // The table may have a line there already.
+  strayed = reading.read(design.offsets() + row) catch _ { return }
+  found = Mold(Hull(strayed), position, 0.375) catch _ {
+    expect reach > 0.0
+    return
+  }
+
+  expect are_alike(found.inside, Mold(Hull(offsets), position, 0.375).inside, design.scale / 4.0)
 }
 
 test "there's no mold off the boat, or where it's all planking" {

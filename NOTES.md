@@ -25,9 +25,10 @@
 - A suggestion that changes just the feet or just the inches is preferred, if it's close to the batten.
 - Each suggestion assumes that the others are accepted.
 - `fix` asks in the order of the file. Only y or yes accepts, in either case, and the end of the input declines the rest.
-- `draw` and `molds` use the table as it's printed, and warn if it has suspects.
+- `draw` and `molds` use the table as it's printed, and warn if it has suspects. A large misprint can make its section double back, and then there are no molds until it's fixed.
 - An output replaces any file of the same name, other than the table.
 - Lengths run from 0 to under 1,000 feet, so the base line has to be at or below the keel.
-- A section is put in order by height plus half-breadth, so a side can't lean inward by more than 45 degrees, and there's no deck.
+- A section is put in order by height plus half-breadth, whatever the order of the rows. So a side can't lean inward by more than 45 degrees, there's no deck, and no entry can be beyond the lowest edge or above the sheer. If a section doubles back in any of those ways, `molds` refuses the table, and `check` and `draw` warn of the first one. A side that leans in that far and then goes out again may be misread with no warning.
+- An entry that's beyond the lowest edge or the sheer by no more than 1/8 inch counts as that edge's own point, and its line may stop short of it.
 - A mold ends level with the sheer. Below, it closes straight across where the planking stops, and nothing is taken off for a keel, a stem or a transom.
 - If any mold that's asked for is off the boat, or has no room inside the planking, none is written.

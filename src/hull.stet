@@ -6,14 +6,16 @@
 import vectors { vec3 }
 import ./batten { Batten, Pin, Point }
 import ./offsets { Line, Table }
-import ./section
+import ./section { Tangle }
 
 pub data Edge { line: Line, ribband: Size }
 
 // `ribbands` run from the keel to the sheer. Each has the same number of points, in order of x.
+// A hull with a `tangle` can be drawn, to show what's wrong, but it isn't the shape of a boat.
 pub type Hull {
   pub readonly ribbands: List<List<Point>>,
   pub readonly edges: List<Edge>,
+  pub readonly tangle: Tangle?,
   steps_per_bay: Size,
 }
 
@@ -50,7 +52,7 @@ pub fn Hull.new(offsets: Table) -> Hull {
     edges.push(Edge { line: edge_lines[panel + 1], ribband: ribbands.size - 1 })
   }
 
-  Hull { ribbands, edges, steps_per_bay }
+  Hull { ribbands, edges, tangle: section.first_tangle(offsets, edge_lines), steps_per_bay }
 }
 
 // The most, in inches, that a section may bulge between two ribbands.

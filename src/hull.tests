@@ -53,7 +53,7 @@ test "they still do when an entry is wildly wrong" (row: u8, station: u8, wrong:
     return
   }
 
-  expect miss < 0.125
+  expect miss <= 0.125
 }
 
 test "a crowded mark is still met beside one that's hundreds of feet out" {

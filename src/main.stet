@@ -12,6 +12,7 @@ import ./offsets { Table }
 import ./pattern
 import ./picture { Sheet }
 import ./reading
+import ./section { Tangle }
 import ./views
 
 // Lofts a boat from its table of offsets. Lengths are feet-inches-eighths, as in 2-10-5.
@@ -68,12 +69,17 @@ fn tally(suspects: [Suspect]) -> Text {
   suspects.size.with_noun("suspect entry", "suspect entries")
 }
 
+fn warn_of_tangle(tangle: Tangle?) {
+  if tangle is some(found) { io.print_error("loft: warning: {found}") }
+}
+
 // Returns the exit code, which is 1 if there are suspects.
 fn check(file: cli.File) -> u8 {
   offsets = read_table(file)
   suspects = fairness.suspects(offsets)
   for suspect in suspects { say(describe(offsets, suspect)) }
   say(tally(suspects))
+  warn_of_tangle(section.first_tangle(offsets, section.edges(offsets)))
   if suspects.is_empty() { 0 } else { 1 }
 }
 
@@ -194,7 +200,9 @@ fn save_sheet(table_file: Path, folder: Path, name: Str, sheet: Sheet) {
 fn draw(file: cli.File, folder: Path) {
   offsets = read_table(file)
   suspects = warn_of_suspects(offsets)
-  sheets = views.sheets(offsets, loft(file, offsets), suspects)
+  hull = loft(file, offsets)
+  warn_of_tangle(hull.tangle)
+  sheets = views.sheets(offsets, hull, suspects)
   save_sheet(file.path(), folder, "side.svg", sheets.side)
   save_sheet(file.path(), folder, "top.svg", sheets.top)
   save_sheet(file.path(), folder, "end.svg", sheets.end)
@@ -210,8 +218,13 @@ fn molds(file: cli.File, options: Molds) {
 
   // They're all cut first, so that nothing is written if one is refused.
   sheets = positions.map(position => {
-    shape = Mold(hull, position.in_inches(), options.plank.in_inches()) catch problem {
-      fail Refusal { message: "can't cut a mold at {position}: {problem.message}" }
+    shape = Mold(hull, position.in_inches(), options.plank.in_inches()) catch e {
+      message = match e {
+        mold.Problem(problem) => "can't cut a mold at {position}: {problem.message}"
+        Tangle(tangle) => "{file.text()}: {tangle}"
+      }
+
+      fail Refusal { message }
     }
 
     pattern.sheet(offsets, shape, position, options.plank)

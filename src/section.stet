@@ -81,6 +81,50 @@ pub fn panels(offsets: Table, edge_lines: [Line], station: Size) -> List<List<Ma
   found
 }
 
+// Two marks between which a section turns back on itself. One of them may be beyond the keel or the
+// sheer, or the side may lean in further than `progress` can follow.
+pub data Tangle { station: Text, from: Line, to: Line }
+
+pub Tangle is Shown {
+  fn text(self) -> Text {
+    "the section at station {@station} doubles back between {@from} and {@to}"
+  }
+}
+
+// How far rounding can put a mark beyond an edge that it really meets, in inches.
+const slack = 0.125
+
+// Returns the marks that each panel's batten is sprung through. One that's just beyond the keel or
+// the sheer is left to that edge, or the batten would hook back at its end.
+fn pinned_panels(offsets: Table, edge_lines: [Line], station: Size) -> List<List<Mark>> {
+  keel = edge_mark(offsets, edge_lines[0], station).spot
+  sheer = edge_mark(offsets, edge_lines[edge_lines.size - 1], station).spot
+  panels(offsets, edge_lines, station).map(panel => panel.filter(mark => {
+    is_between = progress(keel) <= progress(mark.spot) <= progress(sheer) and mark.spot.y <= sheer.y
+    gap = min((mark.spot - keel).length(), (mark.spot - sheer).length())
+    mark.line is :edge(_) or is_between or gap > slack
+  }))
+}
+
+// Finds the first section that doesn't run onward from the keel, up to a sheer that's its top.
+pub fn first_tangle(offsets: Table, edge_lines: [Line]) -> Tangle? {
+  for index, station in offsets.stations {
+    marks = pinned_panels(offsets, edge_lines, index).flat_map(panel => panel)
+    sheer = marks[marks.size - 1]
+    for i, from in marks[..marks.size - 1] {
+      if progress(marks[i + 1].spot) < progress(from.spot) {
+        return Tangle { station: station.name, from: from.line, to: marks[i + 1].line }
+      }
+
+      if from.spot.y > sheer.spot.y {
+        return Tangle { station: station.name, from: from.line, to: sheer.line }
+      }
+    }
+  }
+
+  none
+}
+
 // Places a panel's marks along the boat. At a raked stem or transom, those that `ends` doesn't give
 // go on a batten through the ones that it does.
 fn place(offsets: Table, marks: [Mark], rake: Batten, station: Size) -> List<Point> {
@@ -119,7 +163,7 @@ fn rake_of(offsets: Table, edge_lines: [Line], marks: [Mark], station: Size) -> 
 
 // Returns a batten for each panel of a station.
 pub fn battens(offsets: Table, edge_lines: [Line], station: Size) -> List<Batten> {
-  marks = panels(offsets, edge_lines, station)
+  marks = pinned_panels(offsets, edge_lines, station)
   rake = rake_of(offsets, edge_lines, marks.flat_map(panel => panel), station)
   marks.map(panel => spring_panel(panel, place(offsets, panel, rake, station)))
 }

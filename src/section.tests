@@ -30,6 +30,28 @@ test "a diagonal is measured down its slope from the centerline" {
   expect (spot - vec2(20.0, 3.0)).length() < 1e-9
 }
 
+fn tangle_with(rows: Str) -> Text {
+  skiff = reading.read("{samples.skiff()}\n{rows}")
+  first_tangle(skiff, edges(skiff)).map(tangle => "{tangle.station}: {tangle.from}, {tangle.to}")
+    else ""
+}
+
+test tangle_with {
+  "half-breadths\nwaterline 1-6-1 - - - 2-0-4 - - -" => ""  // That's only rounding.
+  "half-breadths\nwaterline 1-6-2 - - - 2-0-4 - - -" => "3: waterline 1-6-2, sheer"
+  "half-breadths\nwaterline 0-1-0 - 0-0-4 - - - - -" => "1: bottom, waterline 0-1-0"
+}
+
+test "a deck is a tangle" {
+  expect tangle_with("""
+    heights
+    deck 2-2-0 2-0-0 1-10-0 1-9-0 1-8-4 1-9-0 1-10-0
+    half-breadths
+    deck {"0-0-0 ".repeat(7)}
+    """)
+    == "1: deck, sheer"
+}
+
 test "a raked stem runs straight between the ends that are given" {
   text = samples.skiff().replace("sheer                   0-0-0  12-0-0", "")
   skiff = reading.read("{text}\nhalf-breadths\nwaterline 1-3-4  0-0-4 - - - - - -")

@@ -57,6 +57,25 @@ test "a misprint in a chine's end isn't put on a waterline's" {
   expect suspects(offsets).is_empty()
 }
 
+test "a chine with no ends of its own is judged where it meets the raked stem" {
+  expect report("""
+    station  0     1      2      3      4      5      6      7
+    position 0-0-0 1-9-0  3-7-0  5-4-0  7-2-0  8-11-0 10-9-0 12-6-0
+    heights
+    sheer    2-7-0 2-3-0  2-0-1  1-10-3 1-9-5  1-9-4  1-10-1 1-11-1
+    chine    1-2-7 0-10-6 0-7-2  0-6-0  0-5-6  0-6-1  0-6-5  0-7-0
+    rabbet   0-4-0 0-3-2  0-2-3  0-2-0  0-2-0  0-2-2  0-2-5  0-2-7
+    half-breadths
+    sheer    0-0-4 0-10-0 1-6-2  2-0-1  2-3-3  2-3-3  1-11-5 1-4-3
+    chine    0-0-4 0-6-0  1-2-6  1-9-3  2-0-4  1-11-6 1-7-4  1-2-2
+    rabbet   0-0-4 0-0-4  0-0-4  0-0-4  0-0-4  0-0-4  0-0-4  0-0-4
+    ends
+    sheer    0-0-0 12-6-0
+    rabbet   0-8-0 11-10-7
+    """)
+    .is_empty()
+}
+
 // Moves an entry by some inches, and returns its true value. That's none if the cell is blank, or
 // would go below zero.
 fn misprint(edit offsets: Table, row: Size, station: Size, error: F64) -> F64? {

@@ -29,6 +29,7 @@ pub type Design {
   pub readonly scale: F64,
   bays: Int,
   stem_rake: F64,
+  stem_curve: F64 = 0.7,
   transom_rake: F64,
   beam: List<F64>,
   sheer: List<F64>,
@@ -115,6 +116,17 @@ pub fn Design.new(seed: Int, form: Form = :round) -> Design {
   }
 }
 
+// The offsets of the same boat with a straight stem and transom, both well raked. Only the sheer
+// and the lowest edge have their ends given, since those fix the rest.
+pub fn Design.offsets_with_few_ends(self) -> Text {
+  raked = Design { ..self, stem_rake: 10.0 * @scale, stem_curve: 0.0, transom_rake: 10.0 * @scale }
+  text = raked.offsets()
+  (body, some(ends)) = text.cut_text("ends\n") else panic("a design has ends")
+  outermost =
+    ends.lines().filter(line => ["sheer", "rabbet", "bottom"].any(edge => line.starts_with(edge)))
+  "{body}ends\n{outermost.join("\n")}"
+}
+
 fn bezier(controls: [F64], t: F64) -> F64 {
   var values = copy controls
   for size in reverse 1..values.size {
@@ -142,7 +154,8 @@ pub fn Design.section(self, position: F64) -> List<Vec3<F64>> {
   List.filled_by(121, step => {
     girth = F64(step) / 120.0
     (fore, aft) = (@trace(@body.bow, girth), @trace(@body.stern, girth))
-    start = @stem_rake * (0.3 * (1.0 - fore.y) + 0.7 * (1.0 - fore.y).powi(4))
+    start =
+      @stem_rake * ((1.0 - @stem_curve) * (1.0 - fore.y) + @stem_curve * (1.0 - fore.y).powi(4))
     end = @length - @transom_rake * (1.0 - aft.y)
     x = position.clamp(start, end)
     t = (x - start) / (end - start)

@@ -127,6 +127,13 @@ test "fewer than one fair design in 200 raises a false alarm" {
   expect fair.count(offsets => not suspects(offsets).is_empty()) * 200 < fair.size
 }
 
+test "so it is when only the sheer and the keel have their ends given" {
+  set_time_limit(120s)
+  form = each(Form.all)
+  fair = List.filled_by(500, seed => reading.read(Design(seed, form).offsets_with_few_ends()))
+  expect fair.count(offsets => not suspects(offsets).is_empty()) * 200 < fair.size
+}
+
 // In percent: how often a misprint alone is named, with a value within a quarter of an inch of the
 // truth, and how often any fair entry is accused.
 data Score { mended: F64, accused: F64 }

@@ -363,3 +363,30 @@ test "a suspect is ringed where it's printed, on its section and on its own line
   expect rings(made.top) == [(84.0, 26.25)]
   expect rings(made.end) == [(-12.0, 4.125), (26.25, 9.0)]
 }
+
+test "a ring at the stem or the transom is on its line's curve, whichever ends are given" (
+  seed: Int,
+  form: Form,
+) {
+  set_time_limit(120s)
+  design = Design(seed, form)
+  offsets = reading.read(each(design.offsets(), design.offsets_with_few_ends()))
+  var ringed = List<Suspect>()
+  for row, listed in offsets.rows {
+    for station in [0, offsets.stations.size - 1] {
+      if listed.block is not :ends and listed.cells[station] is some(entry) {
+        ringed.push(Suspect { row, station, printed: entry.measure, suggested: entry.measure })
+      }
+    }
+  }
+
+  made = sheets(offsets, Hull(offsets), ringed)
+  (side, top) = (svg_reader.curves(made.side.svg()), svg_reader.curves(made.top.svg()))
+  for suspect in ringed {
+    row = offsets.rows[suspect.row]
+    view = if row.block is :heights { side } else { top }
+    ring = named(view, "suspect {suspect.place(offsets)}")
+    center = ring.points[0].mix(ring.points[12], 0.5)
+    expect passes_through(view, "{row.line}", center.x, center.y, 0.125)
+  }
+}

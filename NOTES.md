@@ -21,6 +21,7 @@
 - An edge's entry isn't a suspect if moving the one beside it would fair the edge better. Then neither may be named, most often next to the stem or the transom.
 - An edge's entry at the first or last station is a suspect only if it's out by a whole number of feet, give or take at most 3 inches, and only its feet are corrected. Any other misprint there, large or small, is missed, or now and then blamed on a neighbor.
 - Even a wrong number of feet is missed there if the edge curves too sharply to forecast, or if it makes the lowest edge too high and no waterline, buttock, diagonal or next edge is over an inch below it at that station. A keel may really sweep up like that, at the bow or the stern.
+- The sheer and the lowest edge end at the station's own position unless `ends` says otherwise. Any other line with no end of its own ends on a batten through those that are given, in the drawings and in the check. So a curved stem that's given by just two ends is taken as straight, and the bump that this makes may be blamed on an entry.
 - An edge's `ends` are never suspects.
 - A suggestion that changes just the feet or just the inches is preferred, if it's close to the batten.
 - Each suggestion assumes that the others are accepted.

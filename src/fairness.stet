@@ -5,6 +5,7 @@
 // It also drags the battens away from its neighbors. So each suspect is put right on a copy of the
 // table before another is accused.
 import vectors { vec2 }
+import ./batten { Point }
 import ./forecast { Forecast }
 import ./measure { Measure }
 import ./offsets { Entry, Line, Table }
@@ -18,14 +19,23 @@ type Cell = (Size, Size)
 // `excess` is how many margins the entry is from its forecast, and is more than 1.
 data Doubt { excess: F64, suggested: Measure }
 
-// A copy of the table that trial corrections are made on, with the panels of each station.
-type Draft { offsets: Table, edges: List<Line>, sections: List<List<List<Mark>>> }
+// A copy of the table that trial corrections are made on, with the panels of each station, and the
+// places where the lines meet the stem and the transom.
+type Draft {
+  offsets: Table,
+  edges: List<Line>,
+  sections: List<List<List<Mark>>>,
+  stem: Map<Line, Point>,
+  transom: Map<Line, Point>,
+}
 
 fn Draft.new(take offsets: Table) -> Draft {
   edges = section.edges(offsets)
   sections =
     List.filled_by(offsets.stations.size, station => section.panels(offsets, edges, station))
-  Draft { offsets, edges, sections }
+  stem = section.places(offsets, edges, 0)
+  transom = section.places(offsets, edges, offsets.stations.size - 1)
+  Draft { offsets, edges, sections, stem, transom }
 }
 
 // Returns the value that was there.
@@ -33,7 +43,24 @@ fn Draft.put(edit self, row: Size, station: Size, value: Measure) -> Measure {
   edit entry = @offsets.rows[row].cells[station] else panic("only entries are corrected")
   before = replace(edit entry.measure, value)
   @sections[station] = section.panels(@offsets, @edges, station)
+  if station == 0 {
+    @stem = section.places(@offsets, @edges, station)
+  } else if @offsets.is_end(station) {
+    @transom = section.places(@offsets, @edges, station)
+  }
+
   before
+}
+
+// How far along the boat a line's entry is. That's the station's position, unless the end is raked.
+fn Draft.position(self, line: Line, station: Size) -> F64 {
+  usual = @offsets.stations[station].position.in_inches()
+  if not @offsets.is_end(station) { return usual }
+  place = if station == 0 { @stem.get(line) } else { @transom.get(line) }
+  raked = (place else panic("an entry has a place")).x
+
+  // A misprint can swing the stem past the next station, which would put the entries out of order.
+  if @is_in_end_bay(station, raked) { raked } else { usual }
 }
 
 // The cells that share a batten with this one, including itself.
@@ -208,15 +235,15 @@ fn Draft.doubt_end(self, line: Line, station: Size, printed: Measure) -> Doubt? 
   chines = @edges[1..@edges.size - 1]
   doubt = try judge(printed, try @along_profile(line, station, printed, []))
   _ = try judge(printed, try @along_profile(line, station, printed, chines))
-  if @is_in_end_bay(station, doubt.suggested) { doubt } else { none }
+  if @is_in_end_bay(station, doubt.suggested.in_inches()) { doubt } else { none }
 }
 
 // A table can't be read if a line ends at or beyond the next station.
-fn Draft.is_in_end_bay(self, station: Size, end: Measure) -> Bool {
+fn Draft.is_in_end_bay(self, station: Size, end: F64) -> Bool {
   if station == 0 {
-    end.sixteenths() < @offsets.stations[1].position.sixteenths()
+    end < @offsets.stations[1].position.in_inches()
   } else {
-    end.sixteenths() > @offsets.stations[station - 1].position.sixteenths()
+    end > @offsets.stations[station - 1].position.in_inches()
   }
 }
 
@@ -250,7 +277,7 @@ fn Draft.along_line(self, row: Size, station: Size) -> Forecast? {
     and cells[station + 1..last + 1].any(cell => cell is not none)
   if not is_inside and line is not :edge(_) { return none }
 
-  forecast.along(@samples(row, first, last, station), @offsets.position(line, station))
+  forecast.along(@samples(row, first, last, station), @position(line, station))
 }
 
 // The positions and values of a row's entries, from one station to another.
@@ -259,7 +286,7 @@ fn Draft.samples(self, row: Size, first: Size, last: Size, left_out: Size?) -> L
   var samples = List<section.Spot>()
   for station in first..=last {
     if station != left_out and cells[station] is some(entry) {
-      samples.push(vec2(@offsets.position(line, station), entry.measure.in_inches()))
+      samples.push(vec2(@position(line, station), entry.measure.in_inches()))
     }
   }
 

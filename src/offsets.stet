@@ -51,12 +51,6 @@ pub fn Table.inches(self, block: Block, line: Line, station: Size) -> F64? {
 
 pub fn Table.is_end(self, station: Int) -> Bool { station == 0 or station == @stations.size - 1 }
 
-// How far along the boat a line's entry is. That's the station's position, unless the end is raked.
-pub fn Table.position(self, line: Line, station: Size) -> F64 {
-  usual = @stations[station].position.in_inches()
-  if @is_end(station) { @inches(:ends, line, station) else usual } else { usual }
-}
-
 // Heads a drawing with the boat's name, if it has one.
 pub fn Table.title(self, subject: Str) -> Text {
   if @boat.is_empty() { subject } else { "{@boat}: {subject}" }

@@ -125,12 +125,14 @@ pub fn first_tangle(offsets: Table, edge_lines: [Line]) -> Tangle? {
   none
 }
 
-// Places a panel's marks along the boat. At a raked stem or transom, those that `ends` doesn't give
-// go on a batten through the ones that it does.
-fn place(offsets: Table, marks: [Mark], rake: Batten, station: Size) -> List<Point> {
-  marks.map(mark => {
+// Returns the point where each line that's measured at a station crosses it. At a raked stem or
+// transom, those that `ends` doesn't give go on a batten through the ones that it does.
+pub fn places(offsets: Table, edge_lines: [Line], station: Size) -> Map<Line, Point> {
+  marks = panels(offsets, edge_lines, station).flat_map(panel => panel)
+  rake = rake_of(offsets, edge_lines, marks, station)
+  Map.of(marks, mark => {
     position = offsets.inches(:ends, mark.line, station) else position_at_height(rake, mark.spot.y)
-    vec3(position, mark.spot.x, mark.spot.y)
+    (mark.line, vec3(position, mark.spot.x, mark.spot.y))
   })
 }
 
@@ -163,9 +165,13 @@ fn rake_of(offsets: Table, edge_lines: [Line], marks: [Mark], station: Size) -> 
 
 // Returns a batten for each panel of a station.
 pub fn battens(offsets: Table, edge_lines: [Line], station: Size) -> List<Batten> {
-  marks = pinned_panels(offsets, edge_lines, station)
-  rake = rake_of(offsets, edge_lines, marks.flat_map(panel => panel), station)
-  marks.map(panel => spring_panel(panel, place(offsets, panel, rake, station)))
+  points = places(offsets, edge_lines, station)
+  pinned_panels(offsets, edge_lines, station).map(
+    panel => spring_panel(
+      panel,
+      panel.map(mark => points.get(mark.line) else panic("a mark has a place")),
+    )
+  )
 }
 
 // `points` has the place of each mark.

@@ -210,11 +210,8 @@ fn Plan.add_end_guides(self, edit view: Picture) {
 
 // Returns the point of the hull that a suspect entry measures.
 fn Plan.locate(self, suspect: Suspect) -> Point {
-  line = @offsets.rows[suspect.row].line
-  marks =
-    section.panels(@offsets, section.edges(@offsets), suspect.station).flat_map(panel => panel)
-  mark = marks.first_where(each_mark => each_mark.line == line) else panic("an entry has a mark")
-  Point { x: @offsets.position(line, suspect.station), y: mark.spot.x, z: mark.spot.y }
+  places = section.places(@offsets, section.edges(@offsets), suspect.station)
+  places.get(@offsets.rows[suspect.row].line) else panic("an entry has a place")
 }
 
 fn Plan.ring(self, suspect: Suspect, center: Place) -> Stroke {

@@ -37,6 +37,11 @@ test "a pattern says where it goes, and has level lines to set it up by" {
   expect svg.contains(">WL {each("0-6-0", "1-0-0", "1-6-0")}<")
 }
 
+test "a mold that's clear of the only waterline still has it to be set up by" {
+  text = "{samples.skiff()}\nhalf-breadths\nwaterline 0-3-0  - - 1-2-3 1-6-5 1-7-3 - -"
+  expect pattern_svg(text, "10-0-0", "0-0-4").contains(">WL 0-3-0<")
+}
+
 test "any design's pattern prints its whole mold, at full size and square to its guides" (
   seed: Int,
   form: Form,

@@ -42,15 +42,9 @@ test "a mold that's clear of the only waterline still has it to be set up by" {
   expect pattern_svg(text, "10-0-0", "0-0-4").contains(">WL 0-3-0<")
 }
 
-test "any design's pattern prints its whole mold, at full size and square to its guides" (
-  seed: Int,
-  form: Form,
-  place: u8,
-) {
-  set_time_limit(120s)
-  design = Design(seed, form)
-  at = measure.parse(designs.spell(design.length * (0.08 + 0.84 * F64(place) / 255.0)))
-  svg = pattern_svg(design.offsets(), at.text(), "0-0-3")
+// Checks that a pattern prints its whole mold, at full size and square to its guides.
+fn check_pattern(text: Str, position: F64, plank: F64) {
+  svg = pattern_svg(text, designs.spell(position), designs.spell(plank))
   paper = svg_reader.paper(svg)
   [view] = svg_reader.views(svg) else panic("it has one view")
   expect paper.holds(view)
@@ -67,7 +61,10 @@ test "any design's pattern prints its whole mold, at full size and square to its
     .map(point => paper.place(view, point) - origin)
     .map(spot => vec3(spot.x, spot.y, 0.0))
 
-  inside = Mold(Hull(reading.read(design.offsets())), at.in_inches(), 0.375).inside
+  // The two lines have to meet, to be squared off from each other.
+  expect distance(vec3(0.0, height, 0.0), center.points) < 0.002
+
+  inside = Mold(Hull(reading.read(text)), position, plank).inside
   edge = inside.map(spot => vec3(spot.x, spot.y, 0.0))
   for point in printed {
     expect distance(vec3(point.x.abs(), point.y, 0.0), edge) < 0.002
@@ -78,4 +75,34 @@ test "any design's pattern prints its whole mold, at full size and square to its
       expect distance(vec3(side * point.x, point.y, 0.0), printed) < 0.002
     }
   }
+}
+
+// Returns a position that's a `share` of the way along a design, to the nearest eighth.
+fn along(design: Design, share: F64) -> F64 { (design.length * share * 8.0).round() / 8.0 }
+
+test "any design's pattern prints its whole mold, at full size and square to its guides" (
+  seed: Int,
+  form: Form,
+  place: u8,
+) {
+  set_time_limit(120s)
+  design = Design(seed, form)
+  check_pattern(design.offsets(), along(design, 0.08 + 0.84 * F64(place) / 255.0), 0.375)
+}
+
+test "so it does at the very ends, and wherever the table's waterlines are" (
+  seed: Int,
+  form: Form,
+  level: u8,
+) {
+  set_time_limit(120s)
+  design = Design(seed, form)
+  bare = designs.without_slices(design.offsets())
+  blanks = "- ".repeat(reading.read(bare).stations.size)
+  one_waterline = "{bare}\nhalf-breadths\nwaterline {designs.spell(F64(level % 96))} {blanks}"
+  check_pattern(
+    each(design.offsets(), bare, one_waterline),
+    along(design, each(0.005, 0.5, 0.995)),
+    0.0,
+  )
 }

@@ -32,4 +32,5 @@
 - A section is put in order by height plus half-breadth, whatever the order of the rows. So a side can't lean inward by more than 45 degrees, there's no deck, and no entry can be beyond the lowest edge or above the sheer. If a section doubles back in any of those ways, `molds` refuses the table, and `check` and `draw` warn of the first one. A side that leans in that far and then goes out again may be misread with no warning.
 - An entry that's beyond the lowest edge or the sheer by no more than 1/8 inch counts as that edge's own point, and its line may stop short of it.
 - A mold ends level with the sheer. Below, it closes straight across where the planking stops, and nothing is taken off for a keel, a stem or a transom.
+- A pattern has the centerline, and the table's waterlines that cross it, or a level every 6 inches if the table has none. If none crosses it, it has the nearest.
 - If any mold that's asked for is off the boat, or has no room inside the planking, none is written.

@@ -8,8 +8,9 @@ import ./picture { Bounds, Inset, Label, Picture, Place, Sheet, Stroke, mirrored
 pub fn sheet(offsets: Table, mold: Mold, position: Measure, plank: Measure) -> Sheet {
   var drawing = Picture { name: "mold" }
   outside = both_sides(mold.outside)
-  bounds = Bounds.around(outside)
-  add_guides(edit drawing, offsets, bounds)
+  heights = levels_for(offsets, Bounds.around(outside))
+  bounds = Bounds.around(outside + heights.map(level => vec2(0.0, level.in_inches())))
+  add_guides(edit drawing, heights, bounds)
   add_ruler(edit drawing, bounds.low - vec2(0.0, ruler_height + 1.5))
 
   edge = both_sides(mold.inside)
@@ -54,15 +55,24 @@ fn levels(offsets: Table, top: F64) -> List<Measure> {
   heights
 }
 
+// The levels that cross a section, or else the nearest one, since a mold can't be set up without.
+fn levels_for(offsets: Table, section: Bounds) -> List<Measure> {
+  all = levels(offsets, max(section.high.y, 0.0))  // A batten can dip below the base line.
+  crossing = all.filter(level => section.low.y <= level.in_inches() <= section.high.y)
+  if not crossing.is_empty() { return crossing }
+
+  middle = section.low.mix(section.high, 0.5).y
+  [all.min_by(level => (level.in_inches() - middle).abs()) else panic("there's always a level")]
+}
+
 // Adds the lines that a mold is set up by.
-fn add_guides(edit drawing: Picture, offsets: Table, bounds: Bounds) {
+fn add_guides(edit drawing: Picture, heights: [Measure], bounds: Bounds) {
   drawing.add_guide(
     Label { text: "CL", pen: :station, place: vec2(0.0, bounds.low.y - 0.5), side: :below },
     vec2(0.0, bounds.high.y + 0.5),
   )
 
-  for level in levels(offsets, bounds.high.y) {
-    if not bounds.low.y <= level.in_inches() <= bounds.high.y { continue }
+  for level in heights {
     place = vec2(bounds.high.x + 0.5, level.in_inches())
     drawing.add_guide(
       Label { text: "WL {level}", pen: :waterline, place, side: :right },

@@ -107,6 +107,12 @@ test "so are any design's, wherever they're cut" (seed: Int, place: u8, thicknes
   expect_whole(hull, position, plank)
 }
 
+test "a mold reaches the sheer where the planking's slant changes just below it" {
+  (seed, share) = each((113, 0.95), (118, 0.11))
+  design = Design(seed, :wedge)
+  expect_whole(Hull(reading.read(design.offsets())), design.length * share, design.scale * 0.75)
+}
+
 // Each step is a half-breadth, and how far it's above the corner before.
 type Steps = List<(u8, u8)> where 1 <= it.size <= 4
 

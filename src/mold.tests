@@ -107,9 +107,18 @@ test "so are any design's, wherever they're cut" (seed: Int, place: u8, thicknes
   expect_whole(hull, position, plank)
 }
 
-test "a mold reaches the sheer where the planking's slant changes just below it" {
-  (seed, share) = each((113, 0.95), (118, 0.11))
-  design = Design(seed, :wedge)
+test "every mold from the stem to the transom is whole, under thick planking" {
+  set_time_limit(120s)
+  design = Design(each(0..25), each(Form.all))
+  hull = Hull(reading.read(design.offsets()))
+  for place in 0..50 {
+    expect_whole(hull, design.length * (0.01 + 0.02 * F64(place)), design.scale * 0.75)
+  }
+}
+
+test "a mold keeps its corners where the planking's slant changes just beside them" {
+  (seed, form, share) = each((113, Form.wedge, 0.95), (118, :wedge, 0.11), (108, :vee, 0.03))
+  design = Design(seed, form)
   expect_whole(Hull(reading.read(design.offsets())), design.length * share, design.scale * 0.75)
 }
 

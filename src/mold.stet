@@ -24,9 +24,18 @@ pub fn Mold.new(hull: Hull, position: F64, plank: F64) -> Mold {
   outside = crossings.map(spot_of)
   top = outside.last() else fail Problem.off_the_boat
   facets = facets_of(crossings, plank)
-  inside =
-    trim(moved_inward(facets), spot => spot.x >= 0.0 and spot.y <= top.y and is_clear(facets, spot))
+  faces = trim(moved_inward(facets), spot => spot.x >= 0.0 and spot.y <= top.y)
+  var inside = trim(faces, spot => is_clear(facets, spot))
   if inside.all(spot => spot.x < fineness) { fail Problem.no_room }
+
+  // A deeper facet nearby may have trimmed a corner away. That one slides along the centerline, or
+  // the level of the sheer, until it's clear.
+  (foot, head) = (faces[0], faces[faces.size - 1])
+  if foot.x < fineness and slide_clear(facets, foot, vec2(0.0, inside[0].y)) is some(corner) {
+    inside.insert(0, corner)
+  }
+
+  if slide_clear(facets, head, vec2(0.0, head.y)) is some(corner) { inside.push(corner) }
   Mold { outside, inside }
 }
 
@@ -90,6 +99,13 @@ fn is_clear(facets: [Facet], spot: Spot) -> Bool {
     share = ((spot - facet.from).dot(side) / side.length_squared()).clamp(0.0, 1.0)
     (spot - facet.from.mix(facet.to, share)).length() > facet.depth - fineness
   })
+}
+
+// Returns where a spot comes out of the planking on its way `to` another. That's none if it's clear
+// already, or never is.
+fn slide_clear(facets: [Facet], from: Spot, to: Spot) -> Spot? {
+  if is_clear(facets, from) { return none }
+  trim([from, to], spot => is_clear(facets, spot)).first()
 }
 
 // Keeps the parts of a line that are allowed, and joins them up.

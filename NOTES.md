@@ -4,6 +4,9 @@
 - SPEC.md says that the views agree "within tolerance", and gives no figure. We take 1/32 inch on the full-size boat.
 - SPEC.md doesn't say how plank thickness is subtracted. We measure it square to the planking, so more comes off a mold near the bow, where the planks cross it at a slant.
 - SPEC.md doesn't say how small a bump counts. Rule 5 is a judgment, and we'd rather miss a small misprint than accuse a fair entry.
+- Should the check be more cautious where a table says little? It accused a third of fair chine hulls that had only five stations, and over half of fair round ones with overhangs and a shallow, hollow transom. Trusting a section less, where it's the only batten that can judge an entry, by a margin half as wide again, would halve the second figure. It would also miss a quarter of the half-inch misprints that are now found in waterlines, buttocks and diagonals at the end stations. We've left it.
+- Should the check doubt a station's position, a line's height or reach, or an edge's `ends`? It takes them as right, so a misprint in one is missed, or is blamed on good entries.
+- Should `molds` take a deck, or entries in the keel or above the sheer? It refuses them. It could leave such entries out, but then the curves wouldn't go through every measurement.
 
 ## Rules that must always hold
 1. A measurement is reprinted just as I wrote it, to the eighth of an inch.
@@ -22,12 +25,13 @@
 - An edge's entry at the first or last station is a suspect only if it's out by a whole number of feet, give or take at most 3 inches, and only its feet are corrected. Any other misprint there, large or small, is missed, or now and then blamed on a neighbor.
 - Even a wrong number of feet is missed there if the edge curves too sharply to forecast, or if it makes the lowest edge too high and no waterline, buttock, diagonal or next edge is over an inch below it at that station. A keel may really sweep up like that, at the bow or the stern.
 - The sheer and the lowest edge end at the station's own position unless `ends` says otherwise. Any other line with no end of its own ends on a batten through those that are given, in the drawings and in the check. So a curved stem that's given by just two ends is taken as straight, and the bump that this makes may be blamed on an entry.
-- An edge's `ends` are never suspects.
+- An edge's `ends`, the positions, and the lengths in a row's label are never suspects.
+- Stations may share a name, and then a suspect's station is ambiguous. Of two `boat` lines, the last is used.
 - A suggestion that changes just the feet or just the inches is preferred, if it's close to the batten.
 - Each suggestion assumes that the others are accepted.
 - `fix` asks in the order of the file. Only y or yes accepts, in either case, and the end of the input declines the rest.
 - `draw` and `molds` use the table as it's printed, and warn if it has suspects. A large misprint can make its section double back, and then there are no molds until it's fixed.
-- An output replaces any file of the same name, other than the table.
+- An output replaces any file of the same name, other than the table. If `draw` or `molds` can't save or print partway through, it stops with exit code 2, and the folder may have both old and new files.
 - Lengths run from 0 to under 1,000 feet, so the base line has to be at or below the keel.
 - A section is put in order by height plus half-breadth, whatever the order of the rows. So a side can't lean inward by more than 45 degrees, there's no deck, and no entry can be beyond the lowest edge or above the sheer. If a section doubles back in any of those ways, `molds` refuses the table, and `check` and `draw` warn of the first one. A side that leans in that far and then goes out again may be misread with no warning.
 - An entry that's beyond the lowest edge or the sheer by no more than 1/8 inch counts as that edge's own point, and its line may stop short of it.

@@ -284,6 +284,17 @@ test "a section that doubles back gets no molds, and a warning from check and dr
   })
 }
 
+test "so it is for a section that would meet its waterlines out of order" with scenarios {
+  reason = "the section at station c doubles back between waterline 0-11-0 and waterline 0-9-0"
+  with_tool(() => {
+    write_file("canoe", samples.canoe)
+    expect run_command("molds canoe --plank 0-0-2 -o m") == refusal("canoe: {reason}")
+    expect read_file("m/mold-6-0-0.svg") is none
+    expect run_command(each("check canoe", "draw canoe -o plans")).stderr
+      .ends_with("loft: warning: {reason}\n")
+  })
+}
+
 test "drawing from a table with suspects gives a warning" with scenarios {
   with_tool(() => {
     for command in ["draw heron -o plans", "molds heron --plank 0-0-3 --at 7-0-0 -o plans"] {

@@ -1,3 +1,4 @@
+import random
 import vectors { Vec3, vec3 }
 import ./designs { Design, Form, distance }
 import ./offsets { Table }
@@ -145,6 +146,94 @@ test "a mold is cut from the section that was measured, or refused if its top le
   }
 
   expect has_corners(mold, corners)
+}
+
+// The kinds of line that can measure a point of a section.
+type Gauge = waterline | buttock | diagonal | edge
+
+data Gauged { gauge: Gauge, out: F64, up: F64 }
+
+// A hull with one section all along, whose rows are in any order.
+fn gauged_hull(points: [Gauged], seed: Int) -> Hull {
+  var rows = List<Text>()
+  for i, point in [Gauged { gauge: :edge, out: 0.0, up: 0.0 }] + points {
+    (out, up) = (designs.spell(point.out), designs.spell(point.up))
+    rows.push(match point.gauge {
+      :waterline => "half-breadths\nwaterline {up} {out} {out} {out}"
+      :buttock => "heights\nbuttock {out} {up} {up} {up}"
+      :edge => "heights\nedge{i} {up} {up} {up}\nhalf-breadths\nedge{i} {out} {out} {out}"
+      :diagonal => {
+        top = point.up + point.out * 0.75
+        entries = "{designs.spell(point.out * 1.25)} ".repeat(3)
+        "diagonals\ndiagonal {designs.spell(top)} {designs.spell(top / 0.75)} {entries}"
+      }
+    })
+  }
+
+  var rng = random.new(seed)
+  rng.shuffle(edit rows)
+  Hull(reading.read("station a b c\nposition 0-0-0 4-0-0 8-0-0\n{rows.join("\n")}"))
+}
+
+// The points run from the keel up to the sheer. The mold has to pass each in turn, and can be
+// refused only if the side leans in by 45 degrees or more.
+fn expect_in_order_or_refused(points: [Gauged], seed: Int) {
+  mold = Mold(gauged_hull(points, seed), 48.0, 0.0) catch _ {
+    expect List
+      .filled_by(points.size - 1, i => (points[i], points[i + 1]))
+      .any(((below, above)) => below.out - above.out >= above.up - below.up)
+    return
+  }
+
+  var rest = mold.outside.map(spot => vec3(0.0, spot.x, spot.y))
+  for point in points {
+    while distance(vec3(0.0, point.out, point.up), rest.first_items(2)) > 0.125 {
+      _ = rest.remove(0)
+      expect rest.size >= 2
+    }
+  }
+}
+
+test "a mold goes through its waterlines from the lowest up, or is refused" (
+  steps: Steps,
+  seed: Int,
+) {
+  var points = List<Gauged>(), up = 0.0
+  for (width, rise) in steps {
+    up += 1.0 + F64(rise % 8)
+    points.push(Gauged { gauge: :waterline, out: 8.0 + F64(width % 16), up })
+  }
+
+  points.push(Gauged { gauge: :edge, out: points[points.size - 1].out, up: up + 12.0 })
+  expect_in_order_or_refused(points, seed)
+}
+
+test "so it does at a shoulder that's measured by a waterline and any other line" {
+  other = each(Gauge.all)
+  (below, above) = each((other, Gauge.waterline), (Gauge.waterline, other))
+  (tuck, rise) = (each(0.5, 1.5, 2.5, 4.0), each(1.0, 2.0, 3.0))
+  expect_in_order_or_refused(
+    [
+      Gauged { gauge: :waterline, out: 12.0, up: 3.0 },
+      Gauged { gauge: below, out: 16.0, up: 9.0 },
+      Gauged { gauge: above, out: 16.0 - tuck, up: 9.0 + rise },
+      Gauged { gauge: :edge, out: 16.0 - tuck, up: 18.0 },
+    ],
+    0,
+  )
+}
+
+test "a bottom may still run down to its chine, past a waterline" {
+  expect_in_order_or_refused(
+    [
+      Gauged { gauge: :edge, out: 18.0, up: 8.0 },
+      Gauged { gauge: :waterline, out: 21.0, up: 7.0 },
+      Gauged { gauge: :edge, out: 24.0, up: 6.0 },
+      Gauged { gauge: :waterline, out: 25.0, up: 12.0 },
+      Gauged { gauge: :edge, out: 26.0, up: 18.0 },
+    ],
+    0,
+  )
 }
 
 // Returns a row whose one entry is some way past the keel or the sheer, in line with the section.

@@ -33,7 +33,8 @@
 - `draw` and `molds` use the table as it's printed, and warn if it has suspects. A large misprint can make its section double back, and then there are no molds until it's fixed.
 - An output replaces any file of the same name, other than the table. If `draw` or `molds` can't save or print partway through, it stops with exit code 2, and the folder may have both old and new files.
 - Lengths run from 0 to under 1,000 feet, so the base line has to be at or below the keel.
-- A section is put in order by height plus half-breadth, whatever the order of the rows. So a side can't lean inward by more than 45 degrees, there's no deck, and no entry can be beyond the lowest edge or above the sheer. If a section doubles back in any of those ways, `molds` refuses the table, and `check` and `draw` warn of the first one. A side that leans in that far and then goes out again may be misread with no warning.
+- A section is put in order by height plus half-breadth, whatever the order of the rows. So a side can't lean inward by more than 45 degrees, there's no deck, and no entry can be beyond the lowest edge or above the sheer. If a section doubles back in any of those ways, `molds` refuses the table, and `check` and `draw` warn of the first one.
+- A section also doubles back if that order would meet its waterlines any way but lowest first, or would come down to or from a waterline's entry by over 1/8 inch and then turn inward. So a shoulder of exactly 45 degrees may be refused too.
 - An entry that's beyond the lowest edge or the sheer by no more than 1/8 inch counts as that edge's own point, and its line may stop short of it.
 - A mold ends level with the sheer. Below, it closes straight across where the planking stops, and nothing is taken off for a keel, a stem or a transom.
 - A pattern has the centerline, and the table's waterlines that cross it, or a level every 6 inches if the table has none. If none crosses it, it has the nearest.

@@ -120,6 +120,30 @@ pub fn first_tangle(offsets: Table, edge_lines: [Line]) -> Tangle? {
         return Tangle { station: station.name, from: from.line, to: sheer.line }
       }
     }
+
+    if first_hook(marks) is some((from, to)) { return Tangle { station: station.name, from, to } }
+  }
+
+  none
+}
+
+// Above a shoulder that leans in too far, `progress` puts a mark before one that's really below it.
+// This finds such a pair, if a waterline shows it.
+fn first_hook(marks: [Mark]) -> (Line, Line)? {
+  levels = marks.filter(mark => mark.line is :waterline(_))
+  for i in 1..levels.size {
+    if levels[i].spot.y < levels[i - 1].spot.y { return (levels[i - 1].line, levels[i].line) }
+  }
+
+  // The other mark may be a chine's or a diagonal's. A bottom can run downhill too, as at a spray
+  // rail, but then the section goes on outward.
+  for i in 1..marks.size {
+    (from, to) = (marks[i - 1], marks[i])
+    if (from.line is :waterline(_) or to.line is :waterline(_))
+        and from.spot.y - to.spot.y > slack
+        and marks[i + 1..].any(later => later.spot.x < to.spot.x - slack) {
+      return (from.line, to.line)
+    }
   }
 
   none

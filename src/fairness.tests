@@ -19,6 +19,8 @@ test "the fair examples are left alone" {
   expect report(each(samples.fair_heron(), samples.skiff())).is_empty()
 }
 
+test "so is a yacht with a hollow transom" { expect report(samples.yacht).is_empty() }
+
 fn report_after(right: Str, wrong: Str) -> Text {
   report(samples.fair_heron().replace(right, wrong)).join("; ")
 }

@@ -30,3 +30,25 @@ pub const canoe = """
   waterline 0-3-0 0-0-4 0-8-1 1-0-0 1-0-0 0-8-1 0-0-4
   keel 0-0-0 0-0-0 0-0-0 0-0-0 0-0-0 0-0-0
   """
+
+// A fair boat with overhangs and a shallow, hollow transom.
+pub const yacht = """
+  boat Yacht with a hollow transom
+  station 0 1 2 3 4 5 6
+  position 0-0-0 2-9-0 5-6-0 8-3-0 11-0-0 13-9-0 16-6-0
+  heights
+  sheer 2-11-0 2-6-2 2-3-0 2-1-2 2-1-0 2-2-1 2-4-5
+  rabbet 1-0-3 0-5-5 0-2-1 0-1-5 0-3-4 0-7-3 1-0-7
+  buttock 0-9-0 - 1-1-6 0-5-0 0-4-0 0-6-3 0-11-3 1-6-2
+  buttock 1-6-0 - - 0-10-7 0-6-7 0-8-5 1-1-4 1-8-2
+  buttock 2-3-0 - - - 1-0-5 1-0-1 1-4-4 2-0-3
+  half-breadths
+  sheer 0-0-4 1-1-1 1-11-7 2-7-5 2-11-1 2-10-0 2-4-3
+  rabbet 0-0-4 0-0-4 0-0-4 0-0-4 0-0-4 0-0-4 0-0-4
+  waterline 0-7-0 - 0-2-7 1-1-1 1-6-3 0-11-3 - -
+  waterline 1-0-0 - 0-8-0 1-7-0 2-2-3 2-2-6 0-11-4 -
+  waterline 1-5-0 0-0-4 0-10-4 1-9-7 2-5-7 2-8-7 2-4-0 0-4-0
+  waterline 1-10-0 0-0-4 0-11-7 1-11-2 2-7-3 2-11-0 2-9-4 1-11-3
+  diagonals
+  diagonal 1-11-0 3-6-0 0-0-5 1-0-0 1-10-0 2-3-2 2-2-3 1-8-0 0-9-7
+  """

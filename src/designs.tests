@@ -127,6 +127,25 @@ pub fn Design.offsets_with_few_ends(self) -> Text {
   "{body}ends\n{outermost.join("\n")}"
 }
 
+const wineglass: Shape = [
+  vec2(0.0, 0.0),
+  vec2(0.0, 0.6),
+  vec2(0.1, 0.3),
+  vec2(0.95, 0.3),
+  vec2(1.0, 1.0),
+]
+
+// A round hull with overhangs, and a wide, hollow transom whose foot is raised by `lift` inches.
+pub fn Design.with_overhangs(seed: Int, lift: F64) -> Design {
+  plain = Design(seed)
+  Design {
+    ..plain,
+    beam: plain.beam[..4] + [plain.beam[3] - 8.0],
+    rabbet: [plain.rabbet[0] + 7.0, -2.0, 0.0, plain.rabbet[3] + lift],
+    body: Body { ..plain.body, stern: wineglass },
+  }
+}
+
 fn bezier(controls: [F64], t: F64) -> F64 {
   var values = copy controls
   for size in reverse 1..values.size {

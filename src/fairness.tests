@@ -136,6 +136,14 @@ test "so it is when only the sheer and the keel have their ends given" {
   expect fair.count(offsets => not suspects(offsets).is_empty()) * 200 < fair.size
 }
 
+test "with overhangs and a shallow, hollow transom, fewer than one in 25 does" {
+  set_time_limit(120s)
+  lift = each(5.0, 8.0, 11.0)
+  fair = List.filled_by(200, seed => reading.read(Design.with_overhangs(seed, lift).offsets()))
+  alarms = fair.count(offsets => not suspects(offsets).is_empty())
+  expect alarms * 25 < fair.size
+}
+
 // In percent: how often a misprint alone is named, with a value within a quarter of an inch of the
 // truth, and how often any fair entry is accused.
 data Score { mended: F64, accused: F64 }

@@ -4,7 +4,6 @@
 - SPEC.md says that the views agree "within tolerance", and gives no figure. We take 1/32 inch on the full-size boat.
 - SPEC.md doesn't say how plank thickness is subtracted. We measure it square to the planking, so more comes off a mold near the bow, where the planks cross it at a slant.
 - SPEC.md doesn't say how small a bump counts. Rule 5 is a judgment, and we'd rather miss a small misprint than accuse a fair entry.
-- Should the check be more cautious where a table says little? It accused a third of fair chine hulls that had only five stations, and over half of fair round ones with overhangs and a shallow, hollow transom. Trusting a section less, where it's the only batten that can judge an entry, by a margin half as wide again, would halve the second figure. It would also miss a quarter of the half-inch misprints that are now found in waterlines, buttocks and diagonals at the end stations. We've left it.
 - Should the check doubt a station's position, a line's height or reach, or an edge's `ends`? It takes them as right, so a misprint in one is missed, or is blamed on good entries.
 - Should `molds` take a deck, or entries in the keel or above the sheer? It refuses them. It could leave such entries out, but then the curves wouldn't go through every measurement.
 
@@ -21,6 +20,7 @@
 - An entry that lies on two battens, its own line and its section, is a suspect only if it's off both in the same direction.
 - A line needs three other entries before its batten can judge one. It turns a corner where it crosses a chine, so only the entries between two such corners count.
 - Where a line meets a chine right at a station, the section allows its entry 3/4 inch either way.
+- At the first and last stations, only the section can judge a waterline, a buttock or a diagonal, and its margin is half as wide again there, at a chine too. So more half-inch misprints are missed there.
 - An edge's entry isn't a suspect if moving the one beside it would fair the edge better. Then neither may be named, most often next to the stem or the transom.
 - An edge's entry at the first or last station is a suspect only if it's out by a whole number of feet, give or take at most 3 inches, and only its feet are corrected. Any other misprint there, large or small, is missed, or now and then blamed on a neighbor.
 - Even a wrong number of feet is missed there if the edge curves too sharply to forecast, or if it makes the lowest edge too high and no waterline, buttock, diagonal or next edge is over an inch below it at that station. A keel may really sweep up like that, at the bow or the stern.

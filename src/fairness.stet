@@ -296,6 +296,9 @@ fn Draft.samples(self, row: Size, first: Size, last: Size, left_out: Size?) -> L
 // A line that meets a chine, to within rounding, may really cross either panel, and may graze one.
 const corner_margin = 0.75
 
+// At the first and last stations no line can back up the section, and a transom may turn sharply.
+const end_caution = 1.5
+
 // The forecast of the station's section, from its other marks.
 fn Draft.around_section(self, line: Line, station: Size, printed: Measure) -> Forecast? {
   track = try section.track(line)
@@ -306,7 +309,8 @@ fn Draft.around_section(self, line: Line, station: Size, printed: Measure) -> Fo
 
   fair = try found.min_by(each_fair => (each_fair.value - printed.in_inches()).abs())
   is_at_corner = @sections[station][1..].any(panel => track.offset(panel[0].spot).abs() <= 0.0625)
-  if is_at_corner { Forecast { ..fair, margin: max(fair.margin, corner_margin) } } else { fair }
+  margin = if is_at_corner { max(fair.margin, corner_margin) } else { fair.margin }
+  Forecast { ..fair, margin: if @offsets.is_end(station) { margin * end_caution } else { margin } }
 }
 
 // The forecast of a line's end, from the profile of the stem or the transom.

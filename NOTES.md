@@ -29,6 +29,7 @@
 - Stations may share a name, and then a suspect's station is ambiguous. Of two `boat` lines, the last is used.
 - A suggestion that changes just the feet or just the inches is preferred, if it's close to the batten.
 - Each suggestion assumes that the others are accepted.
+- With fewer than six stations, `check` and `fix` warn of "too few stations" on standard error, and otherwise answer as usual.
 - `fix` asks in the order of the file. Only y or yes accepts, in either case, and the end of the input declines the rest.
 - `draw` and `molds` use the table as it's printed, and warn if it has suspects. A large misprint can make its section double back, and then there are no molds until it's fixed.
 - An output replaces any file of the same name, other than the table. If `draw` or `molds` can't save or print partway through, it stops with exit code 2, and the folder may have both old and new files.

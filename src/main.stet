@@ -73,9 +73,19 @@ fn warn_of_tangle(tangle: Tangle?) {
   if tangle is some(found) { io.print_error("loft: warning: {found}") }
 }
 
+// With fewer, a line has too few entries to tell a misprint from the ones beside it.
+const enough_stations = 6
+
+fn warn_if_short(offsets: Table) {
+  if offsets.stations.size < enough_stations {
+    io.print_error("loft: warning: too few stations to check well, so a good entry may be blamed")
+  }
+}
+
 // Returns the exit code, which is 1 if there are suspects.
 fn check(file: cli.File) -> u8 {
   offsets = read_table(file)
+  warn_if_short(offsets)
   suspects = fairness.suspects(offsets)
   for suspect in suspects { say(describe(offsets, suspect)) }
   say(tally(suspects))
@@ -175,6 +185,7 @@ fn fix(file: cli.File, out: Path) {
     fail Refusal { message: "the corrected copy needs a name of its own" }
   }
 
+  warn_if_short(offsets)
   suspects = fairness.suspects(offsets).sorted_by(suspect => suspect.entry(offsets).start)
   accepted = ask_about(offsets, suspects)
   say("accepted {accepted.size} of {suspects.size.with_noun("suggestion", "suggestions")}")

@@ -52,6 +52,23 @@ test "check lists the suspects with their suggested values, and changes nothing"
   })
 }
 
+test "with fewer than six stations, check and fix warn, and answer as usual" with scenarios {
+  stderr = "loft: warning: too few stations to check well, so a good entry may be blamed\n"
+  with_tool(() => {
+    write_file("short", samples.short_runabout)
+    expect run_command("check short") == CommandResult { stdout: "0 suspect entries\n", stderr }
+    expect run_command("draw short -o plans").stderr == ""
+
+    write_file("spoiled", samples.short_runabout.replace("2-11-0", "3-11-0"))
+    fixed = run_command("fix spoiled -o fair", input: "y\n")
+    expect (fixed.exit_code, fixed.stderr) == (0, stderr)
+    expect read_file("fair") == samples.short_runabout
+
+    write_file("six", samples.canoe)
+    expect run_command("fix six -o fair").stderr == ""
+  })
+}
+
 test "fix asks about each suspect, and its copy then passes the check" with scenarios {
   with_tool(() => {
     expect run_command("fix heron --out fair", input: "y\nYes \r\n") == CommandResult {

@@ -52,3 +52,18 @@ pub const yacht = """
   diagonals
   diagonal 1-11-0 3-6-0 0-0-5 1-0-0 1-10-0 2-3-2 2-2-3 1-8-0 0-9-7
   """
+
+// A fair boat with only five stations.
+pub const short_runabout = """
+  boat Runabout
+  station 0 1 2 3 4
+  position 0-0-0 4-4-0 8-8-0 13-0-0 17-4-0
+  heights
+  sheer 3-4-7 3-1-5 2-11-0 2-8-7 2-7-6
+  chine 1-5-2 0-11-3 0-8-5 0-7-5 0-7-5
+  keel 1-5-2 0-3-3 0-0-3 0-0-0 0-0-0
+  half-breadths
+  sheer 0-0-4 2-1-1 3-0-0 3-2-3 3-0-7
+  chine 0-0-4 1-8-0 2-6-0 2-9-5 2-10-1
+  keel 0-0-4 0-0-4 0-0-4 0-0-4 0-0-4
+  """

@@ -52,6 +52,23 @@ test "check lists the suspects with their suggested values, and changes nothing"
   })
 }
 
+test "check points out a bump that either of two entries could have made" with scenarios {
+  (runabout, heron) = (samples.runabout, samples.fair_heron())
+  (text, bump) = each(
+    (runabout.replace("1-11-0", "2-5-0"), "half-breadth of sheer has a bump at station 0 or 1"),
+    (runabout.replace("1-3-0", "1-9-0"), "half-breadth of chine has a bump at station 0 or 1"),
+    (runabout.replace("3-4 0-0-4", "3-4 0-6-4"), "height of keel has a bump at station 1 or 2"),
+    (runabout.replace("0-4 0-0-0", "0-4 0-6-0"), "height of keel has a bump at station 2 or 3"),
+    (heron.replace("7   2-1-0", "7   2-7-0"), "height of sheer has a bump at station 7 or transom"),
+  )
+
+  with_tool(() => {
+    write_file("bumpy", text)
+    expect run_command("check bumpy")
+      == CommandResult { exit_code: 1, stdout: "{bump}\n0 suspect entries, 1 bump\n" }
+  })
+}
+
 test "with fewer than six stations, check and fix warn, and answer as usual" with scenarios {
   stderr = "loft: warning: too few stations to check well, so a good entry may be blamed\n"
   with_tool(() => {

@@ -67,3 +67,22 @@ pub const short_runabout = """
   chine 0-0-4 1-8-0 2-6-0 2-9-5 2-10-1
   keel 0-0-4 0-0-4 0-0-4 0-0-4 0-0-4
   """
+
+// A fair boat whose edges curve sharply at the bow, where its keel sweeps up to the chine.
+pub const runabout = """
+  boat Vee runabout
+  station  0 1 2 3 4 5 6
+  position 0-0-0 2-8-0 5-4-0 8-0-0 10-8-0 13-4-0 16-0-0
+  heights
+  sheer 3-2-0 3-0-4 2-10-6 2-9-0 2-7-3 2-6-0 2-5-0
+  chine 1-8-0 1-3-2 0-11-4 0-9-0 0-7-6 0-7-4 0-7-4
+  keel 1-8-0 0-3-4 0-0-4 0-0-0 0-0-0 0-0-0 0-0-0
+  half-breadths
+  sheer 0-0-4 1-11-0 2-9-4 3-1-0 3-1-2 3-0-0 2-9-4
+  chine 0-0-4 1-3-0 2-1-4 2-6-4 2-8-2 2-8-4 2-8-0
+  keel 0-0-4 0-0-4 0-0-4 0-0-4 0-0-4 0-0-4 0-0-4
+  ends
+  sheer 0-0-0 -
+  chine 0-10-0 -
+  keel 0-10-0 -
+  """

@@ -189,6 +189,48 @@ test "a misprint at the first or last station is seldom put on another entry" {
   expect score(each(kinds), each(0.5, 1.0, 2.0, 12.0), true).accused <= 6.0
 }
 
+// The entries that the check points to.
+fn pointed_out(offsets: Table) -> List<Cell> {
+  suspects(offsets).map(suspect => (suspect.row, suspect.station))
+}
+
+// Misprints each entry of each edge in turn, at the end stations or else between them, and returns
+// the percentage that's pointed out. The ends of the lowest edge's heights may really sweep up.
+fn share_pointed_out(fair_tables: [Table], error: F64, is_at_end: Bool) -> F64 {
+  var tried = 0, found = 0
+  for fair in fair_tables {
+    lowest = fair.find_row(:heights, section.edges(fair)[0])
+    for row, listed in fair.rows {
+      if listed.line is not :edge(_) or listed.block is :ends { continue }
+      for station in 0..fair.stations.size {
+        if fair.is_end(station) != is_at_end or (is_at_end and row == lowest) { continue }
+        var offsets = copy fair
+        _ = misprint(edit offsets, row, station, error) else continue
+        tried += 1
+        if pointed_out(offsets).has((row, station)) { found += 1 }
+      }
+    }
+  }
+
+  F64(100 * found) / F64(tried)
+}
+
+test "a misprint of six inches or more in an edge is nearly always pointed out" {
+  set_time_limit(120s)
+  (fair, error) = (kinds.flat_map(kind => tables(kind, 4, 0)), each(-6.0, 6.0, 18.0))
+  expect share_pointed_out(fair, error, false) >= 99.0
+  expect share_pointed_out(fair, error, true) >= 95.0
+}
+
+test "between the examples' ends, it never passes in silence" {
+  text = each(samples.runabout, samples.yacht, samples.fair_heron(), samples.skiff())
+  var offsets = reading.read(text)
+  (row, station) = (each(0..offsets.rows.size), each(1..offsets.stations.size - 1))
+  if offsets.rows[row].line is not :edge(_) { return }
+  _ = misprint(edit offsets, row, station, each(-6.0, 6.0, 18.0)) else return
+  expect not pointed_out(offsets).is_empty()
+}
+
 // Misprints each end of each edge of some designs. Returns how many there were, and how many were
 // named. That's for the lowest edge's heights if `is_keel`, and otherwise for all the rest.
 fn named_at_edge_ends(error: F64, is_keel: Bool) -> (Int, Int) {

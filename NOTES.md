@@ -9,11 +9,13 @@
 
 ## Rules that must always hold
 1. A measurement is reprinted just as I wrote it, to the eighth of an inch.
-2. No number in my table changes unless I accept the change, and then only that number does.
+2. No number in my table changes unless I accept the change, and then only that number does. A bump never changes one.
 3. The curves go through my measurements, to within an eighth of an inch.
 4. Where two views show the same point, they agree.
-5. A misprint that makes a bump is pointed out with a value that fairs it, and a fair table is left alone.
+5. A misprint that makes a bump is pointed out, with a value that fairs it if it's clear which entry is wrong, and a fair table is left alone.
 6. A mold with the planks laid on it is the size of the hull, and its pattern is full size.
+7. A bump that the check notices is never passed in silence.
+8. A mold has the shape that I measured, or is refused.
 
 ## Other rules
 - Nothing within a quarter of an inch of its batten is a suspect.
@@ -21,9 +23,12 @@
 - A line needs three other entries before its batten can judge one. It turns a corner where it crosses a chine, so only the entries between two such corners count.
 - Where a line meets a chine right at a station, the section allows its entry 3/4 inch either way.
 - At the first and last stations, only the section can judge a waterline, a buttock or a diagonal, and its margin is half as wide again there, at a chine too. So more half-inch misprints are missed there.
-- An edge's entry isn't a suspect if moving the one beside it would fair the edge better. Then neither may be named, most often next to the stem or the transom.
-- An edge's entry at the first or last station is a suspect only if it's out by a whole number of feet, give or take at most 3 inches, and only its feet are corrected. Any other misprint there, large or small, is missed, or now and then blamed on a neighbor.
-- Even a wrong number of feet is missed there if the edge curves too sharply to forecast, or if it makes the lowest edge too high and no waterline, buttock, diagonal or next edge is over an inch below it at that station. A keel may really sweep up like that, at the bow or the stern.
+- An edge's entry that's off its batten isn't a suspect if moving the one beside it would fair the edge better. The two are pointed out as a bump, with no value.
+- An edge's entry at the first or last station is a suspect only if it's out by a whole number of feet, give or take at most 3 inches, and only its feet are corrected. If it's off its batten in any other way, it makes a bump with the entry beside it.
+- The lowest edge's height may sweep up at either end, and so may a chine that's level with it at the last two stations. That's neither a suspect nor a bump, unless a waterline, a buttock, a diagonal or a fair next edge is over an inch below it at that station. A hump near such a sweep is a bump.
+- An edge may round in sharply to a stem, where its half-breadth is within an inch of the lowest edge's. That alone isn't a bump.
+- Bumps are judged as if every suggestion were accepted. No entry is in two bumps, or in a bump and a suspect. So a bump names just one station if the entries beside it are suspects already.
+- `check` lists the bumps after the suspects, in the order of the file, and its last line counts them only if there are any. `fix` prints them after its questions, and asks nothing about them.
 - The sheer and the lowest edge end at the station's own position unless `ends` says otherwise. Any other line with no end of its own ends on a batten through those that are given, in the drawings and in the check. So a curved stem that's given by just two ends is taken as straight, and the bump that this makes may be blamed on an entry.
 - An edge's `ends`, the positions, and the lengths in a row's label are never suspects.
 - Stations may share a name, and then a suspect's station is ambiguous. Of two `boat` lines, the last is used.
@@ -31,7 +36,7 @@
 - Each suggestion assumes that the others are accepted.
 - With fewer than six stations, `check` and `fix` warn of "too few stations" on standard error, and otherwise answer as usual.
 - `fix` asks in the order of the file. Only y or yes accepts, in either case, and the end of the input declines the rest.
-- `draw` and `molds` use the table as it's printed, and warn if it has suspects. A large misprint can make its section double back, and then there are no molds until it's fixed.
+- `draw` and `molds` use the table as it's printed, and warn if it has suspects or bumps. A large misprint can make its section double back, and then there are no molds until it's fixed.
 - An output replaces any file of the same name, other than the table. If `draw` or `molds` can't save or print partway through, it stops with exit code 2, and the folder may have both old and new files.
 - Lengths run from 0 to under 1,000 feet, so the base line has to be at or below the keel.
 - A section is put in order by height plus half-breadth, whatever the order of the rows. So a side can't lean inward by more than 45 degrees, there's no deck, and no entry can be beyond the lowest edge or above the sheer. If a section doubles back in any of those ways, `molds` refuses the table, and `check` and `draw` warn of the first one.

@@ -4,6 +4,8 @@
 // misprint is off both, and in the same direction, where a real feature of the hull bends just one.
 // It also drags the battens away from its neighbors. So each suspect is put right on a copy of the
 // table before another is accused.
+part bumps
+
 import vectors { vec2 }
 import ./batten { Point }
 import ./forecast { Forecast }
@@ -12,6 +14,12 @@ import ./offsets { Entry, Line, Table }
 import ./section { Mark, Track }
 
 pub data Suspect { row: Size, station: Size, printed: Measure, suggested: Measure }
+
+// The suspects are worst first. The bumps are those that would be left if every suggestion were
+// accepted. No entry is named twice.
+pub data Findings { suspects: List<Suspect> = [], bumps: List<Bump> = [] }
+
+pub fn Findings.count(self) -> Int { @suspects.size + @bumps.size }
 
 // A row and a station.
 type Cell = (Size, Size)
@@ -74,12 +82,17 @@ fn Draft.neighbors(self, row: Size, station: Size) -> List<Cell> {
   cells
 }
 
-// Returns the suspects, worst first. No entry is named twice.
-pub fn suspects(offsets: Table) -> List<Suspect> {
-  var draft = Draft(offsets), found = List<Suspect>(), doubts = Map<Cell, Doubt>()
-  var settled = Set<Cell>()
-  for row in 0..offsets.rows.size {
-    for station in 0..offsets.stations.size { draft.review(edit doubts, row, station) }
+pub fn examine(offsets: Table) -> Findings {
+  var draft = Draft(offsets)
+  suspects = correct(edit draft)
+  Findings { suspects, bumps: draft.bumps(suspects) }
+}
+
+// Returns the suspects, and leaves them put right in the draft.
+fn correct(edit draft: Draft) -> List<Suspect> {
+  var found = List<Suspect>(), doubts = Map<Cell, Doubt>(), settled = Set<Cell>()
+  for row in 0..draft.offsets.rows.size {
+    for station in 0..draft.offsets.stations.size { draft.review(edit doubts, row, station) }
   }
 
   while draft.culprit(doubts) is some((row, station)) {
@@ -163,16 +176,19 @@ fn Draft.doubt(self, row: Size, station: Size) -> Doubt? {
 // Anything under a quarter of an inch could be rounding, and is left for the plane.
 const least_bump = 0.25
 
+fn is_off(inches: F64, fair: Forecast) -> Bool {
+  (inches - fair.value).abs() > max(fair.margin, least_bump)
+}
+
 fn judge(printed: Measure, fair: Forecast) -> Doubt? {
-  error = (printed.in_inches() - fair.value).abs()
-  if error <= max(fair.margin, least_bump) { return none }
+  if not is_off(printed.in_inches(), fair) { return none }
 
   // A misprint is usually one wrong figure, so a value that keeps the others comes first.
   nearest =
     try measure.nearest(if fair.value > -fair.margin { max(fair.value, 0.0) } else { fair.value })
   suggested = one_figure_from(printed, fair.value, fair.margin / 2.0) else nearest
   if suggested.sixteenths() == printed.sixteenths() { return none }
-  Doubt { excess: error / fair.margin, suggested }
+  Doubt { excess: (printed.in_inches() - fair.value).abs() / fair.margin, suggested }
 }
 
 // Returns the measurement that's `within` reach of a length by a change of the feet or the inches.
@@ -193,7 +209,7 @@ fn moved(printed: Measure, inches: F64) -> Measure? {
 }
 
 // An edge lies on just one batten, so no section can tell its misprint from the entries beside it.
-// An entry is let off if moving one of those would fair the edge better.
+// An entry is let off if moving one of those would fair the edge better, which leaves a bump.
 fn Draft.doubt_edge(self, row: Size, station: Size, printed: Measure) -> Doubt? {
   if @offsets.is_end(station) { return @doubt_feet(row, station, printed) }
 
@@ -214,20 +230,46 @@ fn Draft.doubt_feet(self, row: Size, station: Size, printed: Measure) -> Doubt? 
   fair = try @along_line(row, station)
   shift = ((fair.value - printed.in_inches()) / 12.0).round() * 12.0
   suggested = try moved(printed, shift)
-
-  // A keel may really sweep up at its end, but not above the rest of its own section.
-  is_forefoot = @offsets.rows[row].block is :heights
-    and @offsets.rows[row].line == @edges[0]
-    and shift < 0.0
-    and @sections[station][0].all(mark => mark.spot.y > printed.in_inches() - 1.0)
   is_clear = shift != 0.0
     and fair.margin < 6.0
     and (suggested.in_inches() - fair.value).abs() <= min(fair.margin, 3.0)
-  if is_clear and not is_forefoot {
+  if is_clear and not @sweeps_up(row, station) {
     Doubt { excess: shift.abs() / fair.margin, suggested }
   } else {
     none
   }
+}
+
+// Says whether a row has the lowest edge's heights at one end, as a flat bottom's chine does too.
+fn Draft.is_lowest(self, row: Size, end: Size) -> Bool {
+  @offsets.rows[row].block is :heights
+    and [end, if end == 0 { 1 } else { end - 1 }].all(
+      station => @inches(row, station) == @sections[station][0][0].spot.y
+    )
+}
+
+// A keel may really sweep up at its end. But it can't rise above the rest of its own section,
+// unless it's the next edge that's out.
+fn Draft.sweeps_up(self, row: Size, station: Size) -> Bool {
+  if not @offsets.is_end(station) or not @is_lowest(row, station) { return false }
+
+  fair = @along_line(row, station) else return false
+  height = @inches(row, station)
+  height > fair.value and @sections[station][0].all(mark => {
+    if mark.spot.y > height - 1.0 { return true }
+    mark.line is :edge(_)
+      and @offsets.find_row(:heights, mark.line) is some(next)
+      and @is_off_line(next, station)
+  })
+}
+
+fn Draft.is_off_line(self, edge_row: Size, station: Size) -> Bool {
+  @along_line(edge_row, station) is some(fair) and is_off(@inches(edge_row, station), fair)
+}
+
+fn Draft.inches(self, edge_row: Size, station: Size) -> F64 {
+  entry = @offsets.rows[edge_row].cells[station] else panic("an edge is measured at every station")
+  entry.measure.in_inches()
 }
 
 // A chine's own end is never checked, so a line's end has to be off the profile without it too.

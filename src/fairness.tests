@@ -3,9 +3,13 @@ import ./designs { Design, Form }
 import ./reading
 import ./samples
 
+fn suspects(offsets: Table) -> List<Suspect> { examine(offsets).suspects }
+
 fn report(text: Str) -> List<Text> {
   offsets = reading.read(text)
-  suspects(offsets).map(suspect => "{suspect.place(offsets)}: {suspect.suggested}")
+  found = examine(offsets)
+  found.suspects.map(suspect => "{suspect.place(offsets)}: {suspect.suggested}")
+    + found.bumps.map(bump => bump.describe(offsets))
 }
 
 test "finds the heron's two misprints, and what they should have been" {
@@ -16,7 +20,7 @@ test "finds the heron's two misprints, and what they should have been" {
 }
 
 test "the fair examples are left alone" {
-  expect report(each(samples.fair_heron(), samples.skiff())).is_empty()
+  expect report(each(samples.fair_heron(), samples.skiff(), samples.runabout)).is_empty()
 }
 
 test "so is a yacht with a hollow transom" { expect report(samples.yacht).is_empty() }
@@ -34,8 +38,7 @@ test report_after {
 }
 
 test "a misprint in an edge isn't put on the entry beside it" {
-  // The rabbet's height at station 1. That might be the sweep of the forefoot, so it's let off too.
-  expect report_after("0-3-5", "0-4-5") == ""
+  expect report_after("0-3-5", "0-4-5") == "height of rabbet has a bump at station 1 or 2"
 }
 
 test "an edge with just four stations still has a wild entry named" {
@@ -56,7 +59,7 @@ test "a misprint in a chine's end isn't put on a waterline's" {
   var offsets = reading.read(Design(0, :vee).offsets())
   row = offsets.find_row(:ends, :edge("chine")) else panic("it has a chine")
   _ = misprint(edit offsets, row, 0, each(-2.0, 2.0))
-  expect suspects(offsets).is_empty()
+  expect examine(offsets).count() == 0
 }
 
 test "a chine with no ends of its own is judged where it meets the raked stem" {
@@ -97,6 +100,7 @@ test "a misprint between the skiff's ends is the only entry that's named" {
   (row, station) = (each(0..6), each(1..6))
   truth = misprint(edit skiff, row, station, each(-12.0, -3.0, 3.0, 12.0)) else return
   expect suspects(skiff) is [only] and mends(only, row, station, truth, 0.5)
+  expect examine(skiff).bumps.is_empty()
 }
 
 test "a fair line that runs into a chine at a station is left alone" {
@@ -126,29 +130,36 @@ fn tables(kind: Kind, count: Int, first_seed: Int) -> List<Table> {
 test "fewer than one fair design in 200 raises a false alarm" {
   set_time_limit(120s)
   fair = tables(each(kinds), 500, 0)
-  expect fair.count(offsets => not suspects(offsets).is_empty()) * 200 < fair.size
+  expect fair.count(offsets => examine(offsets).count() > 0) * 200 < fair.size
 }
 
 test "so it is when only the sheer and the keel have their ends given" {
   set_time_limit(120s)
   form = each(Form.all)
   fair = List.filled_by(500, seed => reading.read(Design(seed, form).offsets_with_few_ends()))
-  expect fair.count(offsets => not suspects(offsets).is_empty()) * 200 < fair.size
+  expect fair.count(offsets => examine(offsets).count() > 0) * 200 < fair.size
 }
 
 test "with overhangs and a shallow, hollow transom, fewer than one in 25 does" {
   set_time_limit(120s)
   lift = each(5.0, 8.0, 11.0)
   fair = List.filled_by(200, seed => reading.read(Design.with_overhangs(seed, lift).offsets()))
-  alarms = fair.count(offsets => not suspects(offsets).is_empty())
+  alarms = fair.count(offsets => examine(offsets).count() > 0)
   expect alarms * 25 < fair.size
 }
 
 // In percent: how often a misprint alone is named, with a value within a quarter of an inch of the
-// truth, and how often any fair entry is accused.
+// truth, and how often a suspect or a bump points only to fair entries.
 data Score { mended: F64, accused: F64 }
 
 const trials = 400
+
+// An edge's `ends` are taken as right, so a misprint in one bends that edge there.
+fn is_made_by(bump: Bump, offsets: Table, row: Size, station: Size) -> Bool {
+  is_own_end =
+    offsets.rows[row].block is :ends and offsets.rows[row].line == offsets.rows[bump.row].line
+  (bump.row == row or is_own_end) and bump.stations.has(station)
+}
 
 // Spoils one entry in each of many designs: at the first or last station, or else between those.
 fn score(kind: Kind, error: F64, is_at_end: Bool) -> Score {
@@ -167,9 +178,15 @@ fn score(kind: Kind, error: F64, is_at_end: Bool) -> Score {
     }
 
     tried += 1
-    found = suspects(offsets)
-    if found is [only] and mends(only, row, station, truth, 0.25) { mended += 1 }
-    if found.any(suspect => (suspect.row, suspect.station) != (row, station)) { accused += 1 }
+    found = examine(offsets)
+    if found.count() == 1 and found.suspects is [only] and mends(only, row, station, truth, 0.25) {
+      mended += 1
+    }
+
+    if found.suspects.any(suspect => (suspect.row, suspect.station) != (row, station))
+        or found.bumps.any(bump => not is_made_by(bump, offsets, row, station)) {
+      accused += 1
+    }
   }
 
   Score { mended: F64(100 * mended) / F64(trials), accused: F64(100 * accused) / F64(trials) }
@@ -191,7 +208,9 @@ test "a misprint at the first or last station is seldom put on another entry" {
 
 // The entries that the check points to.
 fn pointed_out(offsets: Table) -> List<Cell> {
-  suspects(offsets).map(suspect => (suspect.row, suspect.station))
+  found = examine(offsets)
+  found.suspects.map(suspect => (suspect.row, suspect.station))
+    + found.bumps.flat_map(bump => bump.stations.map(station => (bump.row, station)))
 }
 
 // Misprints each entry of each edge in turn, at the end stations or else between them, and returns
@@ -265,7 +284,7 @@ test "a wrong number of feet at the end of an edge is nearly always mended" {
 }
 
 // These are the limits that NOTES.md gives, so it has to change if they do.
-test "but an error there that's well off a whole number of feet isn't named" {
+test "but an error there that's well off a whole number of feet gets no suggestion" {
   expect named_at_edge_ends(each(2.0, 6.0, 18.0), each(false, true)).1 == 0
 }
 
@@ -283,6 +302,74 @@ test "it's named only if the rest of its section is below it" {
   expect report(bare.replace("0-2-0   0-2-0\n", "0-2-0   1-2-0\n")).is_empty()
 }
 
+test "a keel may sweep up at either end, and a flat bottom's chine with it" {
+  swept = each(
+    designs.without_slices(samples.fair_heron()).replace("0-4-4   0-3-5", "0-10-4  0-3-5"),
+    samples.runabout.replace("0-0-0 0-0-0\nhalf", "0-0-0 0-6-0\nhalf"),
+    samples.skiff().replace("0-5-0   0-3-3", "0-11-0  0-3-3"),
+  )
+  expect report(swept).is_empty()
+}
+
+test "but not above the rest of its section, and it can't drop" {
+  expect report_after("0-2-0   0-2-0\n", "0-2-0   0-8-0\n")
+    == "height of rabbet has a bump at station 7 or transom"
+  expect report(samples.yacht.replace("1-0-7", "0-6-7"))
+    .has("height of rabbet has a bump at station 5 or 6")
+}
+
+test "a chine that's too low at the stem doesn't make the keel's sweep a bump" {
+  expect report(samples.runabout.replace("chine 1-8-0", "chine 1-2-0"))
+    == ["height of chine has a bump at station 0 or 1"]
+}
+
+test "a full bow may round in to its stem" {
+  full = samples.runabout.replace("0-0-4 1-3-0 2-1-4 2-6-4", "0-0-4 1-10-0 2-3-4 2-6-6")
+  expect report(full).is_empty()
+}
+
+test "bumps are judged with the suggestions accepted, and come in the order of the file" {
+  text = samples.fair_heron()
+    .replace("2-5-0   2-2-0", "2-11-0  2-2-0")
+    .replace("1-10-2   1-5-0", "1-10-2  1-11-0")
+    .replace("2-2-6   2-3-2   2-1-6", "3-2-6   2-3-2   2-1-6")
+    .replace("1-10-7   2-1-0", "1-10-7   2-7-0")
+  expect report(text) == [
+    "half-breadth of sheer at station 4: 2-2-6",
+    "height of sheer has a bump at station stem or 1",
+    "height of sheer has a bump at station 7 or transom",
+    "half-breadth of sheer has a bump at station 7 or transom",
+  ]
+}
+
+// Each change is a row, a station and a number of quarter inches.
+test "with the suggestions accepted, an edge is off its batten only at or beside a bump" (
+  changes: List<(u8, u8, i8)>,
+) {
+  var offsets = reading.read(each(samples.skiff(), samples.runabout))
+  for (row, station, quarters) in changes {
+    _ = misprint(edit offsets, Int(row) % 6, Int(station) % 7, F64(quarters) / 4.0)
+  }
+
+  named = pointed_out(offsets)
+  expect Set.of(named).size == named.size
+
+  found = examine(offsets)
+  var draft = Draft(offsets)
+  for suspect in found.suspects {
+    _ = draft.put(suspect.row, suspect.station, suspect.suggested)
+  }
+
+  for row in 0..6 {
+    for station in 0..7 {
+      if named.has((row, station)) or not draft.is_unfair(row, station) { continue }
+      expect found.bumps.any(
+        bump => bump.row == row and bump.stations.any(at => (at - station).abs() == 1)
+      ) or [(1, 0), (5, 6)].any(((inner, end)) => station == inner and draft.sweeps_up(row, end))
+    }
+  }
+}
+
 test "however wild the table, each suspect is a different entry, quoted as it's printed" (
   changes: List<(u8, u8, Measure)>,
 ) {
@@ -295,7 +382,8 @@ test "however wild the table, each suspect is a different entry, quoted as it's 
   }
 
   found = suspects(heron)
-  expect Set.of(found.map(suspect => (suspect.row, suspect.station))).size == found.size
+  named = pointed_out(heron)
+  expect Set.of(named).size == named.size
   for suspect in found {
     expect heron.rows[suspect.row].cells[suspect.station]?.measure == suspect.printed
     expect suspect.suggested.sixteenths() != suspect.printed.sixteenths()

@@ -4,7 +4,7 @@ import io
 import printf
 import system
 import ./correction
-import ./fairness { Suspect }
+import ./fairness { Findings, Suspect }
 import ./hull { Hull }
 import ./measure { Measure }
 import ./mold { Mold }
@@ -65,8 +65,10 @@ fn describe(offsets: Table, suspect: Suspect) -> Text {
   "{suspect.place(offsets)} is {suspect.printed}, but the batten suggests {suspect.suggested}"
 }
 
-fn tally(suspects: [Suspect]) -> Text {
-  suspects.size.with_noun("suspect entry", "suspect entries")
+fn tally(found: Findings) -> Text {
+  suspects = found.suspects.size.with_noun("suspect entry", "suspect entries")
+  if found.bumps.is_empty() { return suspects }
+  "{suspects}, {found.bumps.size.with_noun("bump", "bumps")}"
 }
 
 fn warn_of_tangle(tangle: Tangle?) {
@@ -82,15 +84,16 @@ fn warn_if_short(offsets: Table) {
   }
 }
 
-// Returns the exit code, which is 1 if there are suspects.
+// Returns the exit code, which is 1 if there are suspects or bumps.
 fn check(file: cli.File) -> u8 {
   offsets = read_table(file)
   warn_if_short(offsets)
-  suspects = fairness.suspects(offsets)
-  for suspect in suspects { say(describe(offsets, suspect)) }
-  say(tally(suspects))
+  found = fairness.examine(offsets)
+  for suspect in found.suspects { say(describe(offsets, suspect)) }
+  for bump in found.bumps { say(bump.describe(offsets)) }
+  say(tally(found))
   warn_of_tangle(section.first_tangle(offsets, section.edges(offsets)))
-  if suspects.is_empty() { 0 } else { 1 }
+  if found.count() == 0 { 0 } else { 1 }
 }
 
 // The builder's own table is never written to: no command saves over a file that it has read.
@@ -186,21 +189,23 @@ fn fix(file: cli.File, out: Path) {
   }
 
   warn_if_short(offsets)
-  suspects = fairness.suspects(offsets).sorted_by(suspect => suspect.entry(offsets).start)
+  found = fairness.examine(offsets)
+  suspects = found.suspects.sorted_by(suspect => suspect.entry(offsets).start)
   accepted = ask_about(offsets, suspects)
+  for bump in found.bumps { say(bump.describe(offsets)) }
   say("accepted {accepted.size} of {suspects.size.with_noun("suggestion", "suggestions")}")
   if accepted.is_empty() { return say("wrote nothing") }
   save(file.path(), out, correction.apply_all(text, offsets, accepted))
 }
 
 // Drawings and molds follow the table as it's printed, so the builder should know if it has bumps.
-fn warn_of_suspects(offsets: Table) -> List<Suspect> {
-  suspects = fairness.suspects(offsets)
-  if not suspects.is_empty() {
-    io.print_error("loft: warning: using {tally(suspects)} as printed (see loft check)")
+fn warn_of_suspects(offsets: Table) -> Findings {
+  found = fairness.examine(offsets)
+  if found.count() > 0 {
+    io.print_error("loft: warning: using {tally(found)} as printed (see loft check)")
   }
 
-  suspects
+  found
 }
 
 fn save_sheet(table_file: Path, folder: Path, name: Str, sheet: Sheet) {
@@ -210,10 +215,10 @@ fn save_sheet(table_file: Path, folder: Path, name: Str, sheet: Sheet) {
 
 fn draw(file: cli.File, folder: Path) {
   offsets = read_table(file)
-  suspects = warn_of_suspects(offsets)
+  found = warn_of_suspects(offsets)
   hull = loft(file, offsets)
   warn_of_tangle(hull.tangle)
-  sheets = views.sheets(offsets, hull, suspects)
+  sheets = views.sheets(offsets, hull, found.suspects)
   save_sheet(file.path(), folder, "side.svg", sheets.side)
   save_sheet(file.path(), folder, "top.svg", sheets.top)
   save_sheet(file.path(), folder, "end.svg", sheets.end)

@@ -58,7 +58,7 @@ test "check points out a bump that either of two entries could have made" with s
     (runabout.replace("1-11-0", "2-5-0"), "half-breadth of sheer has a bump at station 0 or 1"),
     (runabout.replace("1-3-0", "1-9-0"), "half-breadth of chine has a bump at station 0 or 1"),
     (runabout.replace("3-4 0-0-4", "3-4 0-6-4"), "height of keel has a bump at station 1 or 2"),
-    (runabout.replace("0-4 0-0-0", "0-4 0-6-0"), "height of keel has a bump at station 2 or 3"),
+    (runabout.replace("0-4 0-0-0", "0-4 0-6-0"), "height of keel has a bump at station 3 or 4"),
     (heron.replace("7   2-1-0", "7   2-7-0"), "height of sheer has a bump at station 7 or transom"),
   )
 
@@ -66,6 +66,36 @@ test "check points out a bump that either of two entries could have made" with s
     write_file("bumpy", text)
     expect run_command("check bumpy")
       == CommandResult { exit_code: 1, stdout: "{bump}\n0 suspect entries, 1 bump\n" }
+  })
+}
+
+// The fair heron with one suspect and two bumps.
+fn bumpy_heron() -> Text {
+  samples.fair_heron()
+    .replace("1-9-6   2-1-2", "1-9-6   2-2-2")
+    .replace("1-10-7   2-1-0", "1-10-7   2-7-0")
+    .replace("1-10-2   1-5-0", "1-10-2  1-11-0")
+}
+
+test "bumps come after the suspects, and fix neither asks about them nor changes them"
+    with scenarios {
+  suspect = "half-breadth of waterline 0-9-0 at station 4 is 2-2-2, but the batten suggests 2-1-2"
+  bumps = """
+    height of sheer has a bump at station 7 or transom
+    half-breadth of sheer has a bump at station 7 or transom
+    """
+
+  with_tool(() => {
+    write_file("bumpy", bumpy_heron())
+    expect run_command("check bumpy")
+      == CommandResult { exit_code: 1, stdout: "{suspect}\n{bumps}\n1 suspect entry, 2 bumps\n" }
+    expect run_command("fix bumpy -o fixed", input: "y\ny\ny\n") == CommandResult {
+      stdout: "{suspect}. Accept? [y/N]\n{bumps}\naccepted 1 of 1 suggestion\nwrote fixed\n",
+    }
+
+    expect read_file("fixed") == bumpy_heron().replace("1-9-6   2-2-2", "1-9-6   2-1-2")
+    expect run_command("fix fixed -o again", input: "y\n")
+      == CommandResult { stdout: "{bumps}\naccepted 0 of 0 suggestions\nwrote nothing\n" }
   })
 }
 

@@ -358,7 +358,7 @@ fn rings(view: Sheet) -> List<(F64, F64)> {
 
 test "a suspect is ringed where it's printed, on its section and on its own line" {
   heron = reading.read(samples.heron())
-  made = sheets(heron, Hull(heron), fairness.suspects(heron))
+  made = sheets(heron, Hull(heron), fairness.examine(heron).suspects)
   expect rings(made.side) == [(126.0, 4.125)]
   expect rings(made.top) == [(84.0, 26.25)]
   expect rings(made.end) == [(-12.0, 4.125), (26.25, 9.0)]

@@ -28,7 +28,7 @@
 - The lowest edge's height may sweep up at either end, and so may a chine that's level with it at the last two stations. That's neither a suspect nor a bump, unless a waterline, a buttock, a diagonal or a fair next edge is over an inch below it at that station. A hump near such a sweep is a bump.
 - An edge may round in sharply to a stem, where its half-breadth is within an inch of the lowest edge's. That alone isn't a bump.
 - Bumps are judged as if every suggestion were accepted. No entry is in two bumps, or in a bump and a suspect. So a bump names just one station if the entries beside it are suspects already.
-- `check` lists the bumps after the suspects, in the order of the file, and its last line counts them only if there are any. `fix` prints them after its questions, and asks nothing about them.
+- `check` lists the bumps after the suspects, in the order of the file, and its last line counts them only if there are any. `fix` prints them after its questions, and asks nothing about them. `draw` rings both entries of each, as it does a suspect.
 - The sheer and the lowest edge end at the station's own position unless `ends` says otherwise. Any other line with no end of its own ends on a batten through those that are given, in the drawings and in the check. So a curved stem that's given by just two ends is taken as straight, and the bump that this makes may be blamed on an entry.
 - An edge's `ends`, the positions, and the lengths in a row's label are never suspects.
 - Stations may share a name, and then a suspect's station is ambiguous. Of two `boat` lines, the last is used.

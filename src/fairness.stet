@@ -376,11 +376,7 @@ fn Draft.along_profile(
   )
 }
 
-// Names a suspect's cell, as in "half-breadth of sheer at station 4".
-pub fn Suspect.place(self, offsets: Table) -> Text {
-  row = offsets.rows[@row]
-  "{row.block.noun} of {row.line} at station {offsets.stations[@station].name}"
-}
+pub fn Suspect.place(self, offsets: Table) -> Text { offsets.place(@row, @station) }
 
 pub fn Suspect.entry(self, offsets: Table) -> Entry {
   offsets.rows[@row].cells[@station] else panic("a blank is never a suspect")

@@ -218,7 +218,7 @@ fn draw(file: cli.File, folder: Path) {
   found = warn_of_suspects(offsets)
   hull = loft(file, offsets)
   warn_of_tangle(hull.tangle)
-  sheets = views.sheets(offsets, hull, found.suspects)
+  sheets = views.sheets(offsets, hull, found)
   save_sheet(file.path(), folder, "side.svg", sheets.side)
   save_sheet(file.path(), folder, "top.svg", sheets.top)
   save_sheet(file.path(), folder, "end.svg", sheets.end)

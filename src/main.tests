@@ -370,3 +370,17 @@ test "drawing from a table with suspects gives a warning" with scenarios {
     expect read_file("plans/lines.svg") is some(svg) and svg.contains("Red rings")
   })
 }
+
+test "so does one that has only a bump" with scenarios {
+  with_tool(() => {
+    write_file("bumpy", samples.runabout.replace("1-11-0", "2-5-0"))
+    for command in ["draw bumpy -o plans", "molds bumpy --plank 0-0-3 -o plans"] {
+      ran = run_command(command)
+      expect ran.exit_code == 0
+      expect ran.stderr
+        == "loft: warning: using 0 suspect entries, 1 bump as printed (see loft check)\n"
+    }
+
+    expect read_file("plans/top.svg") is some(svg) and svg.contains("Red rings")
+  })
+}

@@ -51,6 +51,11 @@ pub fn Table.inches(self, block: Block, line: Line, station: Size) -> F64? {
 
 pub fn Table.is_end(self, station: Int) -> Bool { station == 0 or station == @stations.size - 1 }
 
+// Names a cell, as in "half-breadth of sheer at station 4".
+pub fn Table.place(self, row: Size, station: Size) -> Text {
+  "{@rows[row].block.noun} of {@rows[row].line} at station {@stations[station].name}"
+}
+
 // Heads a drawing with the boat's name, if it has one.
 pub fn Table.title(self, subject: Str) -> Text {
   if @boat.is_empty() { subject } else { "{@boat}: {subject}" }

@@ -3,7 +3,7 @@
 import math { tau }
 import vectors { vec2 }
 import ./batten { Point }
-import ./fairness { Suspect }
+import ./fairness { Findings }
 import ./hull { Hull }
 import ./offsets { Line, Table }
 import ./picture { Bounds, Inset, Label, Pen, Picture, Place, Sheet, Side, Stroke, mirrored }
@@ -208,19 +208,19 @@ fn Plan.add_end_guides(self, edit view: Picture) {
   }
 }
 
-// Returns the point of the hull that a suspect entry measures.
-fn Plan.locate(self, suspect: Suspect) -> Point {
-  places = section.places(@offsets, section.edges(@offsets), suspect.station)
-  places.get(@offsets.rows[suspect.row].line) else panic("an entry has a place")
+// Returns the point of the hull where a line crosses a station.
+fn Plan.locate(self, line: Line, station: Size) -> Point {
+  places = section.places(@offsets, section.edges(@offsets), station)
+  places.get(line) else panic("an entry has a place")
 }
 
-fn Plan.ring(self, suspect: Suspect, center: Place) -> Stroke {
+fn Plan.ring(self, name: Str, center: Place) -> Stroke {
   points = List.filled_by(25, step => {
     angle = tau * F64(step) / 24.0
     center + vec2(angle.cos(), angle.sin()).scale(@half_beam / 24.0)
   })
 
-  Stroke { name: "suspect {suspect.place(@offsets)}", pen: :suspect, points }
+  Stroke { name: "suspect {name}", pen: :suspect, points }
 }
 
 // The most paper that a drawing takes, in inches each way, before its margins.
@@ -248,20 +248,25 @@ fn sheet(offsets: Table, subject: Str, insets: [Inset]) -> Sheet {
 // `all` has the side view in line with the other two, as a draftsman would set them out.
 pub data Sheets { side: Sheet, top: Sheet, end: Sheet, all: Sheet }
 
-pub fn sheets(offsets: Table, hull: Hull, suspects: [Suspect] = []) -> Sheets {
+pub fn sheets(offsets: Table, hull: Hull, found: Findings = Findings {}) -> Sheets {
   plan = Plan(offsets, hull)
   var side = plan.side_view(), top = plan.top_view(), end = plan.end_view()
 
-  // A suspect is ringed on its section, and in the view that shows its own line's curve.
-  for suspect in suspects {
-    (row, point) = (offsets.rows[suspect.row], plan.locate(suspect))
-    in_end_view = plan.on_own_side(suspect.station, from_end(point))
-    if row.block is not :ends { end.strokes.push(plan.ring(suspect, in_end_view)) }
+  // An entry is ringed on its section, and in the view that shows its own line's curve.
+  ringed = found.suspects.map(suspect => (suspect.row, suspect.station))
+    + found.bumps.flat_map(bump => bump.stations.map(station => (bump.row, station)))
+  for (index, station) in ringed {
+    (row, name) = (offsets.rows[index], offsets.place(index, station))
+    point = plan.locate(row.line, station)
+    in_end_view = plan.on_own_side(station, from_end(point))
+    if row.block is not :ends { end.strokes.push(plan.ring(name, in_end_view)) }
     match row.block {
-      :heights | :ends => side.strokes.push(plan.ring(suspect, from_side(point)))
-      :half_breadths => top.strokes.push(plan.ring(suspect, from_top(point)))
-      :diagonals =>
-        top.strokes.push(plan.ring(suspect, vec2(point.x, -suspect.printed.in_inches())))
+      :heights | :ends => side.strokes.push(plan.ring(name, from_side(point)))
+      :half_breadths => top.strokes.push(plan.ring(name, from_top(point)))
+      :diagonals => {
+        entry = row.cells[station] else panic("a blank is never ringed")
+        top.strokes.push(plan.ring(name, vec2(point.x, -entry.measure.in_inches())))
+      }
     }
   }
 

@@ -1,6 +1,7 @@
 // These measure the finished SVG files against each other, as a builder would with dividers.
 import vectors { vec3 }
 import ./designs { Design, Form, distance }
+import ./fairness { Suspect }
 import ./reading
 import ./samples
 import ./svg_reader
@@ -358,10 +359,18 @@ fn rings(view: Sheet) -> List<(F64, F64)> {
 
 test "a suspect is ringed where it's printed, on its section and on its own line" {
   heron = reading.read(samples.heron())
-  made = sheets(heron, Hull(heron), fairness.examine(heron).suspects)
+  made = sheets(heron, Hull(heron), fairness.examine(heron))
   expect rings(made.side) == [(126.0, 4.125)]
   expect rings(made.top) == [(84.0, 26.25)]
   expect rings(made.end) == [(-12.0, 4.125), (26.25, 9.0)]
+}
+
+test "both entries of a bump are ringed" {
+  boat = reading.read(samples.runabout.replace("1-11-0", "2-5-0").replace("3-4 0-0-4", "3-4 0-6-4"))
+  made = sheets(boat, Hull(boat), fairness.examine(boat))
+  expect rings(made.side) == [(32.0, 3.5), (64.0, 6.5)]
+  expect rings(made.top) == [(0.0, 0.5), (32.0, 29.0)]
+  expect rings(made.end) == [(0.5, 3.5), (0.5, 6.5), (0.5, 38.0), (29.0, 36.5)]
 }
 
 test "a ring at the stem or the transom is on its line's curve, whichever ends are given" (
@@ -380,7 +389,7 @@ test "a ring at the stem or the transom is on its line's curve, whichever ends a
     }
   }
 
-  made = sheets(offsets, Hull(offsets), ringed)
+  made = sheets(offsets, Hull(offsets), Findings { suspects: ringed })
   (side, top) = (svg_reader.curves(made.side.svg()), svg_reader.curves(made.top.svg()))
   for suspect in ringed {
     row = offsets.rows[suspect.row]

@@ -134,6 +134,28 @@ test "fix asks about each suspect, and its copy then passes the check" with scen
   })
 }
 
+test "a misprinted position is asked about first, and the rest are judged as if it were accepted"
+    with scenarios {
+  position = "position of station 1 is 2-9-0, but the spacing suggests 1-9-0"
+  buttock = "height of buttock 1-0-0 at station 6 is 0-4-1, but the batten suggests 0-4-7"
+  waterline = "half-breadth of waterline 0-9-0 at station 4 is 2-2-2, but the batten suggests 2-1-2"
+  questions = [position, buttock, waterline].map(line => "{line}. Accept? [y/N]\n").join("")
+  with_tool(() => {
+    write_file("moved", samples.heron().replace("1-9-0   3-6-0", "2-9-0   3-6-0"))
+    expect run_command("check moved") == CommandResult {
+      exit_code: 1,
+      stdout: "{position}\n{buttock}\n{waterline}\n3 suspect entries\n",
+    }
+
+    expect run_command("fix moved -o back", input: "y\nn\nn\n")
+      == CommandResult { stdout: "{questions}accepted 1 of 3 suggestions\nwrote back\n" }
+    expect read_file("back") == samples.heron()
+
+    expect run_command("fix moved -o left", input: "n\ny\ny\n").exit_code == 0
+    expect read_file("left") == samples.fair_heron().replace("1-9-0   3-6-0", "2-9-0   3-6-0")
+  })
+}
+
 test "fix changes just the accepted entries, even when their lengths change" with scenarios {
   // These are in the order of the file.
   misprints = [("1-10-1", "1-1-1"), ("2-1-6", "2-11-6"), ("1-4-6", "11-4-6")]

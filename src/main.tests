@@ -156,6 +156,20 @@ test "a misprinted position is asked about first, and the rest are judged as if 
   })
 }
 
+test "whichever position is misprinted, accepting every suggestion spoils nothing" with scenarios {
+  fair = each(samples.fair_heron(), samples.skiff(), samples.runabout, samples.yacht)
+  row = fair.lines().first_where(line => line.starts_with("position")) else panic("it has one")
+  words = row.words().list()
+  right = words[each(2..words.size - 1)]
+  wrong = designs.spell(measure.parse(right).in_inches() + each(-8.0, -1.0, 3.0, 12.0))
+  with_tool(() => {
+    write_file("moved", fair.replace(row, row.replace(" {right}", " {wrong}")))
+    ran = run_command("fix moved -o back", input: "y\n".repeat(99))
+    expect ran.exit_code == 0 and not ran.stdout.contains("bump")
+    expect (read_file("back") else fair) == fair
+  })
+}
+
 test "fix changes just the accepted entries, even when their lengths change" with scenarios {
   // These are in the order of the file.
   misprints = [("1-10-1", "1-1-1"), ("2-1-6", "2-11-6"), ("1-4-6", "11-4-6")]

@@ -9,7 +9,7 @@
 
 ## Rules that must always hold
 1. A measurement is reprinted just as I wrote it, to the eighth of an inch.
-2. No number in my table changes unless I accept the change, and then only that number does. A bump never changes one.
+2. No number in my table changes unless I accept the change, a position included, and then only that number does. A bump never changes one.
 3. The curves go through my measurements, to within an eighth of an inch.
 4. Where two views show the same point, they agree.
 5. A misprint that makes a bump is pointed out, with a value that fairs it if it's clear which entry is wrong, and a fair table is left alone.
@@ -30,7 +30,9 @@
 - Bumps are judged as if every suggestion were accepted. No entry is in two bumps, or in a bump and a suspect. So a bump names just one station if the entries beside it are suspects already.
 - `check` lists the bumps after the suspects, in the order of the file, and its last line counts them only if there are any. `fix` prints them after its questions, and asks nothing about them. `draw` rings both entries of each, as it does a suspect.
 - The sheer and the lowest edge end at the station's own position unless `ends` says otherwise. Any other line with no end of its own ends on a batten through those that are given, in the drawings and in the check. So a curved stem that's given by just two ends is taken as straight, and the bump that this makes may be blamed on an entry.
-- An edge's `ends`, the positions, and the lengths in a row's label are never suspects.
+- An inner station's position is a suspect if it alone breaks an even spacing, and putting it midway between its neighbors leaves fewer other suspects and bumps. A bay is even if it's within 1/8 inch of the average. The suggestion is that place, to the nearest eighth. There's none if that would move the station to a line's `ends`, or past one.
+- `check` lists such a position first, and judges the rest as if it were accepted. `draw` rings that station's sheer in all three views.
+- Other positions, an edge's `ends` and the lengths in a row's label are never suspects.
 - Stations may share a name, and then a suspect's station is ambiguous. Of two `boat` lines, the last is used.
 - A suggestion that changes just the feet or just the inches is preferred, if it's close to the batten.
 - Each suggestion assumes that the others are accepted.

@@ -12,11 +12,13 @@ import ./forecast { Forecast }
 import ./measure { Measure }
 import ./offsets { Entry, Line, Table }
 import ./section { Mark, Track }
+import ./spacing
 
-pub data Suspect { row: Size, station: Size, printed: Measure, suggested: Measure }
+// `row` is none for the station's own position.
+pub data Suspect { row: Size?, station: Size, printed: Measure, suggested: Measure }
 
-// The suspects are worst first. The bumps are those that would be left if every suggestion were
-// accepted. No entry is named twice.
+// The suspects are worst first, after any position. The bumps are those that would be left if every
+// suggestion were accepted. No entry is named twice.
 pub data Findings { suspects: List<Suspect> = [], bumps: List<Bump> = [] }
 
 pub fn Findings.count(self) -> Int { @suspects.size + @bumps.size }
@@ -82,7 +84,21 @@ fn Draft.neighbors(self, row: Size, station: Size) -> List<Cell> {
   cells
 }
 
+// A station that's out of place puts a bump in every line. But a designer may have meant it, so
+// it's a suspect only if the table is fairer with the station moved.
 pub fn examine(offsets: Table) -> Findings {
+  as_printed = examine_rows(offsets)
+  (station, suggested) = spacing.stray(offsets) else return as_printed
+
+  var respaced = copy offsets
+  printed = replace(edit respaced.stations[station].position, suggested)
+  var rest = examine_rows(respaced)
+  if rest.count() >= as_printed.count() { return as_printed }
+  rest.suspects.insert(0, Suspect { row: none, station, printed, suggested })
+  rest
+}
+
+fn examine_rows(offsets: Table) -> Findings {
   var draft = Draft(offsets)
   suspects = correct(edit draft)
   Findings { suspects, bumps: draft.bumps(suspects) }
@@ -90,16 +106,15 @@ pub fn examine(offsets: Table) -> Findings {
 
 // Returns the suspects, and leaves them put right in the draft.
 fn correct(edit draft: Draft) -> List<Suspect> {
-  var found = List<Suspect>(), doubts = Map<Cell, Doubt>(), settled = Set<Cell>()
+  // `settled` has the printed value of each entry that's been put right.
+  var doubts = Map<Cell, Doubt>(), settled = Map<Cell, Measure>()
   for row in 0..draft.offsets.rows.size {
     for station in 0..draft.offsets.stations.size { draft.review(edit doubts, row, station) }
   }
 
   while draft.culprit(doubts) is some((row, station)) {
     doubt = doubts.swap_remove((row, station)) else panic("the culprit is in doubt")
-    printed = draft.put(row, station, doubt.suggested)
-    found.push(Suspect { row, station, printed, suggested: doubt.suggested })
-    settled.add((row, station))
+    settled[(row, station)] = draft.put(row, station, doubt.suggested)
     for cell in draft.neighbors(row, station) {
       if not settled.has(cell) { draft.review(edit doubts, cell.0, cell.1) }
     }
@@ -107,11 +122,11 @@ fn correct(edit draft: Draft) -> List<Suspect> {
 
   // Each is heard again with all the others put right, which may clear it or refine its value.
   var confirmed = List<Suspect>()
-  for suspect in found {
-    _ = draft.put(suspect.row, suspect.station, suspect.printed)
-    doubt = draft.doubt(suspect.row, suspect.station) else continue
-    _ = draft.put(suspect.row, suspect.station, doubt.suggested)
-    confirmed.push(Suspect { ..suspect, suggested: doubt.suggested })
+  for (row, station), printed in settled {
+    _ = draft.put(row, station, printed)
+    doubt = draft.doubt(row, station) else continue
+    _ = draft.put(row, station, doubt.suggested)
+    confirmed.push(Suspect { row, station, printed, suggested: doubt.suggested })
   }
 
   confirmed
@@ -376,8 +391,12 @@ fn Draft.along_profile(
   )
 }
 
-pub fn Suspect.place(self, offsets: Table) -> Text { offsets.place(@row, @station) }
+pub fn Suspect.place(self, offsets: Table) -> Text {
+  row = @row else return "position of station {offsets.stations[@station].name}"
+  offsets.place(row, @station)
+}
 
 pub fn Suspect.entry(self, offsets: Table) -> Entry {
-  offsets.rows[@row].cells[@station] else panic("a blank is never a suspect")
+  row = @row else return offsets.stations[@station].entry()
+  offsets.rows[row].cells[@station] else panic("a blank is never a suspect")
 }

@@ -209,7 +209,7 @@ test "a misprint at the first or last station is seldom put on another entry" {
 // The entries that the check points to.
 fn pointed_out(offsets: Table) -> List<Cell> {
   found = examine(offsets)
-  found.suspects.map(suspect => (suspect.row, suspect.station))
+  found.suspects.filter_map(suspect => (try suspect.row, suspect.station))
     + found.bumps.flat_map(bump => bump.stations.map(station => (bump.row, station)))
 }
 
@@ -342,6 +342,22 @@ test "bumps are judged with the suggestions accepted, and come in the order of t
   ]
 }
 
+test "a station that's really off the even spacing is left where it is" {
+  // Moving it would put a bump in a sloping sheer, and do nothing for a level one.
+  sheer = each("3-0-0 2-9-0 2-8-0 2-6-0 2-4-0 2-2-0", "2-0-0 ".repeat(6))
+  expect report("""
+    station a b c d e f
+    position 0-0-0 3-0-0 4-0-0 6-0-0 8-0-0 10-0-0
+    heights
+    sheer {sheer}
+    keel {"0-0-0 ".repeat(6)}
+    half-breadths
+    sheer {"1-0-0 ".repeat(6)}
+    keel {"0-0-0 ".repeat(6)}
+    """)
+    .is_empty()
+}
+
 // Each change is a row, a station and a number of quarter inches.
 test "with the suggestions accepted, an edge is off its batten only at or beside a bump" (
   changes: List<(u8, u8, i8)>,
@@ -357,7 +373,8 @@ test "with the suggestions accepted, an edge is off its batten only at or beside
   found = examine(offsets)
   var draft = Draft(offsets)
   for suspect in found.suspects {
-    _ = draft.put(suspect.row, suspect.station, suspect.suggested)
+    row = suspect.row else panic("the spacing is even")
+    _ = draft.put(row, suspect.station, suspect.suggested)
   }
 
   for row in 0..6 {
@@ -385,7 +402,8 @@ test "however wild the table, each suspect is a different entry, quoted as it's 
   named = pointed_out(heron)
   expect Set.of(named).size == named.size
   for suspect in found {
-    expect heron.rows[suspect.row].cells[suspect.station]?.measure == suspect.printed
+    expect heron.rows[suspect.row else panic("the spacing is even")].cells[suspect.station]?.measure
+      == suspect.printed
     expect suspect.suggested.sixteenths() != suspect.printed.sixteenths()
   }
 }

@@ -62,7 +62,8 @@ fn loft(file: cli.File, offsets: Table) -> Hull {
 fn say(line: Str) { io.write_stdout("{printf.replace_control_chars(line)}\n") }
 
 fn describe(offsets: Table, suspect: Suspect) -> Text {
-  "{suspect.place(offsets)} is {suspect.printed}, but the batten suggests {suspect.suggested}"
+  witness = if suspect.row is none { "spacing" } else { "batten" }
+  "{suspect.place(offsets)} is {suspect.printed}, but the {witness} suggests {suspect.suggested}"
 }
 
 fn tally(found: Findings) -> Text {

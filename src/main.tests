@@ -217,6 +217,8 @@ fn pieces_of(text: Str, edit rng: random.Rng) -> List<Piece> {
     for i, word in words {
       place: Text? = if i >= label_size and word != "-" {
         "{noun} of {words[..label_size].join(" ")} at station {columns[i - label_size]}"
+      } else if first == "position" and i > 0 {
+        "position of station {stations[i - 1]}"
       } else {
         none
       }
@@ -241,10 +243,11 @@ fn spoil(edit pieces: List<Piece>, edit rng: random.Rng) {
   for edit piece in pieces {
     place = piece.place else continue
 
-    // The reader would refuse a line that begins aft of the second station.
+    // The reader would refuse stations out of order, or a line that begins aft of the second.
     is_start = place.starts_with("end") and (place.ends_with(" stem") or place.ends_with(" 0"))
+    errors: List<F64> = if place.starts_with("position") { [2.0] } else { [2.0, 5.0, 12.0, 120.0] }
     if not is_start and rng.below(12) == 0 {
-      inches = measure.parse(piece.word).in_inches() + [2.0, 5.0, 12.0, 120.0][rng.below(4)]
+      inches = measure.parse(piece.word).in_inches() + errors[rng.below(errors.size)]
       piece.word = designs.spell(inches) + ["", "+", "-"][rng.below(3)]
     }
 

@@ -35,7 +35,10 @@ pub data Entry { measure: Measure, start: Size, end: Size }
 // A row has a cell for every station, which is none where the line doesn't reach that station.
 pub data Row { block: Block, line: Line, cells: List<Entry?> }
 
-pub data Station { name: Text, position: Measure }
+// `start` and `end` are the bytes of the file that spell the position.
+pub data Station { name: Text, position: Measure, start: Size, end: Size }
+
+pub fn Station.entry(self) -> Entry { Entry { measure: @position, start: @start, end: @end } }
 
 pub data Table { boat: Text, stations: List<Station>, rows: List<Row> }
 

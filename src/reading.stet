@@ -93,7 +93,12 @@ fn Reader.read_positions(edit self, words: [Word]) {
       fail @mistake("positions have to increase, but {position} comes after {before.position}")
     }
 
-    @stations.push(Station { name: @names[index], position })
+    @stations.push(Station {
+      name: @names[index],
+      position,
+      start: word.start,
+      end: word.start + word.text.size,
+    })
   }
 }
 

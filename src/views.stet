@@ -253,7 +253,7 @@ pub fn sheets(offsets: Table, hull: Hull, found: Findings = Findings {}) -> Shee
   var side = plan.side_view(), top = plan.top_view(), end = plan.end_view()
 
   // An entry is ringed on its section, and in the view that shows its own line's curve.
-  ringed = found.suspects.map(suspect => (suspect.row, suspect.station))
+  ringed = found.suspects.filter_map(suspect => (try suspect.row, suspect.station))
     + found.bumps.flat_map(bump => bump.stations.map(station => (bump.row, station)))
   for (index, station) in ringed {
     (row, name) = (offsets.rows[index], offsets.place(index, station))
@@ -268,6 +268,15 @@ pub fn sheets(offsets: Table, hull: Hull, found: Findings = Findings {}) -> Shee
         top.strokes.push(plan.ring(name, vec2(point.x, -entry.measure.in_inches())))
       }
     }
+  }
+
+  // A position has no point of its own, so its station's sheer is ringed.
+  for suspect in found.suspects.filter(each_suspect => each_suspect.row is none) {
+    sheer = hull.edges[hull.edges.size - 1].line
+    (name, point) = (suspect.place(offsets), plan.locate(sheer, suspect.station))
+    side.strokes.push(plan.ring(name, from_side(point)))
+    top.strokes.push(plan.ring(name, from_top(point)))
+    end.strokes.push(plan.ring(name, plan.on_own_side(suspect.station, from_end(point))))
   }
 
   side_bounds = side.bounds()

@@ -373,6 +373,13 @@ test "both entries of a bump are ringed" {
   expect rings(made.end) == [(0.5, 3.5), (0.5, 6.5), (0.5, 38.0), (29.0, 36.5)]
 }
 
+test "a suspect position is ringed at its station's sheer, where that's printed" {
+  heron = reading.read(samples.fair_heron().replace("1-9-0   3-6-0", "2-9-0   3-6-0"))
+  made = sheets(heron, Hull(heron), fairness.examine(heron))
+  expect [made.side, made.top, made.end].map(rings)
+    == [[(33.0, 26.0)], [(33.0, 10.875)], [(10.875, 26.0)]]
+}
+
 test "a ring at the stem or the transom is on its line's curve, whichever ends are given" (
   seed: Int,
   form: Form,
@@ -392,7 +399,7 @@ test "a ring at the stem or the transom is on its line's curve, whichever ends a
   made = sheets(offsets, Hull(offsets), Findings { suspects: ringed })
   (side, top) = (svg_reader.curves(made.side.svg()), svg_reader.curves(made.top.svg()))
   for suspect in ringed {
-    row = offsets.rows[suspect.row]
+    row = offsets.rows[suspect.row else panic("each is in a row")]
     view = if row.block is :heights { side } else { top }
     ring = named(view, "suspect {suspect.place(offsets)}")
     center = ring.points[0].mix(ring.points[12], 0.5)

@@ -43,10 +43,23 @@ fn Draft.bumps_in(self, row: Size, named: [Size]) -> List<Bump> {
 // Says whether an edge's entry is off its batten, in a way that a boat wouldn't really be.
 fn Draft.is_unfair(self, row: Size, station: Size) -> Bool {
   if @offsets.is_end(station) {
-    @is_off_line(row, station) and not @sweeps_up(row, station) and not @rounds_in(row, station)
+    @is_off_line(row, station)
+      and not @carries_on(row, station)
+      and not @sweeps_up(row, station)
+      and not @rounds_in(row, station)
   } else {
     @is_off_line(row, station) or @is_hump(row, station)
   }
+}
+
+// Beyond its last pin, a batten can be thrown wide by a change of curve further in. So an end is
+// let off if the plainer curve through the three entries beside it comes nearer to it than to the
+// batten.
+fn Draft.carries_on(self, row: Size, end: Size) -> Bool {
+  nearest = if end == 0 { @samples(row, 1, 3, none) } else { @samples(row, end - 3, end - 1, none) }
+  plain = forecast.curve_through(nearest, @position(@offsets.rows[row].line, end))
+  @along_line(row, end) is some(fair)
+    and (plain - @inches(row, end)).abs() < (plain - fair.value).abs()
 }
 
 // A full bow may turn in sharply to its stem, where the edge is within an inch of the keel's width.

@@ -323,6 +323,12 @@ test "a chine that's too low at the stem doesn't make the keel's sweep a bump" {
     == ["height of chine has a bump at station 0 or 1"]
 }
 
+test "an end that carries on its edge's curve isn't a bump, though a suggestion nearby is a little out" {
+  expect report(samples.runabout.replace("2-9-4 3-1-0", "2-9-4 2-7-0"))
+    == ["half-breadth of sheer at station 3: 3-1-3"]
+  expect report(samples.runabout.replace("2-9-4 3-1-0", "2-9-4 3-1-3")).is_empty()
+}
+
 test "a full bow may round in to its stem" {
   full = samples.runabout.replace("0-0-4 1-3-0 2-1-4 2-6-4", "0-0-4 1-10-0 2-3-4 2-6-6")
   expect report(full).is_empty()

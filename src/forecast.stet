@@ -39,7 +39,7 @@ pub fn along(samples: [Spot], x: F64) -> Forecast? {
 }
 
 // Lagrange's polynomial.
-fn curve_through(samples: [Spot], x: F64) -> F64 {
+pub fn curve_through(samples: [Spot], x: F64) -> F64 {
   var total = 0.0
   for pin, sample in samples { total += sample.y * weight(samples, pin, x) }
   total

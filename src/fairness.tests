@@ -364,6 +364,11 @@ test "a station that's really off the even spacing is left where it is" {
     .is_empty()
 }
 
+test "a bump whose only neighbor is a suspect is named by itself" {
+  expect report(samples.runabout.replace("3-2-0 3-0-4", "3-4-0 4-0-4"))
+    == ["height of sheer at station 1: 3-0-4", "height of sheer has a bump at station 0"]
+}
+
 // Each change is a row, a station and a number of quarter inches.
 test "with the suggestions accepted, an edge is off its batten only at or beside a bump" (
   changes: List<(u8, u8, i8)>,

@@ -58,6 +58,14 @@ expect_exit 0 "$PROGRAM" fix yacht.txt --out fair.txt < answers
 expect_text out 'accepted 1 of 1 suggestion'
 yacht 0 | diff - fair.txt
 expect_exit 0 "$PROGRAM" check fair.txt
+
+# Here it has a station out of place, and its sheer six inches too high at the stem.
+sed '2s/ 495-10-0 / 496-10-0 /' fair.txt |
+  awk '$1 == "sheer" && !done { $2 = "202-7-2"; done = 1 } 1' > moved.txt
+expect_exit 1 "$PROGRAM" check moved.txt
+expect_text out 'position of station 100 is 496-10-0, but the spacing suggests 495-10-0'
+expect_text out '1 suspect entry, 1 bump'
+
 expect_exit 0 "$PROGRAM" draw fair.txt --out plans
 expect_exit 0 "$PROGRAM" molds fair.txt --plank 0-2-0 --out plans
 [ "$(grep -l '</svg>' plans/*.svg | wc -l)" -eq $((4 + 199)) ]

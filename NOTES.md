@@ -1,24 +1,20 @@
 # Notes
 
 ## Open questions
-- SPEC.md says that the views agree "within tolerance", and gives no figure. We take 1/32 inch on the full-size boat.
-- SPEC.md doesn't say how plank thickness is subtracted. We measure it square to the planking, so more comes off a mold near the bow, where the planks cross it at a slant.
-- SPEC.md doesn't say how small a bump counts. Rule 5 is a judgment, and we'd rather miss a small misprint than accuse a fair entry.
-- Should the check doubt a station's position, a line's height or reach, or an edge's `ends`? It takes them as right, so a misprint in one is missed, or is blamed on good entries.
-- Should `molds` take a deck, or entries in the keel or above the sheer? It refuses them. It could leave such entries out, but then the curves wouldn't go through every measurement.
+- Should a section that runs downhill between two chines be refused? A steep shoulder that's measured only by edges has the same numbers as a spray rail, and is read as one, against rule 8. Refusing it would refuse every spray rail, so we haven't. A waterline on the shoulder gives it away.
 
 ## Rules that must always hold
 1. A measurement is reprinted just as I wrote it, to the eighth of an inch.
 2. No number in my table changes unless I accept the change, a position included, and then only that number does. A bump never changes one.
 3. The curves go through my measurements, to within an eighth of an inch.
-4. Where two views show the same point, they agree.
+4. Where two views show the same point, they agree, within 1/32 inch on the full-size boat.
 5. A misprint that makes a bump is pointed out, with a value that fairs it if it's clear which entry is wrong, and a fair table is left alone.
 6. A mold with the planks laid on it is the size of the hull, and its pattern is full size.
 7. A bump that the check notices is never passed in silence.
 8. A mold has the shape that I measured, or is refused.
 
 ## Other rules
-- Nothing within a quarter of an inch of its batten is a suspect.
+- Nothing within a quarter of an inch of its batten is a suspect or a bump. It's better to miss a small misprint than to accuse a fair entry.
 - An entry that lies on two battens, its own line and its section, is a suspect only if it's off both in the same direction.
 - A line needs three other entries before its batten can judge one. It turns a corner where it crosses a chine, so only the entries between two such corners count.
 - Where a line meets a chine right at a station, the section allows its entry 3/4 inch either way.
@@ -44,6 +40,7 @@
 - A section is put in order by height plus half-breadth, whatever the order of the rows. So a side can't lean inward by more than 45 degrees, there's no deck, and no entry can be beyond the lowest edge or above the sheer. If a section doubles back in any of those ways, `molds` refuses the table, and `check` and `draw` warn of the first one.
 - A section also doubles back if that order would meet its waterlines any way but lowest first, or would come down to or from a waterline's entry by over 1/8 inch and then turn inward. So a shoulder of exactly 45 degrees may be refused too.
 - An entry that's beyond the lowest edge or the sheer by no more than 1/8 inch counts as that edge's own point, and its line may stop short of it.
+- The plank is measured square to the planking, so more comes off a mold near the bow, where the planks cross it at a slant.
 - A mold ends level with the sheer. Below, it closes straight across where the planking stops, and nothing is taken off for a keel, a stem or a transom.
 - A pattern has the centerline, and the table's waterlines that cross it, or a level every 6 inches if the table has none. If none crosses it, it has the nearest.
 - If any mold that's asked for is off the boat, or has no room inside the planking, none is written.

@@ -1,7 +1,7 @@
 # Notes
 
 ## Open questions
-- Should a section that runs downhill between two chines be refused? A steep shoulder that's measured only by edges has the same numbers as a spray rail, and is read as one, against rule 8. Refusing it would refuse every spray rail, so we haven't. A waterline on the shoulder gives it away.
+None.
 
 ## Rules that must always hold
 1. A measurement is reprinted just as I wrote it, to the eighth of an inch.
@@ -12,6 +12,9 @@
 6. A mold with the planks laid on it is the size of the hull, and its pattern is full size.
 7. A bump that the check notices is never passed in silence.
 8. A mold has the shape that I measured, or is refused.
+9. Taped together, a mold's pages give its whole half at full size, with no gap, within 1/64 inch of the whole sheet.
+10. Below the sheer, the cutting line moves only at the notch, which only removes wood.
+11. Stood on the strongback, all the molds put the base line at the same height.
 
 ## Other rules
 - Nothing within a quarter of an inch of its batten is a suspect or a bump. It's better to miss a small misprint than to accuse a fair entry.
@@ -39,8 +42,14 @@
 - Lengths run from 0 to under 1,000 feet, so the base line has to be at or below the keel.
 - A section is put in order by height plus half-breadth, whatever the order of the rows. So a side can't lean inward by more than 45 degrees, there's no deck, and no entry can be beyond the lowest edge or above the sheer. If a section doubles back in any of those ways, `molds` refuses the table, and `check` and `draw` warn of the first one.
 - A section also doubles back if that order would meet its waterlines any way but lowest first, or would come down to or from a waterline's entry by over 1/8 inch and then turn inward. So a shoulder of exactly 45 degrees may be refused too.
+- A section that runs downhill between two chines is a spray rail, and isn't refused.
 - An entry that's beyond the lowest edge or the sheer by no more than 1/8 inch counts as that edge's own point, and its line may stop short of it.
 - The plank is measured square to the planking, so more comes off a mold near the bow, where the planks cross it at a slant.
-- A mold ends level with the sheer. Below, it closes straight across where the planking stops, and nothing is taken off for a keel, a stem or a transom.
-- A pattern has the centerline, and the table's waterlines that cross it, or a level every 6 inches if the table has none. If none crosses it, it has the nearest.
-- If any mold that's asked for is off the boat, or has no room inside the planking, none is written.
+- A mold ends level with the sheer, or at the strongback if there is one. Below, it closes straight across where the planking stops, and nothing but the notch is taken off for a keel, a stem or a transom.
+- A pattern has the centerline, and the table's waterlines that cross the hull there, or a level every 6 inches if the table has none. If none crosses it, it has the nearest.
+- If any mold that's asked for is refused, nothing is written, and the first such mold is named.
+- The sheer's level is the top of the planking at that mold, even where a raked end cuts the section short. The strongback may be level with it, but not below.
+- A notch leaves a loose piece if the mold bulges out past its wall, and comes back in at or below its floor. A sliver a few thousandths of an inch thick doesn't count, and goes with the notch.
+- An outline that only touches a cell, to within 0.003 inch, doesn't pass through it. One that runs along a border belongs to the cell to the left of it, or above it.
+- Pages adjoin if they share a side. With `--paper`, the centerline and the levels run right across the cells, and the whole sheet's ruler is below them.
+- On a page, the boat's name gets two lines of about 100 letters, and is cut short with "…" if it needs more.

@@ -5,6 +5,7 @@ import printf
 import system
 import ./correction
 import ./fairness { Findings, Suspect }
+import ./finish { Finish }
 import ./hull { Hull }
 import ./measure { Measure }
 import ./mold { Mold }
@@ -32,9 +33,10 @@ data Draw {
 }
 
 data Molds {
-  plank: Measure,     // how thick the planking is, as in 0-0-3
-  at: List<Measure>,  // where to cut a mold, in place of the inner stations
-  out: cli.File,      // the folder for the patterns
+  plank: Measure,        // how thick the planking is, as in 0-0-3
+  at: List<Measure>,     // where to cut a mold, in place of the inner stations
+  strongback: Measure?,  // carry each mold up to this height above the base line
+  out: cli.File,         // the folder for the patterns
 }
 
 Command is cli.Cli
@@ -42,8 +44,13 @@ Fix is cli.Cli { out as "-o --out FILE" }
 Draw is cli.Cli { out as "-o --out FOLDER" }
 
 Molds is cli.Cli {
-  plank as "--plank THICKNESS", at as "--at POSITION", out as "-o --out FOLDER"
+  plank as "--plank THICKNESS",
+  at as "--at POSITION",
+  strongback as "--strongback HEIGHT",
+  out as "-o --out FOLDER"
 }
+
+fn Molds.finish(self) -> Finish { Finish { strongback: @strongback } }
 
 // A reason to stop, in words for the builder.
 data Refusal { message: Text }
@@ -226,6 +233,18 @@ fn draw(file: cli.File, folder: Path) {
   save_sheet(file.path(), folder, "lines.svg", sheets.all)
 }
 
+fn cut_mold(file: cli.File, hull: Hull, position: Measure, options: Molds) -> Mold {
+  options.finish().apply(Mold(hull, position.in_inches(), options.plank.in_inches())) catch e {
+    reason = match e {
+      mold.Problem(problem) => problem.message
+      finish.Problem(problem) => problem.message
+      Tangle(tangle) => fail Refusal { message: "{file.text()}: {tangle}" }
+    }
+
+    fail Refusal { message: "can't cut a mold at {position}: {reason}" }
+  }
+}
+
 fn molds(file: cli.File, options: Molds) {
   offsets = read_table(file)
   _ = warn_of_suspects(offsets)
@@ -234,20 +253,9 @@ fn molds(file: cli.File, options: Molds) {
   positions = if options.at.is_empty() { inner_stations } else { options.at }
 
   // They're all cut first, so that nothing is written if one is refused.
-  sheets = positions.map(position => {
-    shape = Mold(hull, position.in_inches(), options.plank.in_inches()) catch e {
-      message = match e {
-        mold.Problem(problem) => "can't cut a mold at {position}: {problem.message}"
-        Tangle(tangle) => "{file.text()}: {tangle}"
-      }
-
-      fail Refusal { message }
-    }
-
-    pattern.sheet(offsets, shape, position, options.plank)
-  })
-
-  for i, sheet in sheets {
+  shapes = positions.map(position => cut_mold(file, hull, position, options))
+  for i, shape in shapes {
+    sheet = pattern.sheet(offsets, shape, positions[i], options.plank, options.finish())
     save_sheet(file.path(), options.out.path(), "mold-{positions[i]}.svg", sheet)
   }
 }

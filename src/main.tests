@@ -423,3 +423,11 @@ test "so does one that has only a bump" with scenarios {
     expect read_file("plans/top.svg") is some(svg) and svg.contains("Red rings")
   })
 }
+
+test "a strongback below any mold's sheer is refused, and nothing is written" with scenarios {
+  with_tool(() => {
+    expect run_command("molds skiff --plank 0-0-3 --at 6-0-0 --at 2-0-0 --strongback 1-9-0 -o m")
+      == refusal("can't cut a mold at 2-0-0: the strongback is below the sheer")
+    expect read_file("m/mold-6-0-0.svg") is none
+  })
+}

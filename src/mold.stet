@@ -9,6 +9,11 @@ import ./section { Spot }
 // Both curves are of one side, from the bottom up. `inside` is the edge of the mold.
 pub data Mold { outside: List<Spot>, inside: List<Spot> }
 
+// The height at which the planking stops.
+pub fn Mold.sheer(self) -> F64 { @outside[@outside.size - 1].y }
+
+pub fn Mold.top_corner(self) -> Spot { @inside[@inside.size - 1] }
+
 pub table Problem | message: Str {
   off_the_boat    | "that's beyond the end of the hull"
   no_room         | "there's no room inside the planking"

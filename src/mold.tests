@@ -2,34 +2,9 @@ import random
 import vectors { Vec3, vec3 }
 import ./designs { Design, Form, distance }
 import ./offsets { Table }
+import ./prisms { are_alike, has_corners, prism }
 import ./reading
 import ./samples
-
-// A hull of flat panels, 8 feet long. Each corner is a half-breadth and a height amidships, and
-// those off the centerline get `taper` inches wider in 4 feet.
-fn prism(corners: [(F64, F64)], taper: F64 = 0.0) -> Hull {
-  var text = "station a b c\nposition 0-0-0 4-0-0 8-0-0\n"
-  for i, (out, up) in corners {
-    widths =
-      [-taper, 0.0, taper].map(more => designs.spell(if out > 0.0 { out + more } else { 0.0 }))
-    text += "heights\nedge{i} {"{designs.spell(up)} ".repeat(3)}\n"
-    text += "half-breadths\nedge{i} {widths.join(" ")}\n"
-  }
-
-  Hull(reading.read(text))
-}
-
-fn are_alike(one: [Spot], other: [Spot], within: F64) -> Bool {
-  first = one.map(spot => vec3(0.0, spot.x, spot.y))
-  second = other.map(spot => vec3(0.0, spot.x, spot.y))
-  first.all(point => distance(point, second) < within)
-    and second.all(point => distance(point, first) < within)
-}
-
-// Says whether the mold's edge runs straight from each of these corners to the next.
-fn has_corners(mold: Mold, corners: [(F64, F64)]) -> Bool {
-  are_alike(mold.inside, corners.map(((out, up)) => vec2(out, up)), 0.01)
-}
 
 const box = [(0.0, 0.0), (40.0, 0.0), (40.0, 20.0)]
 

@@ -1,16 +1,29 @@
 // Draws a mold at full size, to be printed and pricked through onto the wood.
 import vectors { vec2 }
+import ./finish { Finish }
 import ./measure { Measure }
 import ./mold { Mold }
 import ./offsets { Table }
 import ./picture { Bounds, Inset, Label, Picture, Place, Sheet, Stroke, mirrored }
 
-pub fn sheet(offsets: Table, mold: Mold, position: Measure, plank: Measure) -> Sheet {
+const letter_height = 0.3
+
+// The mold has had its `finish` already.
+pub fn sheet(
+  offsets: Table,
+  mold: Mold,
+  position: Measure,
+  plank: Measure,
+  finish: Finish,
+) -> Sheet {
   var drawing = Picture { name: "mold" }
   outside = both_sides(mold.outside)
   heights = levels_for(offsets, Bounds.around(outside))
-  bounds = Bounds.around(outside + heights.map(level => vec2(0.0, level.in_inches())))
+  var covered = outside + heights.map(level => vec2(0.0, level.in_inches()))
+  if finish.strongback is not none { covered.push(mold.top_corner()) }
+  bounds = Bounds.around(covered)
   add_guides(edit drawing, heights, bounds)
+  if finish.strongback is not none { add_top_levels(edit drawing, mold, bounds) }
   add_ruler(edit drawing, bounds.low - vec2(0.0, ruler_height + 1.5))
 
   edge = both_sides(mold.inside)
@@ -28,11 +41,17 @@ pub fn sheet(offsets: Table, mold: Mold, position: Measure, plank: Measure) -> S
   aside = if station is some(found) { " (station {found.name})" } else { "" }
   Sheet {
     title: offsets.title("mold at {position}{aside}"),
-    caption: "Full size, less {plank} of planking. Cut to the heavy line. The faint one is the outside of the hull.",
+    caption: "{describe(plank, finish)} Cut to the heavy line. The faint one is the outside of the hull.",
     scale: 1,
-    letter_height: 0.3,
+    letter_height,
     insets: [Inset { picture: drawing }],
   }
+}
+
+fn describe(plank: Measure, finish: Finish) -> Text {
+  var words = "Full size, less {plank} of planking."
+  if finish.strongback is some(height) { words += " Strongback at {height}." }
+  words
 }
 
 // Runs from one sheer down to the keel, and up to the other.
@@ -78,6 +97,31 @@ fn add_guides(edit drawing: Picture, heights: [Measure], bounds: Bounds) {
       Label { text: "WL {level}", pen: :waterline, place, side: :right },
       mirrored(place),
     )
+  }
+}
+
+// Adds the sheer's level and the strongback's. They may be level with a waterline or each other, so
+// they're lettered at the left, and at least a line apart.
+fn add_top_levels(edit drawing: Picture, mold: Mold, bounds: Bounds) {
+  (left, right) = (bounds.low.x - 0.5, bounds.high.x + 0.5)
+  (sheer, top) = (mold.sheer(), mold.top_corner().y)
+  for (name, height, label_height) in [
+    ("sheer", sheer, sheer),
+    ("strongback", top, max(top, sheer + 1.25 * letter_height)),
+  ] {
+    drawing.strokes.push(Stroke {
+      name,
+      pen: :station,
+      points: [vec2(left, height), vec2(right, height)],
+      is_guide: true,
+    })
+
+    drawing.labels.push(Label {
+      text: name,
+      pen: :station,
+      place: vec2(left, label_height),
+      side: :left,
+    })
   }
 }
 

@@ -5,10 +5,11 @@ import ./reading
 import ./samples
 import ./svg_reader { attribute, curves, number }
 
-fn pattern_svg(text: Str, position: Str, plank: Str) -> Text {
+fn pattern_svg(text: Str, position: Str, plank: Str, finish: Finish = Finish {}) -> Text {
   offsets = reading.read(text)
   (at, thickness) = (measure.parse(position), measure.parse(plank))
-  sheet(offsets, Mold(Hull(offsets), at.in_inches(), thickness.in_inches()), at, thickness).svg()
+  shape = finish.apply(Mold(Hull(offsets), at.in_inches(), thickness.in_inches()))
+  sheet(offsets, shape, at, thickness, finish).svg()
 }
 
 test "an inch of the pattern is an inch of paper" {
@@ -105,4 +106,18 @@ test "so it does at the very ends, and wherever the table's waterlines are" (
     along(design, each(0.005, 0.5, 0.995)),
     0.0,
   )
+}
+
+test "on a strongback, a pattern closes there, and its centerline meets that level and the sheer's" {
+  svg = pattern_svg(samples.punt, "4-0-0", "0-0-4", Finish { strongback: measure.parse("2-6-0") })
+  [view] = svg_reader.views(svg) else panic("it has one view")
+  expect svg_reader.paper(svg).holds(view)
+  expect svg.contains("of planking. Strongback at 2-6-0. Cut")
+  expect distance(vec3(0.0, 30.0, 0.0), view.line("mold")) < 0.002
+  expect distance(vec3(0.0, 20.0, 0.0), view.line("mold")) == 10.0
+
+  (name, height) = each(("sheer", 20.0), ("strongback", 30.0))
+  expect svg.contains(">{name}</text>")
+  expect distance(vec3(0.0, height, 0.0), view.line("CL")) < 0.002
+  expect distance(vec3(each(-23.5, 23.5), height, 0.0), view.line(name)) < 0.002
 }

@@ -86,3 +86,33 @@ pub const runabout = """
   chine 0-10-0 -
   keel 0-10-0 -
   """
+
+// A box: 4 feet wide all along, from 2 inches up to 20.
+pub const punt = """
+  boat Punt
+  station 0 1 2 3 4 5
+  position 0-0-0 2-0-0 4-0-0 6-0-0 8-0-0 10-0-0
+  heights
+  sheer 1-8-0 1-8-0 1-8-0 1-8-0 1-8-0 1-8-0
+  chine 0-2-0 0-2-0 0-2-0 0-2-0 0-2-0 0-2-0
+  bottom 0-2-0 0-2-0 0-2-0 0-2-0 0-2-0 0-2-0
+  half-breadths
+  sheer 2-0-0 2-0-0 2-0-0 2-0-0 2-0-0 2-0-0
+  chine 2-0-0 2-0-0 2-0-0 2-0-0 2-0-0 2-0-0
+  bottom 0-0-0 0-0-0 0-0-0 0-0-0 0-0-0 0-0-0
+  """
+
+// It has one section all along: a vee that rises 3 in 4, and upright sides.
+pub const barge = """
+  boat Vee barge
+  station 0 1 2 3 4 5
+  position 0-0-0 2-0-0 4-0-0 6-0-0 8-0-0 10-0-0
+  heights
+  sheer 2-0-0 2-0-0 2-0-0 2-0-0 2-0-0 2-0-0
+  chine 1-0-0 1-0-0 1-0-0 1-0-0 1-0-0 1-0-0
+  keel 0-0-0 0-0-0 0-0-0 0-0-0 0-0-0 0-0-0
+  half-breadths
+  sheer 1-4-0 1-4-0 1-4-0 1-4-0 1-4-0 1-4-0
+  chine 1-4-0 1-4-0 1-4-0 1-4-0 1-4-0 1-4-0
+  keel 0-0-0 0-0-0 0-0-0 0-0-0 0-0-0 0-0-0
+  """

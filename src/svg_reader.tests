@@ -30,6 +30,12 @@ pub fn curves(svg: Str) -> List<Curve> { polylines(svg, "curve") }
 // One picture on a sheet. Its points are measured from `origin`.
 pub data View { name: Text, origin: Vec3<F64>, curves: List<Curve>, guides: List<Curve> }
 
+// The points of the first curve or guide with this name.
+pub fn View.line(self, name: Str) -> List<Vec3<F64>> {
+  lines = @curves + @guides
+  (lines.first_where(line => line.name == name) else panic("there's no {name}")).points
+}
+
 pub fn views(svg: Str) -> List<View> {
   groups = svg.split_text("<g").list()[1..].map(rest => rest.cut_text("</g>").0)
   if svg.count("transform") != groups.size { panic("something else is moved or scaled") }

@@ -27,3 +27,12 @@ fn carry_up(edit mold: Mold, height: F64) {
   if height < mold.sheer() - rounding { fail Problem.below_the_sheer }
   mold.inside.push(vec2(mold.top_corner().x, height))
 }
+
+// What the builder should measure on a mold that has been carried to the strongback.
+pub fn measurements(mold: Mold) -> Text {
+  top = mold.top_corner()
+  width = measure.spell_nearest(2.0 * top.x)
+  sheer = measure.spell_nearest(top.y - mold.sheer())
+  keel = measure.spell_nearest(top.y - mold.keel())
+  "width {width}, sheer {sheer}, keel {keel}"
+}

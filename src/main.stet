@@ -258,6 +258,10 @@ fn molds(file: cli.File, options: Molds) {
     sheet = pattern.sheet(offsets, shape, positions[i], options.plank, options.finish())
     save_sheet(file.path(), options.out.path(), "mold-{positions[i]}.svg", sheet)
   }
+
+  if options.strongback is not none {
+    for i, shape in shapes { say("mold at {positions[i]}: {finish.measurements(shape)}") }
+  }
 }
 
 fn run(command: Command) -> u8 {

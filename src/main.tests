@@ -9,6 +9,8 @@ fn with_tool(scene: fn()) {
   scenarios.run(main, autostart: false, () => {
     write_file("heron", samples.heron())
     write_file("skiff", samples.skiff())
+    write_file("punt", samples.punt)
+    write_file("barge", samples.barge)
     scene()
   })
 }
@@ -429,5 +431,29 @@ test "a strongback below any mold's sheer is refused, and nothing is written" wi
     expect run_command("molds skiff --plank 0-0-3 --at 6-0-0 --at 2-0-0 --strongback 1-9-0 -o m")
       == refusal("can't cut a mold at 2-0-0: the strongback is below the sheer")
     expect read_file("m/mold-6-0-0.svg") is none
+  })
+}
+
+test "on a strongback, each mold's measurements follow the files, in the same order"
+    with scenarios {
+  with_tool(() => {
+    expect run_command("molds skiff --plank 0-0-3 --at 7-0-0 --at 2-0-0 --strongback 2-6-0 -o m")
+      == CommandResult {
+        stdout: """
+          wrote m/mold-7-0-0.svg
+          wrote m/mold-2-0-0.svg
+          mold at 7-0-0: width 4-1-5, sheer 1-0-3, keel 2-4-0
+          mold at 2-0-0: width 2-0-3, sheer 0-7-7, keel 2-2-2
+
+          """,
+      }
+  })
+}
+
+test "a mold can be wider than any length in a table" with scenarios {
+  with_tool(() => {
+    write_file("wide", samples.barge.replace("1-4-0", "999-0-0"))
+    expect run_command("molds wide --plank 0-0-0 --at 4-0-0 --strongback 999-11-7+ -o m").stdout
+      .ends_with("width 1998-0-0, sheer 998-0-0, keel 1000-0-0\n")
   })
 }

@@ -78,3 +78,11 @@ pub fn from_eighths(count: Int) -> Measure? {
 
 // Rounds a length to the nearest eighth of an inch.
 pub fn nearest(inches: F64) -> Measure? { from_eighths(try (inches * 8.0).round().to_int()) }
+
+// Writes a length to the nearest eighth, even one that's too long for a table, as twice a
+// half-breadth can be. A sixteenth goes up, whichever side of it the battens' arithmetic has
+// fallen.
+pub fn spell_nearest(inches: F64) -> Text {
+  count = (inches.round_to(4) * 8.0).round().to_int() else panic("a boat's lengths are finite")
+  "{count / 96}-{count / 8 % 12}-{count % 8}"
+}

@@ -37,3 +37,11 @@ test "a whole number of eighths survives the trip through a float" (measure: Mea
   exact = Measure { ..measure, shade: :exact }
   expect nearest(exact.in_inches()) == exact
 }
+
+test spell_nearest {
+  -0.0000001 => "0-0-0"
+  34.68      => "2-10-5"
+  11.937     => "0-11-7"
+  11.9374999 => "1-0-0"
+  23_999.75  => "1999-11-6"
+}

@@ -12,6 +12,9 @@ pub data Mold { outside: List<Spot>, inside: List<Spot> }
 // The height at which the planking stops.
 pub fn Mold.sheer(self) -> F64 { @outside[@outside.size - 1].y }
 
+// The height at which the mold's bottom crosses the centerline.
+pub fn Mold.keel(self) -> F64 { @inside[0].y }
+
 pub fn Mold.top_corner(self) -> Spot { @inside[@inside.size - 1] }
 
 pub table Problem | message: Str {

@@ -5,7 +5,7 @@ import printf
 import system
 import ./correction
 import ./fairness { Findings, Suspect }
-import ./finish { Finish }
+import ./finish { Finish, Notch, NotchSize }
 import ./hull { Hull }
 import ./measure { Measure }
 import ./mold { Mold }
@@ -33,10 +33,12 @@ data Draw {
 }
 
 data Molds {
-  plank: Measure,        // how thick the planking is, as in 0-0-3
-  at: List<Measure>,     // where to cut a mold, in place of the inner stations
-  strongback: Measure?,  // carry each mold up to this height above the base line
-  out: cli.File,         // the folder for the patterns
+  plank: Measure,           // how thick the planking is, as in 0-0-3
+  at: List<Measure>,        // where to cut a mold, in place of the inner stations
+  strongback: Measure?,     // carry each mold up to this height above the base line
+  notch_width: NotchSize?,  // cut a notch this wide for the keelson
+  notch_depth: NotchSize?,  // how deep that is, on the centerline
+  out: cli.File,            // the folder for the patterns
 }
 
 Command is cli.Cli
@@ -47,10 +49,20 @@ Molds is cli.Cli {
   plank as "--plank THICKNESS",
   at as "--at POSITION",
   strongback as "--strongback HEIGHT",
+  notch_width as "--notch-width WIDTH",
+  notch_depth as "--notch-depth DEPTH",
   out as "-o --out FOLDER"
 }
 
-fn Molds.finish(self) -> Finish { Finish { strongback: @strongback } }
+fn Molds.finish(self) -> Finish {
+  notch: Notch? = match (@notch_width, @notch_depth) {
+    (some(width), some(depth)) => Notch { width, depth }
+    (none, none) => none
+    else => fail Refusal { message: "a notch needs both --notch-width and --notch-depth" }
+  }
+
+  Finish { notch, strongback: @strongback }
+}
 
 // A reason to stop, in words for the builder.
 data Refusal { message: Text }
@@ -233,8 +245,14 @@ fn draw(file: cli.File, folder: Path) {
   save_sheet(file.path(), folder, "lines.svg", sheets.all)
 }
 
-fn cut_mold(file: cli.File, hull: Hull, position: Measure, options: Molds) -> Mold {
-  options.finish().apply(Mold(hull, position.in_inches(), options.plank.in_inches())) catch e {
+fn cut_mold(
+  file: cli.File,
+  hull: Hull,
+  position: Measure,
+  plank: Measure,
+  finishing: Finish,
+) -> Mold {
+  finishing.apply(Mold(hull, position.in_inches(), plank.in_inches())) catch e {
     reason = match e {
       mold.Problem(problem) => problem.message
       finish.Problem(problem) => problem.message
@@ -246,6 +264,7 @@ fn cut_mold(file: cli.File, hull: Hull, position: Measure, options: Molds) -> Mo
 }
 
 fn molds(file: cli.File, options: Molds) {
+  finishing = options.finish()
   offsets = read_table(file)
   _ = warn_of_suspects(offsets)
   hull = loft(file, offsets)
@@ -253,9 +272,9 @@ fn molds(file: cli.File, options: Molds) {
   positions = if options.at.is_empty() { inner_stations } else { options.at }
 
   // They're all cut first, so that nothing is written if one is refused.
-  shapes = positions.map(position => cut_mold(file, hull, position, options))
+  shapes = positions.map(position => cut_mold(file, hull, position, options.plank, finishing))
   for i, shape in shapes {
-    sheet = pattern.sheet(offsets, shape, positions[i], options.plank, options.finish())
+    sheet = pattern.sheet(offsets, shape, positions[i], options.plank, finishing)
     save_sheet(file.path(), options.out.path(), "mold-{positions[i]}.svg", sheet)
   }
 

@@ -457,3 +457,31 @@ test "a mold can be wider than any length in a table" with scenarios {
       .ends_with("width 1998-0-0, sheer 998-0-0, keel 1000-0-0\n")
   })
 }
+
+test "the keel is measured to the notch's floor" with scenarios {
+  with_tool(() => {
+    options = "--strongback 2-0-0 --notch-width 0-3-0 --notch-depth 0-1-4"
+    expect run_command("molds barge --plank 0-0-4 --at 4-0-0 {options} -o m") == CommandResult {
+      stdout: "wrote m/mold-4-0-0.svg\nmold at 4-0-0: width 2-7-0, sheer 0-0-0, keel 1-9-7\n",
+    }
+  })
+}
+
+fn expect_refused(options: Str, reason: Str) {
+  with_tool(() => {
+    ran = run_command("molds punt --plank 0-0-4 --at 4-0-0 {options} -o m")
+    expect (ran.exit_code, ran.stdout) == (2, "")
+    expect ran.stderr.contains(reason)
+    expect read_file("m/mold-4-0-0.svg") is none
+  })
+}
+
+test "a notch needs a width and a depth above zero, and room below the sheer" with scenarios {
+  expect_refused(each("--notch-width 0-3-0", "--notch-depth 0-1-0"), "needs both")
+  expect_refused("--notch-width 0-0-0 --notch-depth 0-1-0", "--notch-width: must be above zero")
+  expect_refused("--notch-width 0-3-0 --notch-depth 0-0-0", "--notch-depth: must be above zero")
+  expect_refused(
+    "--strongback 2-6-0 --notch-width 0-3-0 --notch-depth 1-6-0",
+    "mold at 4-0-0: there's no room for the notch",
+  )
+}

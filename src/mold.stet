@@ -48,7 +48,7 @@ pub fn Mold.new(hull: Hull, position: F64, plank: F64) -> Mold {
 }
 
 // Less than this, in inches, can't be drawn or sawn.
-const fineness = 0.002
+pub const fineness = 0.002
 
 fn spot_of(crossing: Crossing) -> Spot { vec2(crossing.point.y, crossing.point.z) }
 

@@ -50,6 +50,7 @@ pub fn sheet(
 
 fn describe(plank: Measure, finish: Finish) -> Text {
   var words = "Full size, less {plank} of planking."
+  if finish.notch is some(notch) { words += " Notch {notch.width} wide, {notch.depth} deep." }
   if finish.strongback is some(height) { words += " Strongback at {height}." }
   words
 }

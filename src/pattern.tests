@@ -121,3 +121,14 @@ test "on a strongback, a pattern closes there, and its centerline meets that lev
   expect distance(vec3(0.0, height, 0.0), view.line("CL")) < 0.002
   expect distance(vec3(each(-23.5, 23.5), height, 0.0), view.line(name)) < 0.002
 }
+
+test "a notch is in the heavy line and the caption, and the outside of the hull stays" {
+  notch = finish.Notch { width: measure.parse("0-3-0"), depth: measure.parse("0-1-4") }
+  svg = pattern_svg(samples.punt, "4-0-0", "0-0-4", Finish { notch })
+  [view] = svg_reader.views(svg) else panic("it has one view")
+  [plain] = svg_reader.views(pattern_svg(samples.punt, "4-0-0", "0-0-4")) else panic("it has one")
+  expect svg.contains("of planking. Notch 0-3-0 wide, 0-1-4 deep. Cut")
+  expect view.guides == plain.guides
+  expect view.line("mold").has(vec3(each(-1.5, 1.5), each(2.5, 4.0), 0.0))
+  expect distance(vec3(0.0, 2.5, 0.0), view.line("mold")) == 1.5
+}

@@ -60,6 +60,10 @@ pub fn Bounds.around(places: [Place]) -> Bounds {
 
 pub fn Bounds.size(self) -> Place { @high - @low }
 
+pub fn Bounds.grown(self, margin: F64) -> Bounds {
+  Bounds { low: @low - vec2(margin, margin), high: @high + vec2(margin, margin) }
+}
+
 pub fn Picture.bounds(self) -> Bounds { Bounds.around(@strokes.flat_map(stroke => stroke.points)) }
 
 // A picture, and how far it's moved to its place on the sheet.

@@ -10,6 +10,14 @@ pub fn beyond(line: [Place], bounds: Bounds) -> List<List<Place>> {
   split(line, bounds).filter(stretch => not stretch.is_within).map(stretch => stretch.points)
 }
 
+pub fn meets(line: [Place], bounds: Bounds) -> Bool {
+  for i in 1..line.size {
+    if passage(line[i - 1], line[i], bounds) is not none { return true }
+  }
+
+  false
+}
+
 pub fn length(line: [Place]) -> F64 {
   var total = 0.0
   for i in 1..line.size { total += (line[i] - line[i - 1]).length() }

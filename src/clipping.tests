@@ -29,5 +29,6 @@ test "any line is parted at the border, and none of it is lost or moved" (corner
     }
   }
 
+  expect meets(line, square) != within(line, square).is_empty()
   expect (total - length(line)).abs() < 1e-9
 }

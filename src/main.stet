@@ -8,12 +8,13 @@ import ./fairness { Findings, Suspect }
 import ./finish { Finish, Notch, NotchSize }
 import ./hull { Hull }
 import ./measure { Measure }
-import ./mold { Mold }
+import ./mold
 import ./offsets { Table }
-import ./pattern
+import ./pattern { Pattern }
 import ./picture { Sheet }
 import ./reading
 import ./section { Tangle }
+import ./tiling
 import ./views
 
 // Lofts a boat from its table of offsets. Lengths are feet-inches-eighths, as in 2-10-5.
@@ -245,17 +246,13 @@ fn draw(file: cli.File, folder: Path) {
   save_sheet(file.path(), folder, "lines.svg", sheets.all)
 }
 
-fn cut_mold(
-  file: cli.File,
-  hull: Hull,
-  position: Measure,
-  plank: Measure,
-  finishing: Finish,
-) -> Mold {
-  finishing.apply(Mold(hull, position.in_inches(), plank.in_inches())) catch e {
+fn cut_mold(file: cli.File, hull: Hull, position: Measure, options: Molds) -> Pattern {
+  finishing = options.finish()
+  Pattern(hull, position, options.plank, finishing, false) catch e {
     reason = match e {
       mold.Problem(problem) => problem.message
       finish.Problem(problem) => problem.message
+      tiling.Problem(problem) => problem.message
       Tangle(tangle) => fail Refusal { message: "{file.text()}: {tangle}" }
     }
 
@@ -264,7 +261,6 @@ fn cut_mold(
 }
 
 fn molds(file: cli.File, options: Molds) {
-  finishing = options.finish()
   offsets = read_table(file)
   _ = warn_of_suspects(offsets)
   hull = loft(file, offsets)
@@ -272,14 +268,15 @@ fn molds(file: cli.File, options: Molds) {
   positions = if options.at.is_empty() { inner_stations } else { options.at }
 
   // They're all cut first, so that nothing is written if one is refused.
-  shapes = positions.map(position => cut_mold(file, hull, position, options.plank, finishing))
-  for i, shape in shapes {
-    sheet = pattern.sheet(offsets, shape, positions[i], options.plank, finishing)
-    save_sheet(file.path(), options.out.path(), "mold-{positions[i]}.svg", sheet)
+  patterns = positions.map(position => cut_mold(file, hull, position, options))
+  for cut in patterns {
+    save_sheet(file.path(), options.out.path(), "mold-{cut.position}.svg", cut.sheet(offsets))
   }
 
   if options.strongback is not none {
-    for i, shape in shapes { say("mold at {positions[i]}: {finish.measurements(shape)}") }
+    for cut in patterns {
+      say("mold at {cut.position}: {finish.measurements(cut.mold)}")
+    }
   }
 }
 

@@ -1,57 +1,83 @@
 // Draws a mold at full size, to be printed and pricked through onto the wood.
 import vectors { vec2 }
+import ./clipping
 import ./finish { Finish }
+import ./hull { Hull }
 import ./measure { Measure }
 import ./mold { Mold }
 import ./offsets { Table }
 import ./picture { Bounds, Inset, Label, Picture, Place, Sheet, Stroke, mirrored }
+import ./tiling { Cell }
 
 const letter_height = 0.3
 
-// The mold has had its `finish` already.
-pub fn sheet(
-  offsets: Table,
-  mold: Mold,
+// The mold has had its `finish` already. It has `cells` only if it's to be printed on pages.
+pub data Pattern {
   position: Measure,
   plank: Measure,
   finish: Finish,
-) -> Sheet {
-  var drawing = Picture { name: "mold" }
-  outside = both_sides(mold.outside)
+  mold: Mold,
+  cells: List<Cell>,
+}
+
+pub fn Pattern.new(
+  hull: Hull,
+  position: Measure,
+  plank: Measure,
+  finish: Finish,
+  is_paged: Bool,
+) -> Pattern {
+  mold = finish.apply(Mold(hull, position.in_inches(), plank.in_inches()))
+  cells = if is_paged { tiling.cells_for(mold) } else { List<Cell>() }
+  Pattern { position, plank, finish, mold, cells }
+}
+
+// What the whole sheet and the pages both show. The `guides` are the centerline and the levels, and
+// they run right across `bounds`.
+pub data Lines { guides: Picture, outside: Stroke, edge: Stroke, bounds: Bounds }
+
+pub fn Pattern.lines(self, offsets: Table) -> Lines {
+  (outside, edge) = (both_sides(@mold.outside), both_sides(@mold.inside))
   heights = levels_for(offsets, Bounds.around(outside))
   var covered = outside + heights.map(level => vec2(0.0, level.in_inches()))
-  if finish.strongback is not none { covered.push(mold.top_corner()) }
+  if @finish.strongback is not none { covered.push(@mold.top_corner()) }
+  for cell in @cells { covered.extend(cell.bounds.border()) }
   bounds = Bounds.around(covered)
-  add_guides(edit drawing, heights, bounds)
-  if finish.strongback is not none { add_top_levels(edit drawing, mold, bounds) }
-  add_ruler(edit drawing, bounds.low - vec2(0.0, ruler_height + 1.5))
 
-  edge = both_sides(mold.inside)
-  drawing.strokes.push(Stroke {
-    name: "outside of planking",
-    pen: :station,
-    points: outside,
-    is_guide: true,
-  })
+  var guides = Picture { name: "mold" }
+  add_guides(edit guides, heights, bounds)
+  if @finish.strongback is not none { add_top_levels(edit guides, @mold, bounds) }
+  Lines {
+    guides,
+    outside: Stroke { name: "outside of planking", pen: :station, points: outside, is_guide: true },
+    edge: Stroke { name: "mold", pen: :outline, points: edge + [edge[0]] },
+    bounds,
+  }
+}
 
-  drawing.strokes.push(Stroke { name: "mold", pen: :outline, points: edge + [edge[0]] })
+pub fn Pattern.sheet(self, offsets: Table) -> Sheet {
+  lines = @lines(offsets)
+  var drawing = lines.guides
+  add_ruler(edit drawing, lines.bounds.low - vec2(0.0, ruler_height + 1.5))
+  drawing.strokes.append([lines.outside, lines.edge])
+  add_key(edit drawing, @cells)
 
   station =
-    offsets.stations.first_where(listed => listed.position.sixteenths() == position.sixteenths())
+    offsets.stations.first_where(listed => listed.position.sixteenths() == @position.sixteenths())
   aside = if station is some(found) { " (station {found.name})" } else { "" }
   Sheet {
-    title: offsets.title("mold at {position}{aside}"),
-    caption: "{describe(plank, finish)} Cut to the heavy line. The faint one is the outside of the hull.",
+    title: offsets.title("mold at {@position}{aside}"),
+    caption: "{@describe()} Cut to the heavy line. The faint one is the outside of the hull.",
     scale: 1,
     letter_height,
     insets: [Inset { picture: drawing }],
   }
 }
 
-fn describe(plank: Measure, finish: Finish) -> Text {
-  var words = "Full size, less {plank} of planking."
-  if finish.notch is some(notch) { words += " Notch {notch.width} wide, {notch.depth} deep." }
-  if finish.strongback is some(height) { words += " Strongback at {height}." }
+pub fn Pattern.describe(self) -> Text {
+  var words = "Full size, less {@plank} of planking."
+  if @finish.notch is some(notch) { words += " Notch {notch.width} wide, {notch.depth} deep." }
+  if @finish.strongback is some(height) { words += " Strongback at {height}." }
   words
 }
 
@@ -96,7 +122,7 @@ fn add_guides(edit drawing: Picture, heights: [Measure], bounds: Bounds) {
     place = vec2(bounds.high.x + 0.5, level.in_inches())
     drawing.add_guide(
       Label { text: "WL {level}", pen: :waterline, place, side: :right },
-      mirrored(place),
+      vec2(bounds.low.x - 0.5, place.y),
     )
   }
 }
@@ -122,6 +148,27 @@ fn add_top_levels(edit drawing: Picture, mold: Mold, bounds: Bounds) {
       pen: :station,
       place: vec2(left, label_height),
       side: :left,
+    })
+  }
+}
+
+// Outlines each page's cell, and numbers it near its middle, where the fewest lines are in the way.
+fn add_key(edit drawing: Picture, cells: [Cell]) {
+  for cell in cells {
+    middle = cell.bounds.low.mix(cell.bounds.high, 0.5)
+    steps: List<F64> = [0.0, 1.75, -1.75]
+    places = steps.flat_map(across => steps.map(up => middle + vec2(across, up)))
+    place = places.min_by(foot => {
+      space = Bounds { low: foot - vec2(0.8, 0.0), high: foot + vec2(0.8, 0.5) }
+      drawing.strokes.count(stroke => clipping.meets(stroke.points, space))
+    }) else panic("there are nine places")
+
+    drawing.labels.push(Label { text: cell.name(), pen: :grid, place, side: :above })
+    drawing.strokes.push(Stroke {
+      name: cell.name(),
+      pen: :grid,
+      points: cell.bounds.border(),
+      is_guide: true,
     })
   }
 }

@@ -1,15 +1,19 @@
 import vectors { vec3 }
 import ./designs { Design, Form, distance }
-import ./hull { Hull }
 import ./reading
 import ./samples
 import ./svg_reader { attribute, curves, number }
 
-fn pattern_svg(text: Str, position: Str, plank: Str, finish: Finish = Finish {}) -> Text {
+fn pattern_svg(
+  text: Str,
+  position: Str,
+  plank: Str,
+  finish: Finish = Finish {},
+  is_paged: Bool = false,
+) -> Text {
   offsets = reading.read(text)
   (at, thickness) = (measure.parse(position), measure.parse(plank))
-  shape = finish.apply(Mold(Hull(offsets), at.in_inches(), thickness.in_inches()))
-  sheet(offsets, shape, at, thickness, finish).svg()
+  Pattern(Hull(offsets), at, thickness, finish, is_paged).sheet(offsets).svg()
 }
 
 test "an inch of the pattern is an inch of paper" {
@@ -131,4 +135,17 @@ test "a notch is in the heavy line and the caption, and the outside of the hull 
   expect view.guides == plain.guides
   expect view.line("mold").has(vec3(each(-1.5, 1.5), each(2.5, 4.0), 0.0))
   expect distance(vec3(0.0, 2.5, 0.0), view.line("mold")) == 1.5
+}
+
+test "a pattern that's in pages has a key to them, clear of its ruler, and the same heavy line" {
+  svg = pattern_svg(samples.barge, "4-0-0", "0-0-4", is_paged: true)
+  [view] = svg_reader.views(svg) else panic("it has one view")
+  expect svg_reader.paper(svg).holds(view)
+  expect view.curves[1] == curves(pattern_svg(samples.barge, "4-0-0", "0-0-4"))[1]
+  expect not svg.contains("r3-c3")
+
+  (name, left, top) = each(("r1-c1", -0.5, 24.5), ("r2-c3", 13.5, 15.5), ("r3-c2", 6.5, 6.5))
+  expect svg.contains(">{name}</text>")
+  expect view.line(name).has(vec3(left + each(0.0, 7.0), top - each(0.0, 9.0), 0.0))
+  expect view.line("ruler").all(point => point.y < top - 9.25)
 }

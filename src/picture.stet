@@ -16,6 +16,7 @@ pub table Pen | color: Str | weight: F64 {
   buttock     | "#2a8245"  | 0.08
   diagonal    | "#b06a12"  | 0.08
   suspect     | "#d0202a"  | 0.12
+  grid        | "#8a6fa8"  | 0.04
 }
 
 // A guide is the faint straight line that a curve becomes when it's seen edge-on.
@@ -62,6 +63,10 @@ pub fn Bounds.size(self) -> Place { @high - @low }
 
 pub fn Bounds.grown(self, margin: F64) -> Bounds {
   Bounds { low: @low - vec2(margin, margin), high: @high + vec2(margin, margin) }
+}
+
+pub fn Bounds.border(self) -> List<Place> {
+  [@low, vec2(@high.x, @low.y), @high, vec2(@low.x, @high.y), @low]
 }
 
 pub fn Picture.bounds(self) -> Bounds { Bounds.around(@strokes.flat_map(stroke => stroke.points)) }

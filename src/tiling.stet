@@ -71,6 +71,6 @@ pub fn cells_for(mold: Mold) -> List<Cell> {
 fn passes_through(outline: [Place], cell: Bounds) -> Bool {
   nudge = vec2(slop, -slop)
   nudged = Bounds { low: cell.low + nudge, high: cell.high + nudge }
-  not clipping.within(outline, cell.grown(-slop)).is_empty()
+  clipping.meets(outline, cell.grown(-slop))
     or clipping.within(outline, nudged).any(part => clipping.length(part) > overlap / 4.0)
 }

@@ -10,6 +10,7 @@ import ./hull { Hull }
 import ./measure { Measure }
 import ./mold
 import ./offsets { Table }
+import ./pages { Paper }
 import ./pattern { Pattern }
 import ./picture { Sheet }
 import ./reading
@@ -39,6 +40,7 @@ data Molds {
   strongback: Measure?,     // carry each mold up to this height above the base line
   notch_width: NotchSize?,  // cut a notch this wide for the keelson
   notch_depth: NotchSize?,  // how deep that is, on the centerline
+  paper: Paper?,            // also print each mold's right half on pages of this size
   out: cli.File,            // the folder for the patterns
 }
 
@@ -52,6 +54,7 @@ Molds is cli.Cli {
   strongback as "--strongback HEIGHT",
   notch_width as "--notch-width WIDTH",
   notch_depth as "--notch-depth DEPTH",
+  paper as "--paper",
   out as "-o --out FOLDER"
 }
 
@@ -248,7 +251,7 @@ fn draw(file: cli.File, folder: Path) {
 
 fn cut_mold(file: cli.File, hull: Hull, position: Measure, options: Molds) -> Pattern {
   finishing = options.finish()
-  Pattern(hull, position, options.plank, finishing, false) catch e {
+  Pattern(hull, position, options.plank, finishing, is_paged: options.paper is not none) catch e {
     reason = match e {
       mold.Problem(problem) => problem.message
       finish.Problem(problem) => problem.message
@@ -271,6 +274,11 @@ fn molds(file: cli.File, options: Molds) {
   patterns = positions.map(position => cut_mold(file, hull, position, options))
   for cut in patterns {
     save_sheet(file.path(), options.out.path(), "mold-{cut.position}.svg", cut.sheet(offsets))
+    paper = options.paper else continue
+    for cell in cut.cells {
+      name = "mold-{cut.position}-{cell.name()}.svg"
+      save(file.path(), "{options.out.path()}/{name}", pages.svg(offsets, cut, cell, paper))
+    }
   }
 
   if options.strongback is not none {

@@ -485,3 +485,65 @@ test "a notch needs a width and a depth above zero, and room below the sheer" wi
     "mold at 4-0-0: there's no room for the notch",
   )
 }
+
+// The lines that a mold's whole sheet and its pages get. Each row is given by its columns.
+fn wrote(position: Str, rows: Str) -> Text {
+  var lines = "wrote m/mold-{position}.svg\n"
+  for row, columns in rows.words().list() {
+    for column in columns.chars {
+      lines += "wrote m/mold-{position}-r{row + 1}-c{column}.svg\n"
+    }
+  }
+
+  lines
+}
+
+test "a mold's pages follow its whole sheet, with or without a strongback and a notch"
+    with scenarios {
+  (options, stdout) = each(
+    (
+      "punt --plank 0-0-4 --at 4-0-0 --strongback 2-6-0 --paper letter",
+      wrote("4-0-0", "1234 14 14 1234") + "mold at 4-0-0: width 3-11-0, sheer 0-10-0, keel 2-3-4\n",
+    ),
+    (
+      "barge --plank 0-0-4 --at 4-0-0 --at 5-0-0 --paper a4",
+      wrote("4-0-0", "123 123 12") + wrote("5-0-0", "123 123 12"),
+    ),
+    (
+      "barge --plank 0-0-4 --at 4-0-0 --strongback 2-4-0 --notch-width 0-6-0 --notch-depth 0-1-4 --paper letter",
+      wrote("4-0-0", "123 123 12") + "mold at 4-0-0: width 2-7-0, sheer 0-4-0, keel 2-1-7\n",
+    ),
+    (
+      "fair --plank 0-0-3 --at 3-6-0 --at 7-0-0 --strongback 2-6-0 --notch-width 0-3-0 --notch-depth 0-0-6 --paper a4",
+      wrote("3-6-0", "123 13 123 1")
+        + wrote("7-0-0", "1234 14 1234 12")
+        + "mold at 3-6-0: width 3-0-4, sheer 0-6-3, keel 2-2-2\n"
+        + "mold at 7-0-0: width 4-4-6, sheer 0-8-6, keel 2-2-6\n",
+    ),
+  )
+
+  with_tool(() => {
+    write_file("fair", samples.fair_heron())
+    expect run_command("molds {options} -o m") == CommandResult { stdout }
+    for line in stdout.lines().filter(each_line => each_line.contains("-r")) {
+      (_, some(page)) = line.trim_suffix(".svg").cut_text("-r") else panic("it has a row")
+      expect read_file(line.trim_prefix("wrote ")) is some(svg)
+        and svg.contains(">Page r{page} ")
+        and svg.contains("210mm") == options.ends_with("a4")
+    }
+  })
+}
+
+test "another paper is refused, and so is a mold of over 200 pages" with scenarios {
+  expect_refused("--paper legal", "letter")
+  expect_refused("--paper a4 --strongback 80-0-0", "mold at 4-0-0: it would take over 200 pages")
+}
+
+test "a mold with too many pages stops the ones before it too" with scenarios {
+  with_tool(() => {
+    options = "--plank 0-0-3 --strongback 90-0-0 --paper letter -o m --at 0-6-0"
+    expect run_command("molds skiff {options} --at 6-0-0")
+      == refusal("can't cut a mold at 6-0-0: it would take over 200 pages")
+    expect read_file("m/mold-0-6-0.svg") is none
+  })
+}

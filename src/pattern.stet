@@ -9,7 +9,7 @@ import ./offsets { Table }
 import ./picture { Bounds, Inset, Label, Picture, Place, Sheet, Stroke, mirrored }
 import ./tiling { Cell }
 
-const letter_height = 0.3
+pub const letter_height = 0.3
 
 // The mold has had its `finish` already. It has `cells` only if it's to be printed on pages.
 pub data Pattern {

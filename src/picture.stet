@@ -86,12 +86,12 @@ pub fn extent(insets: [Inset]) -> Bounds {
 }
 
 // A thousandth of an inch is far finer than any pencil line. Adding zero turns -0 into 0.
-fn thousandths(inches: F64) -> F64 { inches.round_to(3) + 0.0 }
+pub fn thousandths(inches: F64) -> F64 { inches.round_to(3) + 0.0 }
 
 // SVG's y runs downward.
-fn on_page(place: Place) -> Place { vec2(thousandths(place.x), thousandths(-place.y)) }
+pub fn on_page(place: Place) -> Place { vec2(thousandths(place.x), thousandths(-place.y)) }
 
-fn stroke_svg(stroke: Stroke, letter: F64) -> Html {
+pub fn stroke_svg(stroke: Stroke, letter: F64) -> Html {
   var places = stroke.points.map(on_page)
   places.dedup()
   points = places.map(place => "{place.x},{place.y}").join(" ")

@@ -1,4 +1,5 @@
 // Reads the program's SVG back, so that tests can measure what's really drawn.
+import unicode
 import vectors { Vec2, Vec3, vec2, vec3 }
 
 // The points are in the SVG's units, with y turned to run upward and z zero.
@@ -58,10 +59,14 @@ pub fn views(svg: Str) -> List<View> {
 // The sheet as it prints: its size in inches, and the part of the drawing that's fitted to that.
 pub data Paper { size: Vec2<F64>, corner: Vec2<F64>, span: Vec2<F64> }
 
+fn in_inches(length: Str) -> F64 {
+  if length.strip_suffix("mm") is some(millimeters) { return number(millimeters) / 25.4 }
+  number(length.strip_suffix("in") else panic("{length} has no unit"))
+}
+
 pub fn paper(svg: Str) -> Paper {
-  [width, height] = ["width", "height"].map(
-    name => number(attribute(svg, name).strip_suffix("in") else panic("the {name} isn't in inches"))
-  ) else panic("there are two")
+  [width, height] =
+    ["width", "height"].map(name => in_inches(attribute(svg, name))) else panic("there are two")
   [left, top, across, down] =
     attribute(svg, "viewBox").words().map(number) else panic("it has four")
   Paper { size: vec2(width, height), corner: vec2(left, -top - down), span: vec2(across, down) }
@@ -89,3 +94,20 @@ pub fn Paper.holds(self, view: View) -> Bool {
 
 // Returns 12 if the caption says 1:12.
 pub fn stated_scale(svg: Str) -> F64 { number(between(svg, ">Scale 1:", ".")) }
+
+// A line of lettering, and the corners of the paper that it takes up.
+pub data Printed { text: Text, low: Vec2<F64>, high: Vec2<F64> }
+
+// Reads a page's lettering. A monospaced letter is 0.6 of the font's size wide, and reaches at most
+// 0.93 of it above the base line and 0.25 below.
+pub fn texts(svg: Str) -> List<Printed> {
+  (size, corner) = (number(attribute(svg, "font-size")), paper(svg).corner)
+  svg.lines().filter(line => line.starts_with("<text")).map(line => {
+    text =
+      between(line, ">", "</text>").replace("&lt;", "<").replace("&gt;", ">").replace("&amp;", "&")
+    start = vec2(number(attribute(line, "x")), -number(attribute(line, "y"))) - corner
+    width =
+      max(number(attribute(line, "textLength")), 0.6 * size * F64(unicode.display_width(text)))
+    Printed { text, low: start - vec2(0.0, 0.25 * size), high: start + vec2(width, 0.93 * size) }
+  })
+}

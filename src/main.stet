@@ -264,13 +264,16 @@ fn cut_mold(file: cli.File, hull: Hull, position: Measure, options: Molds) -> Pa
 }
 
 fn molds(file: cli.File, options: Molds) {
+  // Every mold is cut before any is saved, so nothing is written if one is refused.
+  claim before cut_mold(_, _, _, _) { save never called and io.make_folders never called }
+  claim if cut_mold failed _ { save never called and io.make_folders never called }
+
   offsets = read_table(file)
   _ = warn_of_suspects(offsets)
   hull = loft(file, offsets)
   inner_stations = offsets.stations[1..offsets.stations.size - 1].map(station => station.position)
   positions = if options.at.is_empty() { inner_stations } else { options.at }
 
-  // They're all cut first, so that nothing is written if one is refused.
   patterns = positions.map(position => cut_mold(file, hull, position, options))
   for cut in patterns {
     save_sheet(file.path(), options.out.path(), "mold-{cut.position}.svg", cut.sheet(offsets))

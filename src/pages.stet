@@ -31,12 +31,15 @@ pub fn svg(offsets: Table, cut: Pattern, cell: Cell, paper: Paper) -> Text {
   corner = on_page(vec2(window.low.x - (size.x - window.size().x) / 2.0, top))
 
   lines = cut.lines(offsets)
-  strokes = marks(cell) + clipped(lines.guides.strokes + [lines.outside, lines.edge], window)
+  guides = clipped(lines.guides.strokes, window)
+  strokes = marks(cell) + guides + clipped([lines.outside, lines.edge], window)
   var words = List<Lettering>()
   for i, text in name_lines(offsets.boat) + particulars(cut, cell) {
     foot = top - heading_top - F64(i + 1) * lettering.line_height
     words.push(Lettering { text, pen: :outline, corner: vec2(window.low.x, foot) })
   }
+
+  for guide in guides { words.push(lettering.label(guide, window, strokes, words)) }
 
   page: Html = """
     <svg xmlns="http://www.w3.org/2000/svg" width="{paper.width}{paper.unit}" height="{paper.height}{paper.unit}" viewBox="{corner.x} {corner.y} {size.x} {size.y}" font-family="monospace" font-size="{lettering.font_size}">

@@ -211,3 +211,58 @@ test "a name is cut short only if two lines won't hold it" {
   expect name_lines("W".repeat(208)).join("") == "W".repeat(208)
   expect name_lines("").is_empty()
 }
+
+// Checks that the centerline and each level on a page has one label, `within` inches of its line.
+fn Page.check_labels(self, within: F64) {
+  @check_ink()
+  texts = svg_reader.texts(@svg)
+  for line in @printed() {
+    if ["border", "cross", "mold", "outside of planking"].any(name => name == line.name) {
+      continue
+    }
+
+    expect texts.filter(text => text.text == line.name) is [label]
+      and [label.low, label.high].any(
+        corner => distance(vec3(corner.x, corner.y, 0.0), line.points) < within
+      )
+  }
+}
+
+test "levels that are close together, or the same, or on the cutting line, each have a label" {
+  set_time_limit(120s)
+  rows = ["1-8-0", "1-7-7", "0-4-0", "0-2-4"].map(level => "waterline {level} - - - - - -\n")
+  text = "{samples.punt}\n{rows.join("")}"
+
+  // As the strongback rises, these levels pass the cells' borders and the edges of the overlap.
+  strongback = designs.spell(each(20.0, 28.125, 28.75) + F64(each(0..5)) / 8.0)
+  for page in printout(text, "4-0-0", notched_on(strongback), :letter).pages {
+    page.check_labels(0.25)
+  }
+}
+
+test "so do any design's, on every page that shows them" (
+  seed: Int,
+  form: Form,
+  place: u8,
+  rise: u8?,
+  paper: Paper,
+) {
+  set_time_limit(120s)
+  for page in design_printout(seed, form, place, rise, paper).pages { page.check_labels(0.25) }
+}
+
+test "there's room to label every waterline that a table can spell" {
+  set_time_limit(120s)
+  var text = samples.punt
+    .replace("1-8-0", "999-11-0")
+    .replace("0-2-0", "999-2-2")
+    .replace("2-0-0 2-0-0", "0-5-0 0-5-0")
+  for eighths in 0..96 {
+    for shade in ["-", "", "+"] {
+      text += "\nwaterline 999-{eighths / 8}-{eighths % 8}{shade} - - - - - -"
+    }
+  }
+
+  [page] = printout(text, "4-0-0", notched_on("999-11-0"), :a4).pages else panic("it fits on one")
+  page.check_labels(0.5)
+}

@@ -65,6 +65,20 @@ pub fn Bounds.grown(self, margin: F64) -> Bounds {
   Bounds { low: @low - vec2(margin, margin), high: @high + vec2(margin, margin) }
 }
 
+pub fn Bounds.holds(self, other: Bounds) -> Bool {
+  @low.x <= other.low.x
+    and other.high.x <= @high.x
+    and @low.y <= other.low.y
+    and other.high.y <= @high.y
+}
+
+pub fn Bounds.overlaps(self, other: Bounds) -> Bool {
+  @low.x < other.high.x
+    and other.low.x < @high.x
+    and @low.y < other.high.y
+    and other.low.y < @high.y
+}
+
 pub fn Bounds.border(self) -> List<Place> {
   [@low, vec2(@high.x, @low.y), @high, vec2(@low.x, @high.y), @low]
 }

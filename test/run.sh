@@ -40,6 +40,9 @@ expect_exit 2 "$PROGRAM" fix heron.txt --out link.txt < answers
 mkdir linked
 ln -s ../heron.txt linked/mold-7-0-0.svg
 expect_exit 2 "$PROGRAM" molds heron.txt --plank 0-0-3 --out linked
+ln heron.txt linked/mold-3-6-0-r2-c1.svg
+expect_exit 2 "$PROGRAM" molds heron.txt --plank 0-0-3 --at 3-6-0 --paper a4 --out linked
+expect_text err 'r2-c1.svg would overwrite the table'
 ln heron.txt linked/top.svg
 expect_exit 2 "$PROGRAM" draw heron.txt --out linked
 expect_text err 'would overwrite the table'
@@ -69,6 +72,19 @@ expect_text out '1 suspect entry, 1 bump'
 expect_exit 0 "$PROGRAM" draw fair.txt --out plans
 expect_exit 0 "$PROGRAM" molds fair.txt --plank 0-2-0 --out plans
 [ "$(grep -l '</svg>' plans/*.svg | wc -l)" -eq $((4 + 199)) ]
+
+# Its molds take a notch and the highest strongback, but they're far too big for pages.
+expect_exit 0 "$PROGRAM" molds fair.txt --plank 0-2-0 --strongback 999-11-7 \
+  --notch-width 2-0-0 --notch-depth 0-3-0 --out plans
+[ "$(grep -c '^mold at' out)" -eq 199 ]
+expect_exit 2 "$PROGRAM" molds fair.txt --plank 0-2-0 --paper a4 --out pages
+expect_text err 'over 200 pages'
+[ ! -e pages ]
+
+# This mold takes just the most pages that are allowed.
+expect_exit 0 "$PROGRAM" molds skiff.txt --plank 0-0-3 --at 2-0-0 --strongback 75-3-0 \
+  --paper letter --out pages
+[ "$(grep -l '</svg>' pages/*-r*-c*.svg | wc -l)" -eq 200 ]
 
 expect_exit 2 "$PROGRAM" table missing
 expect_text err 'no such file or folder'

@@ -49,7 +49,7 @@ None.
 - A pattern has the centerline, and the table's waterlines that cross the hull there, or a level every 6 inches if the table has none. If none crosses it, it has the nearest.
 - If any mold that's asked for is refused, nothing is written, and the first such mold is named.
 - The sheer's level is the top of the planking at that mold, even where a raked end cuts the section short. The strongback may be level with it, but not below.
-- A notch leaves a loose piece if the mold bulges out past its wall, and comes back in at or below its floor. A sliver a few thousandths of an inch thick doesn't count, and goes with the notch.
+- A notch leaves a loose piece if the mold bulges out past its wall, and comes back in at or below its floor. A sliver a few thousandths of an inch thick doesn't count, and goes with the notch. It also leaves one if it doesn't remove all of a piece, over 1/16 inch wide, that the planking pinches off at the centerline.
 - An outline that only touches a cell, to within 0.003 inch, doesn't pass through it. One that runs along a border belongs to the cell to the left of it, or above it.
 - Pages adjoin if they share a side. With `--paper`, the centerline and the levels run right across the cells, and the whole sheet's ruler is below them.
 - On a page, the boat's name gets two lines of about 100 letters, and is cut short with "…" if it needs more.

@@ -77,10 +77,9 @@ fn encloses_wood(stretch: [Spot], corner: Spot) -> Bool {
 
 // Where the planking of the two sides meets, as in the neck of a keel, any wood below is loose.
 fn is_pinched_off(edge: [Spot]) -> Bool {
-  edge
-      .split_where(spot => spot.x < fineness)
-      .filter(part => part.any(spot => spot.x > 1.0 / 32.0)).size
-    > 1
+  parts = edge.split_where(spot => spot.x < fineness)
+  wider_than_a_saw_cut = parts.filter(part => part.any(spot => spot.x > 1.0 / 32.0))
+  wider_than_a_saw_cut.size > 1
 }
 
 fn carry_up(edit mold: Mold, height: F64) {

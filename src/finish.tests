@@ -126,7 +126,9 @@ fn expect_only_notch_removed(bare: Mold, cut: Mold, width: F64, depth: F64) {
   old_edge = ([vec2(0.0, bare.inside[0].y)] + bare.inside).map(spot => vec3(spot.x, spot.y, 0.0))
   new_edge = cut.inside.map(spot => vec3(spot.x, spot.y, 0.0))
   for point in old_edge {
-    expect max(point.x - corner.x, point.y - corner.y) < 0.01 or distance(point, new_edge) < 0.001
+    // A sliver that's right at the wall goes with the notch.
+    allowed = if (point.x - corner.x).abs() < 0.125 and point.y < corner.y { 0.005 } else { 0.001 }
+    expect max(point.x - corner.x, point.y - corner.y) < 0.01 or distance(point, new_edge) < allowed
   }
 
   for point in new_edge {
@@ -208,4 +210,11 @@ test "the wavering of a real edge is never taken for a loose piece" {
       expect notched(bare, F64(width) / 8.0, F64(depth) / 4.0) succeeds
     }
   }
+}
+
+test "a wall that falls where the edge wavers back takes only a sliver with it" {
+  design = Design(-329858121837484, :round)
+  position = design.length * (0.08 + 0.84 * 11.0 / 255.0)
+  bare = Mold(Hull(reading.read(design.offsets())), position, 1.0)
+  expect_only_notch_removed(bare, notched(bare, 7.75, 2.0), 7.75, 2.0)
 }

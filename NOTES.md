@@ -1,7 +1,7 @@
 # Notes
 
 ## Open questions
-None.
+- Where should a length that was written in millimeters be shown that way? Rule 1 reprints it as written, but the program's answers stay in feet-inches-eighths. We keep millimeters wherever the table is reprinted or quoted, so that it can be checked against the plans. We count the drawings and the molds as answers, since they're used with the tape.
 
 ## Rules that must always hold
 1. A measurement is reprinted just as I wrote it, to the eighth of an inch.
@@ -15,6 +15,8 @@ None.
 9. Taped together, a mold's pages give its whole half at full size, with no gap, within 1/64 inch of the whole sheet.
 10. Below the sheer, the cutting line moves only at the notch, which only removes wood.
 11. Stood on the strongback, all the molds put the base line at the same height.
+12. A length in millimeters gives the same curves, suspects, bumps and cutting lines as its nearest sixteenth does.
+13. Taking millimeters changes no result for a table that's all in feet-inches-eighths.
 
 ## Other rules
 - Nothing within a quarter of an inch of its batten is a suspect or a bump. It's better to miss a small misprint than to accuse a fair entry.
@@ -40,6 +42,10 @@ None.
 - `draw` and `molds` use the table as it's printed, and warn if it has suspects or bumps. A large misprint can make its section double back, and then there are no molds until it's fixed.
 - An output replaces any file of the same name, other than the table. If `draw` or `molds` can't save or print partway through, it stops with exit code 2, and the folder may have both old and new files.
 - Lengths run from 0 to under 1,000 feet, so the base line has to be at or below the keel.
+- A length in millimeters is rounded before it's compared with any other. So two positions that round to the same sixteenth are refused, and two such labels name the same line.
+- A label with a minus names a different line from the same length with a plus. So `waterline 8mm` is `waterline 0-0-2+`, and isn't `waterline 0-0-3-`.
+- `table`, `check`, `fix` and the messages about a table quote its entries, positions and labels in the form that each was written in. An accepted suggestion is saved in feet-inches-eighths, even in the place of millimeters.
+- Drawings and molds are lettered in feet-inches-eighths, and a mold is always named that way, so `--at 1219mm` makes mold-4-0-0.svg.
 - A section is put in order by height plus half-breadth, whatever the order of the rows. So a side can't lean inward by more than 45 degrees, there's no deck, and no entry can be beyond the lowest edge or above the sheer. If a section doubles back in any of those ways, `molds` refuses the table, and `check` and `draw` warn of the first one.
 - A section also doubles back if that order would meet its waterlines any way but lowest first, or would come down to or from a waterline's entry by over 1/8 inch and then turn inward. So a shoulder of exactly 45 degrees may be refused too.
 - A section that runs downhill between two chines is a spray rail, and isn't refused.

@@ -35,7 +35,7 @@ data Draw {
 }
 
 data Molds {
-  plank: Measure,           // how thick the planking is, as in 0-0-3
+  plank: Measure,           // how thick the planking is, as in 0-0-3 or 9mm
   at: List<Measure>,        // where to cut a mold, in place of the inner stations
   strongback: Measure?,     // carry each mold up to this height above the base line
   notch_width: NotchSize?,  // cut a notch this wide for the keelson

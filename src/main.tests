@@ -480,6 +480,8 @@ test "a notch needs a width and a depth above zero, and room below the sheer" wi
   expect_refused(each("--notch-width 0-3-0", "--notch-depth 0-1-0"), "needs both")
   expect_refused("--notch-width 0-0-0 --notch-depth 0-1-0", "--notch-width: must be above zero")
   expect_refused("--notch-width 0-3-0 --notch-depth 0-0-0", "--notch-depth: must be above zero")
+  expect_refused("--notch-width 0mm --notch-depth 1mm", "--notch-width: must be above zero")
+  expect_refused("--notch-width 1mm --notch-depth 0mm", "--notch-depth: must be above zero")
   expect_refused(
     "--strongback 2-6-0 --notch-width 0-3-0 --notch-depth 1-6-0",
     "mold at 4-0-0: there's no room for the notch",
@@ -545,5 +547,40 @@ test "a mold with too many pages stops the ones before it too" with scenarios {
     expect run_command("molds skiff {options} --at 6-0-0")
       == refusal("can't cut a mold at 6-0-0: it would take over 200 pages")
     expect read_file("m/mold-0-6-0.svg") is none
+  })
+}
+
+test "every option takes millimeters, and makes the same files as their nearest sixteenths"
+    with scenarios {
+  metric =
+    "--plank 8mm --at 1219mm --at 611mm --strongback 762mm --notch-width 76mm --notch-depth 19mm"
+  imperial = "--plank 0-0-2+ --at 4-0-0 --at 2-0-0+ --strongback 2-6-0 --notch-width 0-3-0 --notch-depth 0-0-6"
+  with_tool(() => {
+    made = outputs("molds skiff {metric} --paper a4 -o m")
+    expect made == outputs("molds skiff {imperial} --paper a4 -o m")
+  })
+}
+
+// What a command prints, and then each file that it writes. It has to succeed.
+fn outputs(command: Str) -> List<Text> {
+  ran = run_command(command)
+  expect ran.exit_code == 0
+  var texts: List<Text> = [ran.stdout]
+  for line in ran.stdout.lines() {
+    name = line.strip_prefix("wrote ") else continue
+    texts.push(read_file(name) else panic("it was written"))
+  }
+
+  texts
+}
+
+test "an option that can't be read is refused, with both ways to write a length" with scenarios {
+  option = each("--plank", "--at", "--strongback", "--notch-width", "--notch-depth")
+  forms = "feet-inches-eighths, as in 2-10-5, or whole millimeters, as in 880mm"
+  with_tool(() => {
+    for word in ["9.5mm", "9", "304800mm"] {
+      expect run_command("molds punt --plank 9mm {option} {word} -o m")
+        == refusal("{option} must be {forms} (see --help)")
+    }
   })
 }

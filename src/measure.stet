@@ -1,8 +1,10 @@
-// A length as a table of offsets writes it: 2-10-5 is 2 feet, 10 inches and 5 eighths.
+// A length as a table of offsets writes it: 2-10-5 is 2 feet, 10 inches and 5 eighths. It can
+// also be written in millimeters, as in 880mm, which stands for the nearest sixteenth of an inch.
 
 pub type Feet = Int where 0 <= it <= 999
 pub type Inches = Int where 0 <= it <= 11
 pub type Eighths = Int where 0 <= it <= 7
+pub type Millimeters = Int where 0 <= it <= 304_799
 
 // A designer marks a length that falls between two eighths with a plus or a minus.
 pub table Shade | mark: Str | sixteenths: Int {
@@ -14,14 +16,25 @@ pub table Shade | mark: Str | sixteenths: Int {
 pub data Measure { feet: Feet, inches: Inches, eighths: Eighths, shade: Shade = :exact }
   where feet > 0 or inches > 0 or eighths > 0 or shade is not :under
 
-pub table Problem  | message: Str {
-  malformed        | "write feet-inches-eighths, as in 2-10-5"
-  too_many_feet    | "the feet go up to 999"
-  too_many_inches  | "the inches go up to 11"
-  too_many_eighths | "the eighths go up to 7"
-  below_zero       | "it's less than nothing"
+// A length in the form that the builder wrote it. All the work is done on its `measure`, so no
+// answer can come out in millimeters.
+pub type Written = imperial(Measure) | metric(Millimeters)
+
+pub table Problem      | message: Str {
+  malformed            | "write feet-inches-eighths, as in 2-10-5"
+  too_many_feet        | "the feet go up to 999"
+  too_many_inches      | "the inches go up to 11"
+  too_many_eighths     | "the eighths go up to 7"
+  too_many_millimeters | "the millimeters go up to 304799"
+  below_zero           | "it's less than nothing"
 }
 
+pub fn parse_written(word: [u8]) -> Written {
+  digits = word.strip_suffix("mm") else return :imperial(parse(word))
+  :metric(Millimeters.of(parse_figure(digits)) else fail Problem.too_many_millimeters)
+}
+
+// Reads feet-inches-eighths only.
 pub fn parse(word: [u8]) -> Measure {
   shade: Shade = if word.last() == '+' {
     :over
@@ -48,15 +61,41 @@ pub Measure is Shown {
   fn text(self) -> Text { "{@feet}-{@inches}-{@eighths}{@shade.mark}" }
 }
 
+pub Written is Shown {
+  fn text(self) -> Text {
+    match self {
+      :imperial(measure) => measure.text()
+      :metric(millimeters) => "{millimeters}mm"
+    }
+  }
+}
+
 pub Measure is FromText {
-  misfit = "must be feet-inches-eighths, as in 2-10-5"
+  misfit = "must be feet-inches-eighths, as in 2-10-5, or whole millimeters, as in 880mm"
 
   fn read(text: Str) -> Measure? {
-    parse(text) catch _ { return none }
+    parse_written(text).measure() catch _ { return none }
   }
 }
 
 pub proof fn prints_and_reads_back(measure: Measure) { claim parse(measure.text()) == measure }
+
+pub fn Written.measure(self) -> Measure {
+  match self {
+    :imperial(measure) => measure
+    :metric(millimeters) => from_millimeters(millimeters)
+  }
+}
+
+fn from_millimeters(millimeters: Millimeters) -> Measure {
+  // In 160ths of a millimeter, a sixteenth of an inch is 254. The result is under half of that out.
+  claim (254 * result.sixteenths() - 160 * millimeters).abs() < 127
+  claim result.shade is not :under
+
+  sixteenths = (160 * millimeters + 127) / 254
+  below = from_eighths(sixteenths / 2) else panic("304,799 mm rounds to under 1,000 feet")
+  Measure { ..below, shade: if sixteenths % 2 == 0 { :exact } else { :over } }
+}
 
 pub fn Measure.sixteenths(self) -> Int {
   ((@feet * 12 + @inches) * 8 + @eighths) * 2 + @shade.sixteenths

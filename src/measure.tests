@@ -45,3 +45,49 @@ test spell_nearest {
   11.9374999 => "1-0-0"
   23_999.75  => "1999-11-6"
 }
+
+fn taken_as(word: Str) -> Text { parse_written(word).measure().text() }
+
+test taken_as {
+  "0mm"      => "0-0-0"
+  "1mm"      => "0-0-0+"
+  "2mm"      => "0-0-0+"
+  "6mm"      => "0-0-2"
+  "8mm"      => "0-0-2+"
+  "9mm"      => "0-0-3"
+  "304mm"    => "0-11-7+"
+  "305mm"    => "1-0-0"
+  "880mm"    => "2-10-5"
+  "0880mm"   => "2-10-5"
+  "304799mm" => "999-11-7+"
+  "0-0-3-"   => "0-0-3-"
+}
+
+test "millimeters are just digits and mm" {
+  word = each(
+    "mm",
+    "9",
+    "9.5mm",
+    "9.0mm",
+    "9mm+",
+    "9mm-",
+    "+9mm",
+    "-9mm",
+    "-0mm",
+    "9MM",
+    "9Mm",
+    "9m",
+    "9cm",
+    "9in",
+    "9 mm",
+    "9mmmm",
+    "1,000mm",
+    "1_000mm",
+    "1e3mm",
+    "0-0-3mm",
+    "99999999999999999999mm",
+  )
+  expect parse_written(word) fails Problem.malformed
+}
+
+expect parse_written("304800mm") fails Problem.too_many_millimeters

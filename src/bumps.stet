@@ -89,5 +89,5 @@ fn Draft.is_hump(self, row: Size, station: Size) -> Bool {
 pub fn Bump.describe(self, offsets: Table) -> Text {
   row = offsets.rows[@row]
   names = @stations.map(station => offsets.stations[station].name).join(" or ")
-  "{row.block.noun} of {row.line} has a bump at station {names}"
+  "{row.block.noun} of {row.label} has a bump at station {names}"
 }

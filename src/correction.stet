@@ -58,10 +58,10 @@ fn apply(text: [u8], entry: Entry, value: Measure) -> List<u8> {
   claim result[value_end..] == text[entry.end..]
   claim spells(result[entry.start..value_end], value)
 
-  proof measure.prints_and_reads_back(value)
+  proof measure.prints_and_reads_back(:imperial(value))
   concat([text[..entry.start], value.text(), text[entry.end..]])
 }
 
 fn spells(word: [u8], value: Measure) -> Bool {
-  (measure.parse(word) catch _ { return false }) == value
+  (measure.parse_written(word) catch _ { return false }).measure() == value
 }

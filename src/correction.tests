@@ -4,7 +4,12 @@ import ./samples
 const row = "sheer  1-1-1  1-1-1  # 1-1-1\r\n"
 
 fn entry_at(start: Size) -> Entry {
-  Entry { measure: measure.parse("1-1-1"), start, end: start + 5 }
+  Entry {
+    measure: measure.parse("1-1-1"),
+    written: measure.parse_written("1-1-1"),
+    start,
+    end: start + 5,
+  }
 }
 
 test "changes one entry, and not others that are spelled the same" {

@@ -18,7 +18,8 @@ import ./section { Tangle }
 import ./tiling
 import ./views
 
-// Lofts a boat from its table of offsets. Lengths are feet-inches-eighths, as in 2-10-5.
+// Lofts a boat from its table of offsets. Lengths are feet-inches-eighths, as in 2-10-5, or whole
+// millimeters, as in 880mm.
 type Command =
   | table(file: cli.File)         // reprint the table in neat columns
   | check(file: cli.File)         // list the entries that spoil the flow
@@ -86,7 +87,8 @@ fn say(line: Str) { io.write_stdout("{printf.replace_control_chars(line)}\n") }
 
 fn describe(offsets: Table, suspect: Suspect) -> Text {
   witness = if suspect.row is none { "spacing" } else { "batten" }
-  "{suspect.place(offsets)} is {suspect.printed}, but the {witness} suggests {suspect.suggested}"
+  written = suspect.entry(offsets).written
+  "{suspect.place(offsets)} is {written}, but the {witness} suggests {suspect.suggested}"
 }
 
 fn tally(found: Findings) -> Text {

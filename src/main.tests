@@ -584,3 +584,41 @@ test "an option that can't be read is refused, with both ways to write a length"
     }
   })
 }
+
+test "a suspect is quoted as it's written, and only an accepted one leaves millimeters"
+    with scenarios {
+  text = samples.heron()
+    .replace("1-9-0   3-6-0", "838mm   1067mm")
+    .replace("0-4-1   0-9-0", "105mm   229mm")
+    .replace("waterline 0-9-0         0-0-4", "waterline 229mm 13mm")
+    .replace("1-9-6   2-2-2", "552mm   667mm")
+  lines = [
+    "position of station 1 is 838mm, but the spacing suggests 1-9-0",
+    "height of buttock 1-0-0 at station 6 is 105mm, but the batten suggests 0-4-7",
+    "half-breadth of waterline 229mm at station 4 is 667mm, but the batten suggests 2-1-2",
+  ]
+  questions = lines.map(line => "{line}. Accept? [y/N]\n").join("")
+  with_tool(() => {
+    write_file("mixed", text)
+    expect run_command("check mixed")
+      == CommandResult { exit_code: 1, stdout: "{lines.join("\n")}\n3 suspect entries\n" }
+    expect run_command("fix mixed -o fixed", input: "y\nn\ny\n")
+      == CommandResult { stdout: "{questions}accepted 2 of 3 suggestions\nwrote fixed\n" }
+    expect read_file("fixed") == text.replace("838mm", "1-9-0").replace("667mm", "2-1-2")
+  })
+}
+
+test "a section that doubles back has its lines named as they're written" with scenarios {
+  reason = "the section at station c doubles back between waterline 279mm and waterline 229mm"
+  with_tool(() => {
+    write_file("canoe", samples.canoe.replace("0-11-0", "279mm").replace("0-9-0", "229mm"))
+    expect run_command("molds canoe --plank 6mm -o m") == refusal("canoe: {reason}")
+  })
+}
+
+test "the help says how to write millimeters" with scenarios {
+  with_tool(() => {
+    expect run_command("--help").stdout.contains("millimeters, as in 880mm")
+    expect run_command("molds --help").stdout.contains("9mm")
+  })
+}

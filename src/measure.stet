@@ -21,7 +21,7 @@ pub data Measure { feet: Feet, inches: Inches, eighths: Eighths, shade: Shade = 
 pub type Written = imperial(Measure) | metric(Millimeters)
 
 pub table Problem      | message: Str {
-  malformed            | "write feet-inches-eighths, as in 2-10-5"
+  malformed            | "write feet-inches-eighths, as in 2-10-5, or whole millimeters, as in 880mm"
   too_many_feet        | "the feet go up to 999"
   too_many_inches      | "the inches go up to 11"
   too_many_eighths     | "the eighths go up to 7"
@@ -78,7 +78,7 @@ pub Measure is FromText {
   }
 }
 
-pub proof fn prints_and_reads_back(measure: Measure) { claim parse(measure.text()) == measure }
+pub proof fn prints_and_reads_back(length: Written) { claim parse_written(length.text()) == length }
 
 pub fn Written.measure(self) -> Measure {
   match self {

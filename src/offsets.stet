@@ -1,6 +1,6 @@
 // A table of offsets: a column for each station, and a row for each line that runs along the hull.
 import unicode
-import ./measure { Measure }
+import ./measure { Measure, Written }
 
 // The parts of a table. `ends` says how far along the boat each line begins and finishes.
 pub table Block | heading: Str    | noun: Str {
@@ -29,21 +29,31 @@ pub Line is Shown {
   }
 }
 
-// A measurement, and the bytes of the file that spell it.
-pub data Entry { measure: Measure, start: Size, end: Size }
+// A measurement, how the file writes it, and the bytes that spell it there.
+pub data Entry { measure: Measure, written: Written, start: Size, end: Size }
 
 // A row has a cell for every station, which is none where the line doesn't reach that station.
-pub data Row { block: Block, line: Line, cells: List<Entry?> }
+// `label` is how this row writes its line, which another row may write in other units.
+pub data Row { block: Block, line: Line, label: Text, cells: List<Entry?> }
 
-// `start` and `end` are the bytes of the file that spell the position.
-pub data Station { name: Text, position: Measure, start: Size, end: Size }
+// `written`, `start` and `end` are the position's, as in an Entry.
+pub data Station { name: Text, position: Measure, written: Written, start: Size, end: Size }
 
-pub fn Station.entry(self) -> Entry { Entry { measure: @position, start: @start, end: @end } }
+pub fn Station.entry(self) -> Entry {
+  Entry { measure: @position, written: @written, start: @start, end: @end }
+}
 
 pub data Table { boat: Text, stations: List<Station>, rows: List<Row> }
 
 pub fn Table.find_row(self, block: Block, line: Line) -> Size? {
   @rows.find_where(row => row.block == block and row.line == line)
+}
+
+// Names a line as its row of offsets does, so that the builder can find it.
+pub fn Table.label(self, line: Line) -> Text {
+  row = @rows.first_where(listed => listed.block is not :ends and listed.line == line)
+    else panic("the line is one of the table's")
+  row.label
 }
 
 // Returns none if there's no such row, or its cell is blank.
@@ -56,7 +66,7 @@ pub fn Table.is_end(self, station: Int) -> Bool { station == 0 or station == @st
 
 // Names a cell, as in "half-breadth of sheer at station 4".
 pub fn Table.place(self, row: Size, station: Size) -> Text {
-  "{@rows[row].block.noun} of {@rows[row].line} at station {@stations[station].name}"
+  "{@rows[row].block.noun} of {@rows[row].label} at station {@stations[station].name}"
 }
 
 // Heads a drawing with the boat's name, if it has one.
@@ -69,7 +79,7 @@ pub fn Table.reprint(self) -> Text {
   var names: List<Text> = ["station"], positions: List<Text> = ["position"]
   for station in @stations {
     names.push(station.name)
-    positions.push("{station.position}")
+    positions.push("{station.written}")
   }
 
   var grid: List<List<Text>> = [names, positions], block: Block? = none
@@ -77,11 +87,11 @@ pub fn Table.reprint(self) -> Text {
     if block != row.block { grid.append([[], [row.block.heading]]) }
     block = row.block
 
-    var cells: List<Text> = ["{row.line}"]
+    var cells: List<Text> = [row.label]
     for station, cell in row.cells {
       is_written = row.block is not :ends or @is_end(station)
       cells.push(
-        if cell is some(entry) { "{entry.measure}" } else if is_written { "-" } else { "" }
+        if cell is some(entry) { "{entry.written}" } else if is_written { "-" } else { "" }
       )
     }
 

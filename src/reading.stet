@@ -1,5 +1,5 @@
 // Reads a table of offsets from its text. README.md describes the layout.
-import ./measure { Measure }
+import ./measure { Written }
 import ./offsets { Block, Entry, Line, Row, Station, Table }
 
 // `line_number` is none for something that's missing from the whole table.
@@ -88,48 +88,52 @@ fn Reader.read_positions(edit self, words: [Word]) {
   }
 
   for index, word in words {
-    position = @read_measure(word)
+    written = @read_length(word)
+    position = written.measure()
     if @stations.last() is some(before) and before.position.sixteenths() >= position.sixteenths() {
-      fail @mistake("positions have to increase, but {position} comes after {before.position}")
+      fail @mistake("positions have to increase, but {written} comes after {before.written}")
     }
 
     @stations.push(Station {
       name: @names[index],
       position,
+      written,
       start: word.start,
       end: word.start + word.text.size,
     })
   }
 }
 
-fn Reader.read_measure(self, word: Word) -> Measure {
-  measure.parse(word.text) catch problem {
+fn Reader.read_length(self, word: Word) -> Written {
+  measure.parse_written(word.text) catch problem {
     fail @mistake("can't read {word.text}: {problem.message}")
   }
 }
 
-// Returns the line that a row is for, and how many words after the first its label takes.
-fn Reader.read_label(self, first: Str, rest: [Word]) -> (Line, Size) {
+// Returns the line that a row is for, and the lengths that follow the first word of its label.
+fn Reader.read_label(self, first: Str, rest: [Word]) -> (Line, List<Written>) {
   match first {
     "waterline" => {
-      [height, ..] = rest else fail @mistake("a waterline needs its height")
-      (:waterline(@read_measure(height)), 1)
+      [word, ..] = rest else fail @mistake("a waterline needs its height")
+      height = @read_length(word)
+      (:waterline(height.measure()), [height])
     }
     "buttock" => {
-      [half_breadth, ..] = rest else fail @mistake("a buttock needs its half-breadth")
-      (:buttock(@read_measure(half_breadth)), 1)
+      [word, ..] = rest else fail @mistake("a buttock needs its half-breadth")
+      half_breadth = @read_length(word)
+      (:buttock(half_breadth.measure()), [half_breadth])
     }
     "diagonal" => {
       [top, foot, ..] = rest else fail @mistake("a diagonal needs its height and its reach")
-      height = @read_measure(top)
-      reach = @read_measure(foot)
-      if height.sixteenths() == 0 or reach.sixteenths() == 0 {
+      height = @read_length(top)
+      reach = @read_length(foot)
+      if height.measure().sixteenths() == 0 or reach.measure().sixteenths() == 0 {
         fail @mistake("a diagonal's height and reach can't be zero")
       }
 
-      (:diagonal(height, reach), 2)
+      (:diagonal(height.measure(), reach.measure()), [height, reach])
     }
-    else => (:edge(first), 0)
+    else => (:edge(first), [])
   }
 }
 
@@ -148,41 +152,47 @@ fn Reader.read_row(edit self, first: Str, rest: [Word]) {
   }
 
   block = @block else fail @mistake("a row goes under heights, half-breadths, diagonals or ends")
-  (line, label_size) = @read_label(first, rest)
-  if not belongs(block, line) { fail @mistake("{line} doesn't belong under {block.heading}") }
-  if @rows.any(row => row.block == block and row.line == line) {
-    fail @mistake("{line} is already under {block.heading}")
+  (line, lengths) = @read_label(first, rest)
+  label = first + lengths.map(length => " {length}").join("")
+  if not belongs(block, line) {
+    fail @mistake("{label} doesn't belong under {block.heading}")
   }
 
-  words = rest[label_size..]
+  if @rows.first_where(row => row.block == block and row.line == line) is some(earlier) {
+    aside = if earlier.label == label { "" } else { ", as {earlier.label}" }
+    fail @mistake("{label} is already under {block.heading}{aside}")
+  }
+
+  words = rest[lengths.size..]
   expected = if block is :ends { 2 } else { @stations.size }
   if words.size != expected {
     fail @mistake(
-      "expected {expected} entries for {line}, but found {words.size} (write - for a blank)"
+      "expected {expected} entries for {label}, but found {words.size} (write - for a blank)"
     )
   }
 
   var cells = List<Entry?>()
   for word in words { cells.push(@read_cell(word)) }
   if block is :ends { cells = @spread_ends(cells[0], cells[1]) }
-  @rows.push(Row { block, line, cells })
+  @rows.push(Row { block, line, label, cells })
 }
 
 fn Reader.read_cell(self, word: Word) -> Entry? {
   if word.text == "-" { return none }
-  Entry { measure: @read_measure(word), start: word.start, end: word.start + word.text.size }
+  written = @read_length(word)
+  Entry { measure: written.measure(), written, start: word.start, end: word.start + word.text.size }
 }
 
 // Puts the two ends of a line in the first and last columns.
 fn Reader.spread_ends(self, first: Entry?, last: Entry?) -> List<Entry?> {
   second = @stations[1]
   if first is some(entry) and entry.measure.sixteenths() >= second.position.sixteenths() {
-    fail @mistake("{entry.measure} has to be before station {second.name}")
+    fail @mistake("{entry.written} has to be before station {second.name}")
   }
 
   second_last = @stations[@stations.size - 2]
   if last is some(entry) and entry.measure.sixteenths() <= second_last.position.sixteenths() {
-    fail @mistake("{entry.measure} has to be past station {second_last.name}")
+    fail @mistake("{entry.written} has to be past station {second_last.name}")
   }
 
   var cells = List<Entry?>()
@@ -224,7 +234,7 @@ fn end_gap(offsets: Table, ends: Row) -> Text? {
       row => row.block is not :ends and row.line == ends.line and row.cells[index] is not none
     )
     if not is_measured {
-      return "{ends.line} ends at station {station.name}, but has no entry there"
+      return "{ends.label} ends at station {station.name}, but has no entry there"
     }
   }
 

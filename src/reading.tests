@@ -53,10 +53,30 @@ test "reprints every entry as it was written" {
     """
 }
 
-test "any measurements come through reading and reprinting word for word" (cells: [Measure?; 3]) {
+test "any measurements come through reading and reprinting word for word" (cells: [Written?; 3]) {
   row = cells.map(cell => if cell is some(length) { "{length}" } else { "-" }).join(" ")
   text = "{punt.replace("# from a magazine", "")}\nheights\nbuttock 1-0-0 {row}"
   expect read(text).reprint().words().list() == text.words().list()
+}
+
+test "positions, labels and ends are reprinted in the form that each was written in" {
+  text = punt
+    .replace("# from a magazine", "")
+    .replace("4-0-0", "1220mm")
+    .replace("0-6-0", "152mm")
+    .replace("1-6-0 2-0-0", each("457mm 2-0-0", "1-6-0 611mm"))
+    .replace("keel   1-0-0", "waterline 305mm 77mm -\nkeel 1-0-0")
+  expect read(text).reprint().words().list() == text.words().list()
+}
+
+test "a line goes by either form under ends" {
+  (listed, ended) =
+    each(("305mm", "1-0-0"), ("1-0-0", "305mm"), ("306mm", "307mm"), ("1-0-0+", "306mm"))
+  offsets =
+    read(punt.replace("waterline 1-0-0", "waterline {listed}") + "\nwaterline {ended} 76mm -")
+  line = Line.waterline(measure.parse_written(listed).measure())
+  expect offsets.inches(:ends, line, 0) == 3.0
+  expect offsets.label(line) == "waterline {listed}"
 }
 
 test "each entry knows its place in the file" {
@@ -92,6 +112,16 @@ test complaint_after {
   "keel   1-0-0", "chine 1-0-0"         => "chine needs a row under heights"
   "keel   1-0-0", "buttock 0-6-0 1-0-0" => "buttock 0-6-0 ends at station bow, but has no entry there"
   "keel", "#"                           => "the table needs at least two edges, such as a sheer and a rabbet"
+  "1-10-5", "304800mm"                  => "line 11: can't read 304800mm: the millimeters go up to 304799"
+  "1-10-5", "575"                       => "line 11: can't read 575: write feet-inches-eighths, as in 2-10-5, or whole millimeters, as in 880mm"
+  "4-0-0  8-0-0", "2438mm 2439mm"       => "line 3: positions have to increase, but 2439mm comes after 2438mm"
+  "buttock 0-6-0", "waterline 152mm"    => "line 7: waterline 152mm doesn't belong under heights"
+  "buttock 0-6-0", "buttock 152mm -"    => "line 7: expected 3 entries for buttock 152mm, but found 4 (write - for a blank)"
+  "diagonals", "waterline 305mm - - -"  => "line 15: waterline 305mm is already under half-breadths, as waterline 1-0-0"
+  "1-6-0 2-0-0", "0mm 2-0-0"            => "line 16: a diagonal's height and reach can't be zero"
+  "keel   1-0-0", "keel 1219mm"         => "line 20: 1219mm has to be before station 1"
+  "0-0-0  -", "0-0-0 1219mm"            => "line 19: 1219mm has to be past station 1"
+  "keel   1-0-0", "buttock 152mm 1-0-0" => "buttock 152mm ends at station bow, but has no entry there"
 }
 
 expect complaint("") == "the table needs a station row and a position row"

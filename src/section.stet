@@ -83,7 +83,15 @@ pub fn panels(offsets: Table, edge_lines: [Line], station: Size) -> List<List<Ma
 
 // Two marks between which a section turns back on itself. One of them may be beyond the keel or the
 // sheer, or the side may lean in further than `progress` can follow.
-pub data Tangle { station: Text, from: Line, to: Line }
+pub data Tangle { station: Text, from: Text, to: Text }
+
+fn Tangle.new(offsets: Table, station: Size, from: Line, to: Line) -> Tangle {
+  Tangle {
+    station: offsets.stations[station].name,
+    from: offsets.label(from),
+    to: offsets.label(to),
+  }
+}
 
 pub Tangle is Shown {
   fn text(self) -> Text {
@@ -108,20 +116,18 @@ fn pinned_panels(offsets: Table, edge_lines: [Line], station: Size) -> List<List
 
 // Finds the first section that doesn't run onward from the keel, up to a sheer that's its top.
 pub fn first_tangle(offsets: Table, edge_lines: [Line]) -> Tangle? {
-  for index, station in offsets.stations {
-    marks = pinned_panels(offsets, edge_lines, index).flat_map(panel => panel)
+  for station in 0..offsets.stations.size {
+    marks = pinned_panels(offsets, edge_lines, station).flat_map(panel => panel)
     sheer = marks[marks.size - 1]
     for i, from in marks[..marks.size - 1] {
       if progress(marks[i + 1].spot) < progress(from.spot) {
-        return Tangle { station: station.name, from: from.line, to: marks[i + 1].line }
+        return Tangle(offsets, station, from.line, marks[i + 1].line)
       }
 
-      if from.spot.y > sheer.spot.y {
-        return Tangle { station: station.name, from: from.line, to: sheer.line }
-      }
+      if from.spot.y > sheer.spot.y { return Tangle(offsets, station, from.line, sheer.line) }
     }
 
-    if first_hook(marks) is some((from, to)) { return Tangle { station: station.name, from, to } }
+    if first_hook(marks) is some((from, to)) { return Tangle(offsets, station, from, to) }
   }
 
   none

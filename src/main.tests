@@ -622,3 +622,89 @@ test "the help says how to write millimeters" with scenarios {
     expect run_command("molds --help").stdout.contains("9mm")
   })
 }
+
+test "a table in millimeters is checked and fixed in feet-inches-eighths" with scenarios {
+  buttock = "height of buttock 1-0-0 at station 6 is 0-4-1, but the batten suggests 0-4-7"
+  waterline = "half-breadth of waterline 0-9-0 at station 4 is 2-2-2, but the batten suggests 2-1-2"
+  questions = "{buttock}. Accept? [y/N]\n{waterline}. Accept? [y/N]\n"
+  with_tool(() => {
+    write_file("skiff", samples.metric_skiff)
+    expect run_command("check skiff") == CommandResult { stdout: "0 suspect entries\n" }
+
+    write_file("heron", samples.metric_heron)
+    expect run_command("check heron")
+      == CommandResult { exit_code: 1, stdout: "{buttock}\n{waterline}\n2 suspect entries\n" }
+    expect run_command("fix heron --out fair", input: "y\ny\n")
+      == CommandResult { stdout: "{questions}accepted 2 of 2 suggestions\nwrote fair\n" }
+    expect run_command("check fair") == CommandResult { stdout: "0 suspect entries\n" }
+  })
+}
+
+test "a mold from millimeters is named and measured in feet-inches-eighths" with scenarios {
+  options = "--plank 9mm --strongback 762mm --notch-width 76mm --notch-depth 19mm"
+  with_tool(() => {
+    write_file("punt", samples.metric_punt.replace("4-0-0", each("4-0-0", "1219mm")))
+    expect run_command("molds punt {options} --out m") == CommandResult {
+      stdout: "wrote m/mold-4-0-0.svg\nmold at 4-0-0: width 3-11-3, sheer 0-10-0, keel 2-2-7\n",
+    }
+  })
+}
+
+test "a table is refused for a row that's in both forms, or for too many millimeters"
+    with scenarios {
+  (text, reason) = each(
+    (
+      "{samples.metric_punt}\nwaterline 305mm 611mm 611mm 611mm\nwaterline 1-0-0 2-0-0+ 2-0-0+ 2-0-0+",
+      "line 13: waterline 1-0-0 is already under half-breadths, as waterline 305mm",
+    ),
+    (
+      samples.metric_punt.replace("chine 611mm 611mm", "chine 611mm 304800mm"),
+      "line 10: can't read 304800mm: the millimeters go up to 304799",
+    ),
+  )
+
+  with_tool(() => {
+    write_file("punt", text)
+    expect run_command("check punt") == refusal("punt: {reason}")
+  })
+}
+
+// Rewrites about half of the lengths, labels included, to the nearest millimeter. That's less than
+// half a sixteenth away, so each still stands for the same sixteenth. A minus is left alone, since
+// it would come back as a plus.
+fn partly_metric(pieces: [Piece], edit rng: random.Rng) -> List<Piece> {
+  var mixed = copy pieces
+  for edit piece in mixed {
+    length = measure.parse(piece.word) catch _ { continue }
+    if length.shade is not :under and rng.below(2) == 0 {
+      piece.word = "{(length.in_inches() * 25.4).round()}mm"
+    }
+  }
+
+  mixed
+}
+
+test "any mix of millimeters gives the suspects, bumps, curves and molds of its sixteenths" (
+  seed: Int,
+) {
+  set_time_limit(120s)
+  var rng = random.new(seed)
+  tables = [samples.heron(), samples.skiff(), samples.yacht, designs.Design(seed).offsets()]
+  var pieces = pieces_of(tables[rng.below(4)], edit rng)
+  if rng.below(2) == 0 { spoil(edit pieces, edit rng) }
+  imperial = reading.read(joined(pieces))
+  mixed = reading.read(joined(partly_metric(pieces, edit rng)))
+
+  expect fairness.examine(mixed) == fairness.examine(imperial)
+  expect drawings(mixed) == drawings(imperial)
+}
+
+// The three views and the middle station's mold, as far as they can be made.
+fn drawings(offsets: Table) -> List<Text> {
+  hull = Hull(offsets) catch _ { return [] }
+  lines = views.sheets(offsets, hull).all.svg()
+  middle = offsets.stations[offsets.stations.size / 2].position
+  plank = measure.parse("0-0-3")
+  cut = Pattern(hull, middle, plank, Finish {}, is_paged: false) catch _ { return [lines] }
+  [lines, cut.sheet(offsets).svg()]
+}

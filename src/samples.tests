@@ -116,3 +116,67 @@ pub const barge = """
   chine 1-4-0 1-4-0 1-4-0 1-4-0 1-4-0 1-4-0
   keel 0-0-0 0-0-0 0-0-0 0-0-0 0-0-0 0-0-0
   """
+
+// These three are written in millimeters, the heron and the punt with a few lengths that aren't.
+pub const metric_skiff = """
+  boat Teal, a 12-foot flat-bottomed skiff
+  station stem 1 2 3 4 5 transom
+  position 0mm 610mm 1219mm 1829mm 2438mm 3048mm 3658mm
+  heights
+  sheer 660mm 562mm 495mm 457mm 444mm 464mm 508mm
+  chine 127mm 86mm 44mm 35mm 51mm 89mm 152mm
+  bottom 127mm 86mm 44mm 35mm 51mm 89mm 152mm
+  half-breadths
+  sheer 13mm 321mm 521mm 622mm 638mm 584mm 483mm
+  chine 13mm 168mm 352mm 457mm 483mm 448mm 368mm
+  bottom 0mm 0mm 0mm 0mm 0mm 0mm 0mm
+  ends
+  sheer 0mm 3658mm
+  chine 229mm 3556mm
+  bottom 229mm 3556mm
+  """
+
+pub const metric_heron = """
+  boat Heron, a 14-foot pulling boat
+  station stem 1 2 3 4 5 6 7 transom
+  position 0mm 533mm 1067mm 1600mm 2134mm 2667mm 3200mm 3734mm 4267mm
+  heights
+  sheer 737mm 660mm 600mm 562mm 540mm 533mm 549mm 581mm 635mm
+  buttock 457mm - - 410mm 146mm 108mm 114mm 175mm 314mm -
+  buttock 1-0-0 - - 165mm 98mm 83mm 86mm 0-4-1 229mm 368mm
+  buttock 152mm - 232mm 105mm 76mm 67mm 67mm 89mm 168mm 305mm
+  rabbet 114mm 92mm 67mm 60mm 54mm 51mm 51mm 51mm 51mm
+  half-breadths
+  sheer 13mm 276mm 473mm 606mm 679mm 692mm 654mm 565mm 432mm
+  waterline 457mm 13mm 251mm 464mm 606mm 679mm 692mm 648mm 549mm 400mm
+  waterline 381mm 13mm 229mm 451mm 600mm 676mm 686mm 635mm 514mm 324mm
+  waterline 305mm 13mm 200mm 429mm 587mm 667mm 673mm 603mm 444mm 152mm
+  waterline 0-9-0 13mm 149mm 381mm 552mm 2-2-2 638mm 543mm 302mm 51mm
+  waterline 152mm 13mm 76mm 283mm 467mm 565mm 556mm 403mm 124mm 22mm
+  rabbet 13mm 13mm 13mm 13mm 13mm 13mm 13mm 13mm 13mm
+  diagonals
+  diagonal 533mm 914mm 16mm 270mm 486mm 629mm 698mm 695mm 619mm 486mm 340mm
+  diagonal 381mm 381mm 19mm 213mm 346mm 403mm 425mm 422mm 378mm 276mm 143mm
+  ends
+  sheer 0mm 4267mm
+  waterline 457mm 51mm 4229mm
+  waterline 381mm 76mm 4213mm
+  waterline 305mm 114mm 4194mm
+  waterline 229mm 168mm 4178mm
+  waterline 152mm 251mm 4162mm
+  rabbet 305mm 4140mm
+  """
+
+pub const metric_punt = """
+  boat Punt
+  station a b c
+  position 0-0-0 4-0-0 8-0-0
+  heights
+  sheer 508mm 1-8-0 508mm
+  chine 51mm 51mm 51mm
+  bottom 51mm 51mm 51mm
+  half-breadths
+  sheer 611mm 611mm 611mm
+  chine 611mm 611mm 611mm
+  bottom 0mm 0mm 0-0-0
+  """

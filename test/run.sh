@@ -73,6 +73,20 @@ expect_exit 0 "$PROGRAM" draw fair.txt --out plans
 expect_exit 0 "$PROGRAM" molds fair.txt --plank 0-2-0 --out plans
 [ "$(grep -l '</svg>' plans/*.svg | wc -l)" -eq $((4 + 199)) ]
 
+# In millimeters, it's reprinted as it's written, and gets the same suggestion, drawings and molds.
+awk '{
+  for (i = 2; i <= NF; i++)
+    if (split($i, figures, "-") == 3)
+      $i = sprintf("%.0fmm", (figures[1] * 12 + figures[2] + figures[3] / 8) * 25.4)
+} 1' yacht.txt > metric.txt
+expect_exit 0 "$PROGRAM" table metric.txt
+awk 'NF { $1 = $1; print }' out | diff - metric.txt
+expect_exit 0 "$PROGRAM" fix metric.txt --out mixed.txt < answers
+expect_text out 'mm, but the batten suggests'
+expect_exit 0 "$PROGRAM" draw mixed.txt --out metric
+expect_exit 0 "$PROGRAM" molds mixed.txt --plank 51mm --out metric
+for file in plans/*.svg; do cmp "$file" "metric/${file#plans/}"; done
+
 # Its molds take a notch and the highest strongback, but they're far too big for pages.
 expect_exit 0 "$PROGRAM" molds fair.txt --plank 0-2-0 --strongback 999-11-7 \
   --notch-width 2-0-0 --notch-depth 0-3-0 --out plans

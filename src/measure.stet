@@ -78,7 +78,23 @@ pub Measure is FromText {
   }
 }
 
-pub proof fn prints_and_reads_back(length: Written) { claim parse_written(length.text()) == length }
+pub proof fn prints_and_reads_back(length: Written) {
+  claim parse_written(length.text()) == length
+
+  match length {
+    :imperial(measure) => imperial_reads_back(measure)
+    :metric(millimeters) => metric_reads_back(millimeters)
+  }
+}
+
+proof fn imperial_reads_back(measure: Measure) {
+  claim not measure.text().bytes.ends_with("mm")
+  claim parse(measure.text()) == measure
+}
+
+proof fn metric_reads_back(millimeters: Millimeters) {
+  claim parse_written("{millimeters}mm") == :metric(millimeters)
+}
 
 pub fn Written.measure(self) -> Measure {
   match self {
@@ -91,6 +107,7 @@ fn from_millimeters(millimeters: Millimeters) -> Measure {
   // In 160ths of a millimeter, a sixteenth of an inch is 254. The result is under half of that out.
   claim (254 * result.sixteenths() - 160 * millimeters).abs() < 127
   claim result.shade is not :under
+  claim never panics
 
   sixteenths = (160 * millimeters + 127) / 254
   below = from_eighths(sixteenths / 2) else panic("304,799 mm rounds to under 1,000 feet")

@@ -86,3 +86,79 @@ README.md or NOTES.md allows each of these, or says nothing, but they could cost
   among the ten of the second, named alike. Only their headings tell them apart.
 - **Should a row's label be doubted?** With `waterline 0-8-0` for `0-9-0`, two good entries are
   accused, and accepting would spoil them.
+
+## 2027-01-08, a second review, at de526d1
+I looked where the first review didn't, and found two more bugs. Both need two columns close together,
+which a table is allowed to have and README.md's Limits don't warn of. The first review's bugs and
+questions still stand, since the code hasn't changed. fair.txt is as above.
+
+### What I tried
+- 540 fair hulls, among them prams, canoes, deep keels, nine-edged lapstrakes, spoon bows, planing
+  hulls and barges. None was refused, and every curve met its inner stations' entries within 1/8 inch.
+- 540 more with an extra station, or the foot of the stem or transom, 1/8 inch to 6 inches from a
+  station. Their molds were measured against their true sections.
+- Misprints at the end stations and in `ends`, swapped neighbors, a neighbor copied, feet swapped with
+  inches, and `fix` run again on its own copy. One round always took all that it had to suggest.
+- Each entry of both examples as 0, 22, 222 and 999 feet. Nothing panicked, or took over 2 s. A table
+  of 81 stations with 711 suspects took 15 s for paged molds.
+- Saving over the table by a link, a hard link and `..`, the table on standard input, UTF-16, Latin-1,
+  bare CRs, and an answer that isn't text. The table was never harmed.
+
+### Bugs
+**1. If a line ends just clear of a station, a fair table gets a wavy keel and molds that are inches out.**
+
+    sed -E 's/^(rabbet +)0-4-4/\10-3-6/; s/^(rabbet +)1-0-0/\11-8-7/' fair.txt > foot.txt
+    loft check foot.txt
+    loft molds foot.txt --plank 0-0-3 --at 1-9-0 --at 2-6-0 --at 3-6-0 --strongback 3-0-0 --out plans
+
+Now the stem's foot is 1/8 inch ahead of station 1, and 1/8 inch higher, which may be just rounding.
+- Right: the rabbet's heights are 3 3/4, 3 5/8, 2 5/8 and 2 3/8 inches, so at 2-6-0 it's about 3 1/8
+  high, and that mold's keel is about 2-8-5, as it is for fair.txt. Or else the mold is refused, or
+  there's a warning. SPEC.md asks for smooth curves, and see rules 6 and 8.
+- Seen: "0 suspect entries", no warning, and keels of 2-8-1, **3-0-0** and 2-9-0. The middle mold has
+  a spike 3 3/8 inches too deep, and in side.svg the rabbet dives through the base line and comes back.
+  With the foot 1/4 inch ahead, that mold is 1 5/8 inches too deep, and with 1/2 inch, 5/8.
+- A transom's foot does the same, and so do two stations. With an extra one 1/4 inch from a station
+  amidships, 16 of 30 fair hulls had a mold over 1/2 inch out, and the worst was 2 1/8. With it 2 inches
+  away, none did. It showed in molds between the stations, and not in Heron's at the stations.
+
+**2. An extra station an inch or two from another hides an edge's misprints, or puts them on a good entry.**
+
+This is the skiff with a bulkhead, taken from its own drawings, and one misprint: 1-10-5 for 1-5-5.
+
+    station   stem      1     2     3 bulkhead     4      5 transom
+    position 0-0-0  2-0-0 4-0-0 6-0-0    6-1-0 8-0-0 10-0-0  12-0-0
+    heights
+    sheer    2-2-0 1-10-1 1-7-4 1-6-0    1-6-0 1-5-4  1-6-2   1-8-0
+    chine    0-5-0  0-3-3 0-1-6 0-1-3    0-1-3 0-2-0  0-3-4   0-6-0
+    half-breadths
+    sheer    0-0-4  1-0-5 1-8-4 2-0-4    2-0-5 2-1-1 1-11-0   1-7-0
+    chine    0-0-4  0-6-5 1-1-7 1-6-0    1-6-1 1-7-0 1-10-5   1-2-4
+    ends
+    chine    0-9-0 11-8-0
+
+- Right: the chine's half-breadth at station 5 is pointed out (rule 5). It's 5 inches out, at an inner
+  station four feet from the bulkhead. Delete the bulkhead's column, and `check` suggests 1-5-5.
+- Seen: "0 suspect entries" and exit code 0. `draw` rings nothing, and `molds` gives no warning, though
+  the mold at 10-0-0 is 10 inches too wide at the chine.
+- Now mend that, and move the bulkhead to 6-2-0, with a chine 1-6-2 out. Misprint the chine at station 1
+  as `0-10-5` for `0-6-5`. `check` says only that the chine "at station stem is 0-0-4, but the batten
+  suggests 1-0-4". Accept that, and the bow is two feet wide, the misprint stays, and `check` finds
+  nothing. Without the bulkhead, it suggests 0-6-5 at station 1.
+
+### For the owner to decide
+README.md or NOTES.md allows each of these, but they could cost wood.
+- **Should a boat with a straight middle be accused?** 9 of 100 fair barges were, and 3 of the other
+  440 hulls. Take a sheer at even stations that's 0-0-4, 1-4-3, 2-1-0 and then 2-2-6 five times. That's
+  a parabola running into a straight side, but `check` suggests 2-0-0 for the 2-1-0.
+- **Should a steep spray rail be refused?** Take a keel at the origin, a chine 20 inches out and 6 up, a
+  lip 21 out and 4 1/2 up, and a sheer 26 out and 24 up. With no warning, the mold's bottom runs to the
+  lip and back in to the chine, so the hollow becomes a ledge. A buttock on the bottom and a waterline
+  on the side don't change that.
+- **Should `molds` warn when a wide bottom has no entries?** A pram's rabbet is 0-1-5 high, and its
+  waterlines 0-4-0, 0-8-0 and 1-0-0 are 1-7-7, 1-9-4 and 1-9-6 out. With no buttocks, the bottom sags
+  1 1/4 inches below the rabbet on each side. Heron's mold at 7-0-0 moves by 3/4 inch without its
+  buttocks and diagonals, which README.md calls optional.
+- **Should two swapped entries be recognized?** Swap the sheer's half-breadths at stations 3 and 4 of
+  fair.txt. `fix` offers three changes, two of them to good entries, and if they're accepted, `check`
+  passes a sheer that's 1 to 3 inches narrow at four stations.

@@ -54,6 +54,27 @@ test "check lists the suspects with their suggested values, and changes nothing"
   })
 }
 
+// Runs `check` on a table that has one misprint.
+fn expect_mended(text: Str, place: Str, wrong: Str, right: Str) {
+  with_tool(() => {
+    write_file("spoiled", text)
+    expect run_command("check spoiled") == CommandResult {
+      exit_code: 1,
+      stdout: "{place} is {wrong}, but the batten suggests {right}\n1 suspect entry\n",
+    }
+  })
+}
+
+test "check mends a large misprint in a line that curves hard" with scenarios {
+  (place, wrong, right, after) = each(
+    ("height of buttock 1-6-0 at station 3", "0-9-6", "0-5-6", "   0-4-2"),
+    ("half-breadth of waterline 0-6-0 at station 7", "0-11-7", "0-4-7", "   0-0-7"),
+    ("half-breadth of waterline 0-6-0 at station 6", "0-10-7", "1-3-7", "   0-4-7"),
+  )
+
+  expect_mended(samples.fair_heron().replace(right + after, wrong + after), place, wrong, right)
+}
+
 test "check points out a bump that either of two entries could have made" with scenarios {
   (runabout, heron) = (samples.runabout, samples.fair_heron())
   (text, bump) = each(

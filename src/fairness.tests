@@ -1,5 +1,7 @@
 import random
-import ./designs { Design, Form }
+import vectors { vec3 }
+import ./designs { Design, Form, distance }
+import ./hull { Hull }
 import ./reading
 import ./samples
 
@@ -248,6 +250,44 @@ test "between the examples' ends, it never passes in silence" {
   if offsets.rows[row].line is not :edge(_) { return }
   _ = misprint(edit offsets, row, station, each(-6.0, 6.0, 18.0)) else return
   expect not pointed_out(offsets).is_empty()
+}
+
+test "at the heron's inner stations, an entry that's over 2 inches off the section is pointed out, and no other" {
+  set_time_limit(120s)
+  fair = reading.read(samples.fair_heron())
+  station = each(1..8)
+  truth = Hull(fair).station(station).map(point => vec3(0.0, point.y, point.z))
+  for row, listed in fair.rows {
+    track = section.track(listed.line) else continue
+    errors = List.filled_by(80, eighths => F64(eighths + 16) / 8.0) + [12.0, 18.0, 24.0, 120.0]
+    for error in errors + errors.map(size => -size) {
+      var offsets = copy fair
+      spot = track.at(error + (misprint(edit offsets, row, station, error) else continue))
+      if distance(vec3(0.0, spot.x, spot.y), truth) > 2.0 {
+        expect pointed_out(offsets) == [(row, station)]
+      }
+    }
+  }
+}
+
+test "on other round hulls, six inches in a waterline, a buttock or a diagonal is nearly always pointed out" {
+  set_time_limit(120s)
+  var tried = 0, found = 0
+  for fair in tables((:round, true), 12, 0) {
+    for row, listed in fair.rows {
+      if listed.line is :edge(_) { continue }
+      for station in 1..fair.stations.size - 1 {
+        for error in [-6.0, 6.0] {
+          var offsets = copy fair
+          _ = misprint(edit offsets, row, station, error) else continue
+          tried += 1
+          if pointed_out(offsets).has((row, station)) { found += 1 }
+        }
+      }
+    }
+  }
+
+  expect tried > 1000 and found * 100 >= tried * 99
 }
 
 // Misprints each end of each edge of some designs. Returns how many there were, and how many were

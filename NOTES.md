@@ -20,7 +20,8 @@
 
 ## Other rules
 - Nothing within a quarter of an inch of its batten is a suspect or a bump. It's better to miss a small misprint than to accuse a fair entry.
-- An entry that lies on two battens, its own line and its section, is a suspect only if it's off both in the same direction.
+- An entry that lies on two battens, its own line and its section, is a suspect if it's off both in the same direction. So is one that's far off its section, by over 1 1/2 inches and twice the batten's margin, if its line could as well go where the section says. If its line fits neither, it's a bump at that one station.
+- Where moving either of two entries would fair a section, the one that this brings nearer to its own line is blamed.
 - A line needs three other entries before its batten can judge one. It turns a corner where it crosses a chine, so only the entries between two such corners count.
 - Where a line meets a chine right at a station, the section allows its entry 3/4 inch either way.
 - At the first and last stations, only the section can judge a waterline, a buttock or a diagonal, and its margin is half as wide again there, at a chine too. So more half-inch misprints are missed there.
@@ -28,8 +29,8 @@
 - An edge's entry at the first or last station is a suspect only if it's out by a whole number of feet, give or take at most 3 inches, and only its feet are corrected. If it's off its batten in any other way, it makes a bump with the entry beside it, unless it carries on the curve of the three entries before it.
 - The lowest edge's height may sweep up at either end, and so may a chine that's level with it at the last two stations. That's neither a suspect nor a bump, unless a waterline, a buttock, a diagonal or a fair next edge is over an inch below it at that station. A hump near such a sweep is a bump.
 - An edge may round in sharply to a stem, where its half-breadth is within an inch of the lowest edge's. That alone isn't a bump.
-- Bumps are judged as if every suggestion were accepted. No entry is in two bumps, or in a bump and a suspect. So a bump names just one station if the entries beside it are suspects already.
-- `check` lists the bumps after the suspects, in the order of the file, and its last line counts them only if there are any. `fix` prints them after its questions, and asks nothing about them. `draw` rings both entries of each, as it does a suspect.
+- Bumps are judged as if every suggestion were accepted. No entry is in two bumps, or in a bump and a suspect. So an edge's bump names just one station if the entries beside it are suspects already.
+- `check` lists the bumps after the suspects, in the order of the file, and its last line counts them only if there are any. `fix` prints them after its questions, and asks nothing about them. `draw` rings the entries of each, as it does a suspect.
 - The sheer and the lowest edge end at the station's own position unless `ends` says otherwise. Any other line with no end of its own ends on a batten through those that are given, in the drawings and in the check. So a curved stem that's given by just two ends is taken as straight, and the bump that this makes may be blamed on an entry.
 - An inner station's position is a suspect if it alone breaks an even spacing, and putting it midway between its neighbors leaves fewer other suspects and bumps. A bay is even if it's within 1/8 inch of the average. The suggestion is that place, to the nearest eighth. There's none if that would move the station to a line's `ends`, or past one.
 - `check` lists such a position first, and judges the rest as if it were accepted. `draw` rings that station's sheer in all three views.

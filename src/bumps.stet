@@ -1,17 +1,20 @@
-// Finds the bumps in an edge that can't be put down to one entry, and so get no suggestion.
+// Finds the bumps, which can't be put down to one entry and one value, and so get no suggestion.
 part of fairness
 
-// `stations` has two neighbors, either of which could be the misprint. It has just one if the
-// entries beside that are suspects already.
+// In an edge, `stations` has two neighbors, either of which could be the misprint. It has just one
+// if the entries beside that are suspects already, and in any other line.
 pub data Bump { row: Size, stations: List<Size> }
 
 // Returns the bumps in the order of the file. The suspects have to be put right in the draft.
-fn Draft.bumps(self, suspects: [Suspect]) -> List<Bump> {
+fn Draft.bumps(self, suspects: [Suspect], unclear: [Cell]) -> List<Bump> {
   var found = List<Bump>()
   for row, listed in @offsets.rows {
+    wrong = unclear.filter(cell => cell.0 == row).map(cell => cell.1).sorted()
     if listed.line is :edge(_) and listed.block is not :ends {
       named = suspects.filter(suspect => suspect.row == row).map(suspect => suspect.station)
       found.append(@bumps_in(row, named))
+    } else {
+      found.append(wrong.map(station => Bump { row, stations: [station] }))
     }
   }
 

@@ -26,8 +26,9 @@ pub fn Findings.count(self) -> Int { @suspects.size + @bumps.size }
 // A row and a station.
 type Cell = (Size, Size)
 
-// `excess` is how many margins the entry is from its forecast, and is more than 1.
-data Doubt { excess: F64, suggested: Measure }
+// `excess` is how many margins the entry is from its forecast, and is more than 1. A value that
+// isn't clear only stands in while the other entries are judged, and the builder is told of a bump.
+data Doubt { excess: F64, suggested: Measure, is_clear: Bool = true }
 
 // A copy of the table that trial corrections are made on, with the panels of each station, and the
 // places where the lines meet the stem and the transom.
@@ -100,12 +101,13 @@ pub fn examine(offsets: Table) -> Findings {
 
 fn examine_rows(offsets: Table) -> Findings {
   var draft = Draft(offsets)
-  suspects = correct(edit draft)
-  Findings { suspects, bumps: draft.bumps(suspects) }
+  (suspects, unclear) = correct(edit draft)
+  Findings { suspects, bumps: draft.bumps(suspects, unclear) }
 }
 
-// Returns the suspects, and leaves them put right in the draft.
-fn correct(edit draft: Draft) -> List<Suspect> {
+// Returns the suspects, and the entries that are wrong but have no clear value. It leaves both put
+// right in the draft.
+fn correct(edit draft: Draft) -> (List<Suspect>, List<Cell>) {
   // `settled` has the printed value of each entry that's been put right.
   var doubts = Map<Cell, Doubt>(), settled = Map<Cell, Measure>()
   for row in 0..draft.offsets.rows.size {
@@ -121,19 +123,24 @@ fn correct(edit draft: Draft) -> List<Suspect> {
   }
 
   // Each is heard again with all the others put right, which may clear it or refine its value.
-  var confirmed = List<Suspect>()
+  var confirmed = List<Suspect>(), unclear = List<Cell>()
   for (row, station), printed in settled {
     _ = draft.put(row, station, printed)
     doubt = draft.doubt(row, station) else continue
     _ = draft.put(row, station, doubt.suggested)
-    confirmed.push(Suspect { row, station, printed, suggested: doubt.suggested })
+    if doubt.is_clear {
+      confirmed.push(Suspect { row, station, printed, suggested: doubt.suggested })
+    } else {
+      unclear.push((row, station))
+    }
   }
 
-  confirmed
+  (confirmed, unclear)
 }
 
 // The entry that's furthest out may only be next to the misprint. So this tries the worst few on
-// its battens, and blames the one whose correction clears up the most.
+// its battens, and blames the one whose correction clears up the most. Moving either of two marks
+// may clear a section, and then their own lines decide.
 fn Draft.culprit(edit self, doubts: Map<Cell, Doubt>) -> Cell? {
   entries = doubts.entry_list()
   (row, station) = (try entries.max_by(entry => entry.value.excess)).key
@@ -141,12 +148,21 @@ fn Draft.culprit(edit self, doubts: Map<Cell, Doubt>) -> Cell? {
     .filter(entry => entry.key.0 == row or entry.key.1 == station)
     .sorted_by(entry => -entry.value.excess)
 
-  var reliefs = List<F64>()
+  var merits = List<(F64, F64)>()
   for rival in rivals.first_items(4) {
-    reliefs.push(@relief(rival.key.0, rival.key.1, rival.value.suggested))
+    (cell, value) = (rival.key, rival.value.suggested)
+    merits.push((@relief(cell.0, cell.1, value), @backing(cell.0, cell.1, value)))
   }
 
-  rivals[try reliefs.find_max_by(relief => relief)].key
+  rivals[try merits.find_max_by(merit => merit)].key
+}
+
+// How many margins nearer to its own line's batten a correction would bring an entry.
+fn Draft.backing(self, row: Size, station: Size, value: Measure) -> F64 {
+  if @offsets.rows[row].block is :ends { return 0.0 }
+  fair = @along_line(row, station) else return 0.0
+  ((@inches(row, station) - fair.value).abs() - (value.in_inches() - fair.value).abs())
+    / fair.margin
 }
 
 // How much doubt a correction would remove. The draft is left as it was.
@@ -178,14 +194,29 @@ fn Draft.doubt(self, row: Size, station: Size) -> Doubt? {
 
   lengthwise = @along_line(row, station)
   match (lengthwise, @around_section(line, station, printed)) {
-    (some(one), some(other)) => {
-      fair = try one.joined(other)
-      is_off_both = [one, other].all(alone => alone.favors(fair.value, printed.in_inches()))
-      if is_off_both { judge(printed, fair) } else { none }
-    }
+    (some(along), some(around)) => judge_by_both(printed, along, around)
     (some(only), none) | (none, some(only)) => judge(printed, only)
     (none, none) => none
   }
+}
+
+// An entry is far off its section if it's out by this many inches, and by twice the margin.
+const far_off = 1.5
+
+// `along` is the forecast of the entry's own line, and `around` is its section's.
+fn judge_by_both(printed: Measure, along: Forecast, around: Forecast) -> Doubt? {
+  inches = printed.in_inches()
+  if along.joined(around) is some(fair)
+      and [along, around].all(alone => alone.favors(fair.value, inches)) {
+    return judge(printed, fair)
+  }
+
+  // A line that curves hard may be inches out itself. So it clears an entry that's far off its
+  // section only if it fits the entry, and doesn't fit the section.
+  if (inches - around.value).abs() <= max(2.0 * around.margin, far_off) { return none }
+  doubt = try judge(printed, around)
+  if not is_off(around.value, along) { return doubt }
+  if is_off(inches, along) { Doubt { ..doubt, is_clear: false } } else { none }
 }
 
 // Anything under a quarter of an inch could be rounding, and is left for the plane.
@@ -282,8 +313,8 @@ fn Draft.is_off_line(self, edge_row: Size, station: Size) -> Bool {
   @along_line(edge_row, station) is some(fair) and is_off(@inches(edge_row, station), fair)
 }
 
-fn Draft.inches(self, edge_row: Size, station: Size) -> F64 {
-  entry = @offsets.rows[edge_row].cells[station] else panic("an edge is measured at every station")
+fn Draft.inches(self, row: Size, station: Size) -> F64 {
+  entry = @offsets.rows[row].cells[station] else panic("a blank is never judged")
   entry.measure.in_inches()
 }
 

@@ -290,6 +290,19 @@ test "on other round hulls, six inches in a waterline, a buttock or a diagonal i
   expect tried > 1000 and found * 100 >= tried * 99
 }
 
+test "an entry whose line and section disagree is a bump if it's off both, and is left if it fits its line" {
+  // The section turns too sharply at the canoe's shoulder for a batten to follow.
+  expect report(samples.canoe).is_empty()
+
+  // Here it's the buttock that turns too sharply.
+  var offsets = reading.read(Design(0).offsets())
+  _ = misprint(edit offsets, 4, 4, each(-4.0, 4.0, 18.0))
+  found = examine(offsets)
+  expect found.suspects.is_empty()
+  expect found.bumps.map(bump => bump.describe(offsets))
+    == ["height of buttock 2-3-0 has a bump at station 4"]
+}
+
 // Misprints each end of each edge of some designs. Returns how many there were, and how many were
 // named. That's for the lowest edge's heights if `is_keel`, and otherwise for all the rest.
 fn named_at_edge_ends(error: F64, is_keel: Bool) -> (Int, Int) {

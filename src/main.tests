@@ -405,8 +405,9 @@ test "a section that doubles back gets no molds, and a warning from check and dr
     expect run_command("molds open --plank 0-0-3 -o m") == refusal("open: {reason}")
     expect read_file("m/mold-6-0-0.svg") is none
 
-    ran = run_command(each("check open", "draw open -o plans"))
-    expect (ran.exit_code, ran.stderr) == (0, "loft: warning: {reason}\n")
+    (command, exit_code) = each(("check open", 1), ("draw open -o plans", 0))
+    ran = run_command(command)
+    expect (Int(ran.exit_code), ran.stderr) == (exit_code, "loft: warning: {reason}\n")
   })
 }
 

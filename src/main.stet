@@ -110,8 +110,22 @@ fn warn_if_short(offsets: Table) {
   }
 }
 
-// Returns the exit code, which is 1 if there are suspects or bumps.
+// Returns the exit code.
 fn check(file: cli.File) -> u8 {
+  // A table passes just when it's been examined and searched for a tangle, and nothing was found.
+  claim if succeeds {
+    any fairness.examine(_) returned findings {
+      any section.first_tangle(_, _) returned tangle {
+        result
+          == if findings.suspects.is_empty() and findings.bumps.is_empty() and tangle is none {
+            0
+          } else {
+            1
+          }
+      }
+    }
+  }
+
   offsets = read_table(file)
   warn_if_short(offsets)
   found = fairness.examine(offsets)

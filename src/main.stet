@@ -132,8 +132,9 @@ fn check(file: cli.File) -> u8 {
   for suspect in found.suspects { say(describe(offsets, suspect)) }
   for bump in found.bumps { say(bump.describe(offsets)) }
   say(tally(found))
-  warn_of_tangle(section.first_tangle(offsets, section.edges(offsets)))
-  if found.count() == 0 { 0 } else { 1 }
+  tangle = section.first_tangle(offsets, section.edges(offsets))
+  warn_of_tangle(tangle)
+  if found.count() == 0 and tangle is none { 0 } else { 1 }
 }
 
 // The builder's own table is never written to: no command saves over a file that it has read.

@@ -422,6 +422,39 @@ test "so it is for a section that would meet its waterlines out of order" with s
   })
 }
 
+test "close columns that differ only by rounding leave the molds as they were" with scenarios {
+  (bulkhead, foot) =
+    (samples.skiff_with_bulkhead("6-0-2"), samples.heron_with_foot("1-8-7", "0-3-6"))
+  (text, position, strongback, measured) = each(
+    (bulkhead, "3-4-0", "2-6-0", "width 2-11-7, sheer 0-9-6, keel 2-3-4"),
+    (bulkhead, "7-0-0", "2-6-0", "width 4-1-5, sheer 1-0-3, keel 2-4-0"),
+    (foot, "2-6-0", "3-0-0", "width 2-4-2, sheer 0-11-1, keel 2-8-4"),
+  )
+
+  with_tool(() => {
+    write_file("close", text)
+    expect run_command("check close") == CommandResult { stdout: "0 suspect entries\n" }
+    expect run_command("molds close --plank 0-0-3 --at {position} --strongback {strongback} -o m")
+      == CommandResult { stdout: "wrote m/mold-{position}.svg\nmold at {position}: {measured}\n" }
+  })
+}
+
+test "close columns that differ by too much get no molds, and a warning from check and draw"
+    with scenarios {
+  reason = "station stem is too close to station 1 for rabbet to run fair between them"
+  with_tool(() => {
+    write_file("close", samples.heron_with_foot("1-8-7", "0-4-4"))
+    cut = run_command("molds close --plank 0-0-3 --at 2-6-0 --strongback 3-0-0 -o m")
+    expect (cut.exit_code, cut.stdout) == (2, "")
+      and cut.stderr.ends_with("loft: close: {reason}\n")
+    expect read_file("m/mold-2-6-0.svg") is none
+
+    (command, exit_code) = each(("check close", 1), ("draw close -o plans", 0))
+    ran = run_command(command)
+    expect Int(ran.exit_code) == exit_code and ran.stderr.ends_with("loft: warning: {reason}\n")
+  })
+}
+
 test "drawing from a table with suspects gives a warning" with scenarios {
   with_tool(() => {
     for command in ["draw heron -o plans", "molds heron --plank 0-0-3 --at 7-0-0 -o plans"] {

@@ -14,6 +14,31 @@ pub fn fair_heron() -> Text {
 // A boat with a chine and a flat bottom.
 pub fn skiff() -> Text { skiff_bytes.utf8() else panic("the example is UTF-8") }
 
+// The skiff with a bulkhead at some position, whose entries are station 3's or an eighth more.
+pub fn skiff_with_bulkhead(position: Str) -> Text {
+  """
+    station stem 1 2 3 bulkhead 4 5 transom
+    position 0-0-0 2-0-0 4-0-0 6-0-0 {position} 8-0-0 10-0-0 12-0-0
+    heights
+    sheer 2-2-0 1-10-1 1-7-4 1-6-0 1-6-0 1-5-4 1-6-2 1-8-0
+    chine 0-5-0 0-3-3 0-1-6 0-1-3 0-1-4 0-2-0 0-3-4 0-6-0
+    bottom 0-5-0 0-3-3 0-1-6 0-1-3 0-1-4 0-2-0 0-3-4 0-6-0
+    half-breadths
+    sheer 0-0-4 1-0-5 1-8-4 2-0-4 2-0-5 2-1-1 1-11-0 1-7-0
+    chine 0-0-4 0-6-5 1-1-7 1-6-0 1-6-0 1-7-0 1-5-5 1-2-4
+    bottom 0-0-0 0-0-0 0-0-0 0-0-0 0-0-0 0-0-0 0-0-0 0-0-0
+    ends
+    sheer 0-0-0 12-0-0
+    chine 0-9-0 11-8-0
+    bottom 0-9-0 11-8-0
+    """
+}
+
+// The fair heron, with its rabbet starting at another position and height.
+pub fn heron_with_foot(position: Str, height: Str) -> Text {
+  fair_heron().replace("0-4-4   0-3-5", "{height}   0-3-5").replace("1-0-0  13", "{position}  13")
+}
+
 // Its side leans in by more than 45 degrees above the shoulder, and then stands upright.
 pub const canoe = """
   boat Shouldered canoe

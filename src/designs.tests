@@ -229,14 +229,27 @@ fn Design.edge_rows(self, sections: [List<Vec3<F64>>], cell: fn(Vec3<F64>) -> F6
   text
 }
 
-// Takes off the design's offsets, to the nearest eighth.
-pub fn Design.offsets(self) -> Text {
-  positions = List.filled_by(@bays + 1, i => (@length * F64(i) / F64(@bays)).round())
+// The positions of the evenly spaced stations.
+pub fn Design.stations(self) -> List<F64> {
+  List.filled_by(@bays + 1, i => (@length * F64(i) / F64(@bays)).round())
+}
+
+// The same boat, raked so far that the feet of its stem and transom are `gap` from a station.
+pub fn Design.with_feet_at(self, gap: F64) -> Design {
+  stations = @stations()
+  Design { ..self, stem_rake: stations[1] - gap, transom_rake: @length - stations[@bays - 1] - gap }
+}
+
+// Takes off the design's offsets, to the nearest eighth, with a bulkhead at each `extra` position.
+pub fn Design.offsets(self, extra: [F64] = []) -> Text {
+  even = @stations()
+  positions = (even + extra).sorted_by(position => position)
+  names = positions.map(position => even.find(position).map(i => "{i}") else "bulkhead")
   sections = positions.map(position => @section(position))
-  ends = [sections[0], sections[@bays]]
+  ends = [sections[0], sections[sections.size - 1]]
   waterlines = [6.0, 9.0, 12.0, 15.0, 18.0].map(height => height * @scale)
 
-  var text = "station {List.filled_by(@bays + 1, i => "{i}").join(" ")}\n"
+  var text = "station {names.join(" ")}\n"
   text += "position {positions.map(spell).join(" ")}\nheights\n"
   text += @edge_rows(sections, p => p.z)
   for y in [6.0 * @scale, 12.0 * @scale, 18.0 * @scale] {

@@ -1,7 +1,8 @@
 import random
 import vectors { Vec3, vec3 }
 import ./designs { Design, Form, distance }
-import ./offsets { Table }
+import ./measure
+import ./offsets { Station, Table }
 import ./prisms { are_alike, has_corners, prism }
 import ./reading
 import ./samples
@@ -250,6 +251,95 @@ test "an entry beyond the keel or the sheer is refused, or leaves the mold as it
   }
 
   expect are_alike(found.inside, Mold(Hull(offsets), position, 0.375).inside, design.scale / 4.0)
+}
+
+// Some molds between a table's inner stations, and at `close` positions, have to be like another's.
+fn expect_same_molds(offsets: Table, fair: Table, close: [F64], within: F64) {
+  (hull, fair_hull) = (Hull(offsets), Hull(fair))
+  inner = fair.stations[1..fair.stations.size - 1].map(station => station.position.in_inches())
+  between = List.filled_by(inner.size - 1, bay => 0.55 * inner[bay] + 0.45 * inner[bay + 1])
+  for position in close + between.filter(x => (x - close[0]).abs() < 1.5 * (inner[1] - inner[0])) {
+    (mold, fair_mold) = (Mold(hull, position, 0.75), Mold(fair_hull, position, 0.75))
+    expect are_alike(mold.inside, fair_mold.inside, within)
+  }
+}
+
+test "bulkheads beside a station leave any design's molds within 1/4 inch of what they were" {
+  set_time_limit(120s)
+  seed = each(0..4)
+  design = Design(seed, each(Form.all))
+  stations = design.stations()
+  beside = stations[1 + seed * 2]
+  extra = each([0.125], [-0.25], [1.0], [-2.0], [4.0], [0.25, 0.5], [-0.5, 0.125, 1.0])
+    .map(gap => beside + gap)
+  expect_same_molds(
+    reading.read(design.offsets(extra)),
+    reading.read(design.offsets()),
+    extra,
+    0.25,
+  )
+}
+
+// Copies a station to a bulkhead that's an odd number of sixteenths away, and moves each row's
+// entry.
+fn with_bulkhead(fair: Table, station: Size, sixteenths: Int, moves: [F64]) -> Table {
+  var offsets = copy fair
+  at = if sixteenths > 0 { station + 1 } else { station }
+  place = fair.stations[station].position.in_inches() + F64(sixteenths) / 16.0
+  position = measure.parse(designs.spell(place - 0.0625) + "+")
+  offsets.stations.insert(at, Station { ..fair.stations[station], name: "bulkhead", position })
+  for i, edit row in offsets.rows {
+    row.cells.insert(at, row.cells[station])
+    if edit row.cells[at] is some(entry) {
+      entry.measure = measure.nearest(entry.measure.in_inches() + moves[i]) else entry.measure
+    }
+  }
+
+  offsets
+}
+
+test "so does a copy of a station, however it's rounded" (seed: Int) {
+  set_time_limit(120s)
+  var rng = random.new(seed)
+  fair = reading.read(each(samples.skiff(), samples.fair_heron()))
+  station = 1 + rng.below(fair.stations.size - 2)
+  moves = fair.rows.map(_ => [-0.125, 0.0, 0.125][rng.below(3)])
+  offsets = with_bulkhead(fair, station, [-3, -1, 1, 3][rng.below(4)], moves)
+  expect_same_molds(offsets, fair, [fair.stations[station].position.in_inches()], 0.25)
+}
+
+test "and so does the foot of the stem or the transom" {
+  set_time_limit(120s)
+  (gap, rise) = (each(0.125, 0.25, 1.0, 3.0), each(-0.125, 0.0, 0.125))
+  (foot, height) = (designs.spell(21.0 - gap), designs.spell(3.625 + rise))
+  heron = reading.read(samples.fair_heron())
+  expect_same_molds(reading.read(samples.heron_with_foot(foot, height)), heron, [21.0, 30.0], 0.25)
+
+  // The skiff's transom, laid down until its foot is just aft of station 5.
+  raked = samples.skiff()
+    .replace("11-8-0", designs.spell(120.0 + gap))
+    .replace("0-3-4   0-6-0", "0-3-4   {designs.spell(3.5 + gap / 12.0 + rise)}")
+    .replace("1-5-5   1-2-4", "1-5-5   {designs.spell(17.625 - gap / 10.0 + rise)}")
+  expect_same_molds(reading.read(raked), reading.read(samples.skiff()), [120.0], 0.25)
+}
+
+test "whatever a bulkhead's entry, the molds are refused or move by little more than it does" {
+  set_time_limit(120s)
+  fair = reading.read(samples.skiff())
+  (sixteenths, error) = (each(1, -7, 15, -33, 63), each(0.25, -0.5, 1.0, -2.0, 6.0))
+  var moves = fair.rows.map(_ => 0.0)
+  moves[each(0, 3, 4)] = error
+  offsets = with_bulkhead(fair, 3, sixteenths, moves)
+
+  // No fair curve turns aside by 45 degrees amidships.
+  is_unfair = error.abs() > 0.25 + F64(sixteenths.abs()) / 16.0
+  _ = Mold(Hull(offsets), 84.0, 0.75) catch _ {
+    expect error.abs() > 0.25
+    return
+  }
+
+  expect not is_unfair
+  expect_same_molds(offsets, fair, [72.0], error.abs() + 0.25)
 }
 
 test "there's no mold off the boat, or where it's all planking" {

@@ -226,6 +226,14 @@ test "so do any design's" (seed: Int) {
   expect check_views(design.offsets()) > if design.has_slices { 80 } else { 13 }
 }
 
+test "so they do where columns are close" {
+  set_time_limit(120s)
+  design = Design(each(0..3), each(Form.round, :vee))
+  beside = design.stations()[3]
+  text = each(design.offsets([beside + 0.25]), design.with_feet_at(0.25).offsets())
+  expect check_views(text) > 13
+}
+
 // In each of these, a waterline or a buttock meets a panel at a glancing angle, close to another
 // mark.
 test "a line that grazes the hull still goes through its entry" {

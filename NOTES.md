@@ -11,7 +11,7 @@
 5. A misprint that makes a bump is pointed out, with a value that fairs it if it's clear which entry is wrong, and a fair table is left alone.
 6. A mold with the planks laid on it is the size of the hull, and its pattern is full size.
 7. A bump that the check notices is never passed in silence.
-8. A mold has the shape that I measured, or is refused.
+8. A mold has the shape that I measured, or is refused, however my stations are spaced.
 9. Taped together, a mold's pages give its whole half at full size, with no gap, within 1/64 inch of the whole sheet.
 10. Below the sheer, the cutting line moves only at the notch, which only removes wood.
 11. Stood on the strongback, all the molds put the base line at the same height.
@@ -51,6 +51,7 @@
 - A section also doubles back if that order would meet its waterlines any way but lowest first, or would come down to or from a waterline's entry by over 1/8 inch and then turn inward. So a shoulder of exactly 45 degrees may be refused too.
 - A section that runs downhill between two chines is a spray rail, and isn't refused.
 - An entry that's beyond the lowest edge or the sheer by no more than 1/8 inch counts as that edge's own point, and its line may stop short of it.
+- The curves meet the entries of both of two close columns, but take their slope from the columns around them. So an eighth of rounding shows there as a small step, which the planks are taken to bridge.
 - The plank is measured square to the planking, so more comes off a mold near the bow, where the planks cross it at a slant.
 - A mold ends level with the sheer, or at the strongback if there is one. Below, it closes straight across where the planking stops, and nothing but the notch is taken off for a keel, a stem or a transom.
 - A pattern has the centerline, and the table's waterlines that cross the hull there, or a level every 6 inches if the table has none. If none crosses it, it has the nearest.

@@ -5,6 +5,7 @@
 // ribbands are sprung fore and aft over the stations, each at a fixed fraction of a panel's girth.
 import vectors { vec3 }
 import ./batten { Batten, Pin, Point }
+import ./crowding
 import ./offsets { Line, Table }
 import ./section { Tangle }
 
@@ -16,6 +17,7 @@ pub type Hull {
   pub readonly ribbands: List<List<Point>>,
   pub readonly edges: List<Edge>,
   pub readonly tangle: Tangle?,
+  close_bays: List<F64?>,
   steps_per_bay: Size,
 }
 
@@ -34,7 +36,14 @@ pub fn Hull.new(offsets: Table) -> Hull {
     List.filled_by(offsets.stations.size, station => section.battens(offsets, edge_lines, station))
   steps_per_bay = max(8, 256.ceil_div(offsets.stations.size - 1))
 
-  keel = spring_ribband(offsets, sections.map(battens => battens[0].part_way(0.0)), steps_per_bay)
+  close_bays = crowding.close_bays(offsets, edge_lines)
+
+  keel = spring_ribband(
+    offsets,
+    close_bays,
+    sections.map(battens => battens[0].part_way(0.0)),
+    steps_per_bay,
+  )
   var ribbands: List<List<Point>> = [keel]
   var edges: List<Edge> = [Edge { line: edge_lines[0], ribband: 0 }]
   for panel in 0..edge_lines.size - 1 {
@@ -43,6 +52,7 @@ pub fn Hull.new(offsets: Table) -> Hull {
       ribbands.push(
         spring_ribband(
           offsets,
+          close_bays,
           battens.map(each_batten => each_batten.part_way(fraction)),
           steps_per_bay,
         )
@@ -52,7 +62,13 @@ pub fn Hull.new(offsets: Table) -> Hull {
     edges.push(Edge { line: edge_lines[panel + 1], ribband: ribbands.size - 1 })
   }
 
-  Hull { ribbands, edges, tangle: section.first_tangle(offsets, edge_lines), steps_per_bay }
+  Hull {
+    ribbands,
+    edges,
+    tangle: section.first_tangle(offsets, edge_lines),
+    close_bays,
+    steps_per_bay,
+  }
 }
 
 // The most, in inches, that a section may bulge between two ribbands.
@@ -84,7 +100,12 @@ fn bulges(curve: Batten, from: F64, to: F64) -> Bool {
 }
 
 // `crossings` has the ribband's point on each station.
-fn spring_ribband(offsets: Table, crossings: [Point], steps_per_bay: Size) -> List<Point> {
+fn spring_ribband(
+  offsets: Table,
+  close_bays: [F64?],
+  crossings: [Point],
+  steps_per_bay: Size,
+) -> List<Point> {
   for bay in 0..crossings.size - 1 {
     if crossings[bay + 1].x - crossings[bay].x < 0.01 {
       (end, neighbor) = if bay == 0 { (0, 1) } else { (bay + 1, bay) }
@@ -92,16 +113,41 @@ fn spring_ribband(offsets: Table, crossings: [Point], steps_per_bay: Size) -> Li
     }
   }
 
-  ribband = Batten(crossings.map(point => Pin { along: point.x, point }))
+  // It may pass between the points of close columns, and is then eased over to meet each of them.
+  ribband = Batten(pins_at(crossings, close_bays))
   var points: List<Point> = [crossings[0]]
   for bay in 0..crossings.size - 1 {
-    for step in 1..=steps_per_bay {
-      points.push(ribband.between(bay, F64(step) / F64(steps_per_bay)))
+    start = crossings[bay] - ribband.between(bay, 0.0)
+    end = crossings[bay + 1] - ribband.between(bay, 1.0)
+    for step in 1..steps_per_bay {
+      share = F64(step) / F64(steps_per_bay)
+      eased = start.scale((1.0 - share).powi(2)) + end.scale(share.powi(2))
+      points.push(ribband.between(bay, share) + eased)
     }
+
+    points.push(crossings[bay + 1])
   }
 
   // Where a batten swings across the centerline it meets the other side, and the hull has no width.
   points.map(point => vec3(point.x, max(point.y, 0.0), point.z))
+}
+
+// Only the pins of close columns have any give.
+fn pins_at(crossings: [Point], close_bays: [F64?]) -> List<Pin> {
+  var pins = crossings.map(point => Pin { along: point.x, point })
+  for bay, close in close_bays {
+    usual = close else continue
+    if bay == 0 or bay == close_bays.size - 1 {
+      // A ribband that starts a little way up a raked end goes more around the section than along
+      // the boat, so it's no guide either. The end holds it more firmly as the rake opens the gap.
+      gap = crossings[bay + 1].x - crossings[bay].x
+      pins[if bay == 0 { 0 } else { bay + 1 }].give = (3.0 * max(usual - gap, 0.0)).powi(3)
+    } else {
+      for edit pin in pins[bay..bay + 2] { pin.give = max(pin.give, (usual / 5.0).powi(3)) }
+    }
+  }
+
+  pins
 }
 
 // Returns a station's section, from the keel to the sheer.
@@ -125,12 +171,12 @@ pub fn Hull.cut_across(self, position: F64) -> List<Crossing> {
 
   var crossings = List<Crossing>()
   if bottom > 0 {
-    crossings.push(cross_end(@ribbands[bottom], @ribbands[bottom - 1], position))
+    crossings.push(@cross_end(@ribbands[bottom], @ribbands[bottom - 1], position))
   }
 
-  for ribband in @ribbands[bottom..top + 1] { crossings.push(cross_ribband(ribband, position)) }
+  for ribband in @ribbands[bottom..top + 1] { crossings.push(@cross_ribband(ribband, position)) }
   if @ribbands.get(top + 1) is some(short) {
-    crossings.push(cross_end(@ribbands[top], short, position))
+    crossings.push(@cross_end(@ribbands[top], short, position))
   }
 
   crossings
@@ -144,17 +190,31 @@ fn cross(from: Point, to: Point, position: F64) -> Point {
   from.mix(to, (position - from.x) / (to.x - from.x))
 }
 
-fn cross_ribband(ribband: [Point], position: F64) -> Crossing {
-  step = ribband[1..ribband.size - 1].partition_point(point => point.x <= position)
+// The step of a ribband that crosses a position, or else its first or last.
+fn step_at(ribband: [Point], position: F64) -> Size {
+  ribband[1..ribband.size - 1].partition_point(point => point.x <= position)
+}
+
+// A plank won't follow the rounding between close columns, so its run there is taken over this
+// many inches each way.
+const bridge = 1.5
+
+fn Hull.cross_ribband(self, ribband: [Point], position: F64) -> Crossing {
+  step = step_at(ribband, position)
+  reach = if @close_bays[step / @steps_per_bay] is none { 0.0 } else { bridge }
   Crossing {
     point: cross(ribband[step], ribband[step + 1], position),
-    run: ribband[step + 1] - ribband[step],
+    run: ribband[step_at(ribband, position + reach) + 1]
+      - ribband[step_at(ribband, position - reach)],
   }
 }
 
 // Finds where the cut meets the stem or the transom, between a ribband that reaches it and one that
 // falls short.
-fn cross_end(long: [Point], short: [Point], position: F64) -> Crossing {
+fn Hull.cross_end(self, long: [Point], short: [Point], position: F64) -> Crossing {
   end = if position < short[0].x { 0 } else { short.size - 1 }
-  Crossing { point: cross(long[end], short[end], position), run: cross_ribband(long, position).run }
+  Crossing {
+    point: cross(long[end], short[end], position),
+    run: @cross_ribband(long, position).run,
+  }
 }

@@ -107,6 +107,16 @@ pub fn Batten.part_way(self, fraction: F64) -> Point {
   @at(@knots[0].along * (1.0 - fraction) + @knots[@knots.size - 1].along * fraction)
 }
 
+// Returns points along the batten, near enough to join with straight lines.
+pub fn Batten.trace(self) -> List<Point> {
+  var points: List<Point> = [@knots[0].point]
+  for bay in 0..@knots.size - 1 {
+    for step in 1..=8 { points.push(@between(bay, F64(step) / 8.0)) }
+  }
+
+  points
+}
+
 // Points nearer than this, in inches, are the same point.
 const same_point = 0.004
 

@@ -2,8 +2,10 @@
 //
 // Their entries differ by little more than rounding, so they say nothing of which way a line runs.
 // A batten that's forced through both would take its slope from that rounding, and swing wide.
+import vectors { vec2 }
+import ./batten { Point }
 import ./offsets { Line, Table }
-import ./section
+import ./section { Mark, Spot }
 
 // Columns are close within this share of the usual bay.
 const closeness = 0.25
@@ -42,3 +44,86 @@ fn close_among(places: [F64]) -> List<F64?> {
 
   found.map(usual => if usual > 0.0 { some(usual) } else { none })
 }
+
+// Two close columns that differ by more than a fair curve could, and the line that shows it.
+pub data Jog { from: Text, to: Text, line: Text }
+
+pub Jog is Shown {
+  fn text(self) -> Text {
+    "station {@from} is too close to station {@to} for {@line} to run fair between them"
+  }
+}
+
+// Finds the first place where the hull steps too far between close columns. It goes by their
+// sections, since a line that grazes the hull may move a long way while the planking hardly does.
+pub fn first_jog(offsets: Table, edge_lines: [Line]) -> Jog? {
+  close = close_bays(offsets, edge_lines)
+  if close.all(bay => bay is none) { return none }
+  sections = List.filled_by(
+    offsets.stations.size,
+    station => section.battens(offsets, edge_lines, station).map(curve => curve.trace()),
+  )
+
+  for bay in 0..close.size {
+    if close[bay] is none { continue }
+    columns = [bay, bay + 1].map(station => section.panels(offsets, edge_lines, station))
+    for panel, lower_edge in edge_lines[..edge_lines.size - 1] {
+      for mark in columns.flat_map(panels => panels[panel]) {
+        // A stem has no width, so a step is measured from an end, and never to it.
+        start = point_for(mark, lower_edge, sections[if bay == 0 { 0 } else { bay + 1 }][panel])
+        moved = Mark { ..mark, spot: from_end(start) }
+        if is_jog(close, bay, station => point_for(moved, lower_edge, sections[station][panel])) {
+          (from, to) = (offsets.stations[bay].name, offsets.stations[bay + 1].name)
+          return Jog { from, to, line: offsets.label(mark.line) }
+        }
+      }
+    }
+  }
+
+  none
+}
+
+// Between close columns the hull may step by this many inches for rounding, and may slope this much
+// more steeply than it does in the bays beside them.
+const rounding = 0.25
+const steepening = 0.25
+
+// `point_at` follows one part of the hull from station to station.
+fn is_jog(close: [F64?], bay: Size, point_at: fn(Size) -> Point) -> Bool {
+  usual = close[bay] else return false
+  step = point_at(bay + 1) - point_at(bay)
+
+  // Higher up a raked end, the columns are no longer close.
+  if step.x >= closeness * usual { return false }
+
+  ahead = close[..bay].find_last_where(other => other is none)
+  astern = close[bay..].find_where(other => other is none).map(count => bay + count)
+  var slope = 0.0
+  for beside in [ahead, astern].filter_map(other => other) {
+    run = point_at(beside + 1) - point_at(beside)
+    slope = max(slope, from_end(run).length() / run.x)
+  }
+
+  from_end(step).length() > rounding + step.x.abs() * (slope + steepening)
+}
+
+// Returns the point of a panel's curve that answers to a mark at any station. That's the same edge,
+// or else the nearest point as it's seen from the end of the boat.
+fn point_for(mark: Mark, lower_edge: Line, curve: [Point]) -> Point {
+  if mark.line == lower_edge { return curve[0] }
+  if mark.line is :edge(_) { return curve[curve.size - 1] }
+
+  var nearest = curve[0]
+  for i in 1..curve.size {
+    side = from_end(curve[i] - curve[i - 1])
+    if side.length_squared() == 0.0 { continue }
+    share = (mark.spot - from_end(curve[i - 1])).dot(side) / side.length_squared()
+    point = curve[i - 1].mix(curve[i], share.clamp(0.0, 1.0))
+    (gap, least) = (from_end(point) - mark.spot, from_end(nearest) - mark.spot)
+    if gap.length_squared() < least.length_squared() { nearest = point }
+  }
+
+  nearest
+}
+
+fn from_end(point: Point) -> Spot { vec2(point.y, point.z) }

@@ -5,20 +5,38 @@
 // ribbands are sprung fore and aft over the stations, each at a fixed fraction of a panel's girth.
 import vectors { vec3 }
 import ./batten { Batten, Pin, Point }
-import ./crowding
+import ./crowding { Jog }
 import ./offsets { Line, Table }
 import ./section { Tangle }
 
 pub data Edge { line: Line, ribband: Size }
 
 // `ribbands` run from the keel to the sheer. Each has the same number of points, in order of x.
-// A hull with a `tangle` can be drawn, to show what's wrong, but it isn't the shape of a boat.
+// A hull with a `flaw` can be drawn, to show what's wrong, but it isn't the shape of a boat.
 pub type Hull {
   pub readonly ribbands: List<List<Point>>,
   pub readonly edges: List<Edge>,
-  pub readonly tangle: Tangle?,
+  pub readonly flaw: Flaw?,
   close_bays: List<F64?>,
   steps_per_bay: Size,
+}
+
+// A reason why a table gets no molds.
+pub type Flaw = tangle(Tangle) | jog(Jog)
+
+pub Flaw is Shown {
+  fn text(self) -> Text {
+    match self {
+      :tangle(tangle) => tangle.text()
+      :jog(jog) => jog.text()
+    }
+  }
+}
+
+pub fn first_flaw(offsets: Table) -> Flaw? {
+  edge_lines = section.edges(offsets)
+  if section.first_tangle(offsets, edge_lines) is some(tangle) { return :tangle(tangle) }
+  :jog(try crowding.first_jog(offsets, edge_lines))
 }
 
 // The curve of a raked end reaches the next station, so that the hull would fold back on itself.
@@ -35,7 +53,6 @@ pub fn Hull.new(offsets: Table) -> Hull {
   sections =
     List.filled_by(offsets.stations.size, station => section.battens(offsets, edge_lines, station))
   steps_per_bay = max(8, 256.ceil_div(offsets.stations.size - 1))
-
   close_bays = crowding.close_bays(offsets, edge_lines)
 
   keel = spring_ribband(
@@ -62,13 +79,7 @@ pub fn Hull.new(offsets: Table) -> Hull {
     edges.push(Edge { line: edge_lines[panel + 1], ribband: ribbands.size - 1 })
   }
 
-  Hull {
-    ribbands,
-    edges,
-    tangle: section.first_tangle(offsets, edge_lines),
-    close_bays,
-    steps_per_bay,
-  }
+  Hull { ribbands, edges, flaw: first_flaw(offsets), close_bays, steps_per_bay }
 }
 
 // The most, in inches, that a section may bulge between two ribbands.

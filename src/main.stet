@@ -6,7 +6,7 @@ import system
 import ./correction
 import ./fairness { Findings, Suspect }
 import ./finish { Finish, Notch, NotchSize }
-import ./hull { Hull }
+import ./hull { Flaw, Hull, first_flaw }
 import ./measure { Measure }
 import ./mold
 import ./offsets { Table }
@@ -14,7 +14,6 @@ import ./pages { Paper }
 import ./pattern { Pattern }
 import ./picture { Sheet }
 import ./reading
-import ./section { Tangle }
 import ./tiling
 import ./views
 
@@ -97,8 +96,8 @@ fn tally(found: Findings) -> Text {
   "{suspects}, {found.bumps.size.with_noun("bump", "bumps")}"
 }
 
-fn warn_of_tangle(tangle: Tangle?) {
-  if tangle is some(found) { io.print_error("loft: warning: {found}") }
+fn warn_of_flaw(flaw: Flaw?) {
+  if flaw is some(found) { io.print_error("loft: warning: {found}") }
 }
 
 // With fewer, a line has too few entries to tell a misprint from the ones beside it.
@@ -112,12 +111,12 @@ fn warn_if_short(offsets: Table) {
 
 // Returns the exit code.
 fn check(file: cli.File) -> u8 {
-  // A table passes just when it's been examined and searched for a tangle, and nothing was found.
+  // A table passes just when it's been examined and searched for a flaw, and nothing was found.
   claim if succeeds {
     any fairness.examine(_) returned findings {
-      any section.first_tangle(_, _) returned tangle {
+      any first_flaw(_) returned flaw {
         result
-          == if findings.suspects.is_empty() and findings.bumps.is_empty() and tangle is none {
+          == if findings.suspects.is_empty() and findings.bumps.is_empty() and flaw is none {
             0
           } else {
             1
@@ -132,9 +131,9 @@ fn check(file: cli.File) -> u8 {
   for suspect in found.suspects { say(describe(offsets, suspect)) }
   for bump in found.bumps { say(bump.describe(offsets)) }
   say(tally(found))
-  tangle = section.first_tangle(offsets, section.edges(offsets))
-  warn_of_tangle(tangle)
-  if found.count() == 0 and tangle is none { 0 } else { 1 }
+  flaw = first_flaw(offsets)
+  warn_of_flaw(flaw)
+  if found.count() == 0 and flaw is none { 0 } else { 1 }
 }
 
 // The builder's own table is never written to: no command saves over a file that it has read.
@@ -258,7 +257,7 @@ fn draw(file: cli.File, folder: Path) {
   offsets = read_table(file)
   found = warn_of_suspects(offsets)
   hull = loft(file, offsets)
-  warn_of_tangle(hull.tangle)
+  warn_of_flaw(hull.flaw)
   sheets = views.sheets(offsets, hull, found)
   save_sheet(file.path(), folder, "side.svg", sheets.side)
   save_sheet(file.path(), folder, "top.svg", sheets.top)
@@ -273,7 +272,7 @@ fn cut_mold(file: cli.File, hull: Hull, position: Measure, options: Molds) -> Pa
       mold.Problem(problem) => problem.message
       finish.Problem(problem) => problem.message
       tiling.Problem(problem) => problem.message
-      Tangle(tangle) => fail Refusal { message: "{file.text()}: {tangle}" }
+      Flaw(flaw) => fail Refusal { message: "{file.text()}: {flaw}" }
     }
 
     fail Refusal { message: "can't cut a mold at {position}: {reason}" }

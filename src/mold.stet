@@ -27,7 +27,7 @@ data Facet { from: Spot, to: Spot, inward: Spot, depth: F64 }
 
 // The position and the plank's thickness are in inches.
 pub fn Mold.new(hull: Hull, position: F64, plank: F64) -> Mold {
-  if hull.tangle is some(tangle) { fail tangle }
+  if hull.flaw is some(flaw) { fail flaw }
   crossings = hull.cut_across(position)
   outside = crossings.map(spot_of)
   top = outside.last() else fail Problem.off_the_boat

@@ -1,0 +1,45 @@
+import ./reading
+import ./samples
+
+// Numbers the bays that are close.
+fn close_in(places: [F64]) -> List<Int> {
+  found = close_among(places)
+  List.filled_by(found.size, bay => bay).filter(bay => found[bay] is not none)
+}
+
+test close_in {
+  [0.0, 24.0, 48.0, 53.0, 72.0, 96.0, 120.0]    => []
+  [0.0, 24.0, 48.0, 52.0, 72.0, 96.0, 120.0]    => [2]
+  [0.0, 1.0, 24.0, 47.0, 47.5, 48.0, 72.0]      => [0, 3, 4]
+  [0.0, 3.0, 6.0, 12.0, 24.0, 48.0, 72.0, 96.0] => []
+  [0.0, 12.0, 24.0, 144.0, 156.0, 168.0]        => []
+}
+
+fn jog_in(text: Str) -> Text {
+  offsets = reading.read(text)
+  first_jog(offsets, section.edges(offsets)).map(jog => "{jog.from}, {jog.to}: {jog.line}") else ""
+}
+
+// The skiff's sheer widens by 1 in 6 ahead of station 3, so in an inch it may step by 2/3.
+fn jog_with_sheer(position: Str, half_breadth: Str) -> Text {
+  jog_in(samples.skiff_with_bulkhead(position).replace("2-0-5", half_breadth))
+}
+
+test jog_with_sheer {
+  "6-0-1", "2-0-6" => ""
+  "6-0-1", "2-0-7" => "3, bulkhead: sheer"
+  "6-1-0", "2-1-1" => ""
+  "6-1-0", "2-1-2" => "3, bulkhead: sheer"
+  "6-6-0", "2-6-4" => ""  // These aren't close, so it's only a suspect.
+}
+
+test "a line that's measured at just one of two close columns has to fit the other's section" {
+  text = samples.skiff_with_bulkhead("6-0-2") + "\nhalf-breadths\nwaterline 1-0-0 - - - "
+  expect jog_in(text + "1-10-1 - - - -") == ""
+  expect jog_in(text + each("1-11-1 - - - -", "- 1-11-1 - - -")) == "3, bulkhead: waterline 1-0-0"
+}
+
+test "a waterline's end can be too close to a station, as an edge's can" {
+  expect jog_in(samples.heron_with_foot("1-8-7", "0-3-6").replace("0-9-7  13", "1-8-6  13"))
+    == "stem, 1: waterline 0-6-0"
+}

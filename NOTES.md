@@ -32,13 +32,14 @@
 - Bumps are judged as if every suggestion were accepted. No entry is in two bumps, or in a bump and a suspect. So an edge's bump names just one station if the entries beside it are suspects already.
 - `check` lists the bumps after the suspects, in the order of the file, and its last line counts them only if there are any. `fix` prints them after its questions, and asks nothing about them. `draw` rings the entries of each, as it does a suspect.
 - The sheer and the lowest edge end at the station's own position unless `ends` says otherwise. Any other line with no end of its own ends on a batten through those that are given, in the drawings and in the check. So a curved stem that's given by just two ends is taken as straight, and the bump that this makes may be blamed on an entry.
-- An inner station's position is a suspect if it alone breaks an even spacing, and putting it midway between its neighbors leaves fewer other suspects and bumps. A bay is even if it's within 1/8 inch of the average. The suggestion is that place, to the nearest eighth. There's none if that would move the station to a line's `ends`, or past one.
+- A station is extra if it's under half as far from another as both the average bay and a bay beside them. Of the two, it's the one whose absence leaves the bays more even, and never the first or last. The rest are checked as if it weren't there. Then it's checked in the other's place, and an entry of it is named only if it's also off the batten through all the rest.
+- An inner station's position is a suspect if it alone breaks an even spacing, with or without the extra stations, and putting it midway between its neighbors leaves fewer other suspects and bumps. A bay is even if it's within 1/8 inch of the average. The suggestion is that place, to the nearest eighth. There's none if that would move the station to a line's `ends` or an extra station, or past one.
 - `check` lists such a position first, and judges the rest as if it were accepted. `draw` rings that station's sheer in all three views.
 - Other positions, an edge's `ends` and the lengths in a row's label are never suspects.
 - Stations may share a name, and then a suspect's station is ambiguous. Of two `boat` lines, the last is used.
 - A suggestion that changes just the feet or just the inches is preferred, if it's close to the batten.
 - Each suggestion assumes that the others are accepted.
-- With fewer than six stations, `check` and `fix` warn of "too few stations" on standard error, and otherwise answer as usual.
+- With fewer than six stations, not counting extra ones, `check` and `fix` warn of "too few stations" on standard error, and otherwise answer as usual.
 - `fix` asks in the order of the file. Only y or yes accepts, in either case, and the end of the input declines the rest.
 - `draw` and `molds` use the table as it's printed, and warn if it has suspects or bumps. A large misprint can make its section double back, and then there are no molds until it's fixed.
 - An output replaces any file of the same name, other than the table. If `draw` or `molds` can't save or print partway through, it stops with exit code 2, and the folder may have both old and new files.

@@ -20,24 +20,25 @@ pub fn close_bays(offsets: Table, edge_lines: [Line]) -> List<F64?> {
   ) else panic("there are two")
   places[0] = stem[stem.size - 1]
   places[last] = transom[0]
-  close_among(places)
+  close_among(places, closeness)
 }
 
-// The usual bay is the one beside the columns, or the average if that's shorter. So neither
-// stations that draw together by degrees are close, nor those beside one very long bay.
-fn close_among(places: [F64]) -> List<F64?> {
+// The same, for columns that are close within any `share` of the usual bay. That's the bay beside
+// them, or the average if it's shorter. So neither stations that draw together by degrees are
+// close, nor those beside one very long bay.
+pub fn close_among(places: [F64], share: F64) -> List<F64?> {
   bays = places.size - 1
   average = (places[bays] - places[0]) / F64(bays)
   var found = List.filled(bays, 0.0)
   for beside in 0..bays {
     usual = min(places[beside + 1] - places[beside], average)
     for bay in reverse 0..beside {
-      if places[beside] - places[bay] >= closeness * usual { break }
+      if places[beside] - places[bay] >= share * usual { break }
       found[bay] = max(found[bay], usual)
     }
 
     for bay in beside + 1..bays {
-      if places[bay + 1] - places[beside + 1] >= closeness * usual { break }
+      if places[bay + 1] - places[beside + 1] >= share * usual { break }
       found[bay] = max(found[bay], usual)
     }
   }

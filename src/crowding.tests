@@ -3,7 +3,7 @@ import ./samples
 
 // Numbers the bays that are close.
 fn close_in(places: [F64]) -> List<Int> {
-  found = close_among(places)
+  found = close_among(places, closeness)
   List.filled_by(found.size, bay => bay).filter(bay => found[bay] is not none)
 }
 

@@ -4,10 +4,11 @@
 // misprint is off both, and in the same direction, where a real feature of the hull bends just one.
 // It also drags the battens away from its neighbors. So each suspect is put right on a copy of the
 // table before another is accused.
-part bumps
+part bumps, extras
 
 import vectors { vec2 }
 import ./batten { Point }
+import ./crowding
 import ./forecast { Forecast }
 import ./measure { Measure }
 import ./offsets { Entry, Line, Table }
@@ -24,29 +25,40 @@ pub data Findings { suspects: List<Suspect> = [], bumps: List<Bump> = [] }
 pub fn Findings.count(self) -> Int { @suspects.size + @bumps.size }
 
 // A row and a station.
-type Cell = (Size, Size)
+pub type Cell = (Size, Size)
+
+// The entries that are named, which leaves out any position.
+pub fn Findings.entries(self) -> List<Cell> {
+  @suspects.filter_map(suspect => (try suspect.row, suspect.station))
+    + @bumps.flat_map(bump => bump.stations.map(station => (bump.row, station)))
+}
 
 // `excess` is how many margins the entry is from its forecast, and is more than 1. A value that
 // isn't clear only stands in while the other entries are judged, and the builder is told of a bump.
 data Doubt { excess: F64, suggested: Measure, is_clear: Bool = true }
 
 // A copy of the table that trial corrections are made on, with the panels of each station, and the
-// places where the lines meet the stem and the transom.
+// places where the lines meet the stem and the transom. It may leave out some of the stations, so
+// `inner` has the positions of the whole table's second and second last.
 type Draft {
   offsets: Table,
   edges: List<Line>,
   sections: List<List<List<Mark>>>,
   stem: Map<Line, Point>,
   transom: Map<Line, Point>,
+  inner: (F64, F64),
 }
 
-fn Draft.new(take offsets: Table) -> Draft {
+fn Draft.new(whole: Table, stations: [Size]) -> Draft {
+  offsets = whole.with_stations(stations)
+  (second, second_last) = (whole.stations[1], whole.stations[whole.stations.size - 2])
+  inner = (second.position.in_inches(), second_last.position.in_inches())
   edges = section.edges(offsets)
   sections =
     List.filled_by(offsets.stations.size, station => section.panels(offsets, edges, station))
   stem = section.places(offsets, edges, 0)
   transom = section.places(offsets, edges, offsets.stations.size - 1)
-  Draft { offsets, edges, sections, stem, transom }
+  Draft { offsets, edges, sections, stem, transom, inner }
 }
 
 // Returns the value that was there.
@@ -88,21 +100,16 @@ fn Draft.neighbors(self, row: Size, station: Size) -> List<Cell> {
 // A station that's out of place puts a bump in every line. But a designer may have meant it, so
 // it's a suspect only if the table is fairer with the station moved.
 pub fn examine(offsets: Table) -> Findings {
-  as_printed = examine_rows(offsets)
-  (station, suggested) = spacing.stray(offsets) else return as_printed
+  as_printed = examine_stations(offsets)
+  (station, suggested) =
+    (spacing.stray(offsets) else stray_among_main(offsets)) else return as_printed
 
   var respaced = copy offsets
   printed = replace(edit respaced.stations[station].position, suggested)
-  var rest = examine_rows(respaced)
+  var rest = examine_stations(respaced)
   if rest.count() >= as_printed.count() { return as_printed }
   rest.suspects.insert(0, Suspect { row: none, station, printed, suggested })
   rest
-}
-
-fn examine_rows(offsets: Table) -> Findings {
-  var draft = Draft(offsets)
-  (suspects, unclear) = correct(edit draft)
-  Findings { suspects, bumps: draft.bumps(suspects, unclear) }
 }
 
 // Returns the suspects, and the entries that are wrong but have no clear value. It leaves both put
@@ -309,8 +316,8 @@ fn Draft.sweeps_up(self, row: Size, station: Size) -> Bool {
   })
 }
 
-fn Draft.is_off_line(self, edge_row: Size, station: Size) -> Bool {
-  @along_line(edge_row, station) is some(fair) and is_off(@inches(edge_row, station), fair)
+fn Draft.is_off_line(self, row: Size, station: Size) -> Bool {
+  @along_line(row, station) is some(fair) and is_off(@inches(row, station), fair)
 }
 
 fn Draft.inches(self, row: Size, station: Size) -> F64 {
@@ -328,11 +335,7 @@ fn Draft.doubt_end(self, line: Line, station: Size, printed: Measure) -> Doubt? 
 
 // A table can't be read if a line ends at or beyond the next station.
 fn Draft.is_in_end_bay(self, station: Size, end: F64) -> Bool {
-  if station == 0 {
-    end < @offsets.stations[1].position.in_inches()
-  } else {
-    end > @offsets.stations[station - 1].position.in_inches()
-  }
+  if station == 0 { end < @inner.0 } else { end > @inner.1 }
 }
 
 // Says whether a line crosses a chine between a station and the next, and so turns a corner.
@@ -368,17 +371,31 @@ fn Draft.along_line(self, row: Size, station: Size) -> Forecast? {
   forecast.along(@samples(row, first, last, station), @position(line, station))
 }
 
-// The positions and values of a row's entries, from one station to another.
+// The positions and values of a row's entries, from one station to another. If one is `left_out` to
+// be judged, so is an end that crowds some other station, since its rounding would tilt the batten.
 fn Draft.samples(self, row: Size, first: Size, last: Size, left_out: Size?) -> List<section.Spot> {
   (line, cells) = (@offsets.rows[row].line, @offsets.rows[row].cells)
   var samples = List<section.Spot>()
   for station in first..=last {
-    if station != left_out and cells[station] is some(entry) {
+    entry = cells[station] else continue
+    is_left_out = left_out is some(judged)
+      and (station == judged or ((station - judged).abs() > 1 and @is_crowded_end(line, station)))
+    if not is_left_out {
       samples.push(vec2(@position(line, station), entry.measure.in_inches()))
     }
   }
 
   samples
+}
+
+// Says whether a line ends under an eighth of a bay from the next station.
+fn Draft.is_crowded_end(self, line: Line, station: Size) -> Bool {
+  if not @offsets.is_end(station) { return false }
+  inward = if station == 0 { 1 } else { -1 }
+  [next, beyond] = [1, 2].map(
+    count => @offsets.stations[station + inward * count].position.in_inches()
+  ) else panic("there are two")
+  8.0 * (next - @position(line, station)).abs() < (beyond - next).abs()
 }
 
 // A line that meets a chine, to within rounding, may really cross either panel, and may graze one.

@@ -436,7 +436,7 @@ test "with the suggestions accepted, an edge is off its batten only at or beside
   expect Set.of(named).size == named.size
 
   found = examine(offsets)
-  var draft = Draft(offsets)
+  var draft = Draft(offsets, main_stations(offsets))
   for suspect in found.suspects {
     row = suspect.row else panic("the spacing is even")
     _ = draft.put(row, suspect.station, suspect.suggested)

@@ -104,7 +104,7 @@ fn warn_of_flaw(flaw: Flaw?) {
 const enough_stations = 6
 
 fn warn_if_short(offsets: Table) {
-  if offsets.stations.size < enough_stations {
+  if fairness.main_stations(offsets).size < enough_stations {
     io.print_error("loft: warning: too few stations to check well, so a good entry may be blamed")
   }
 }

@@ -155,6 +155,10 @@ test "with fewer than six stations, check and fix warn, and answer as usual" wit
 
     write_file("six", samples.canoe)
     expect run_command("fix six -o fair").stderr == ""
+
+    // A station that's just beside another is no help.
+    write_file("extra", samples.punt.replace("4-0-0 6-0-0 8-0-0 10-0-0", "4-0-0 4-1-0 6-0-0 8-0-0"))
+    expect run_command("check extra") == CommandResult { stdout: "0 suspect entries\n", stderr }
   })
 }
 

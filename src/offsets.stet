@@ -64,6 +64,15 @@ pub fn Table.inches(self, block: Block, line: Line, station: Size) -> F64? {
 
 pub fn Table.is_end(self, station: Int) -> Bool { station == 0 or station == @stations.size - 1 }
 
+// Returns the table with just some of its stations. They have to include the first and the last.
+pub fn Table.with_stations(self, kept: [Size]) -> Table {
+  Table {
+    boat: @boat,
+    stations: kept.map(station => @stations[station]),
+    rows: @rows.map(row => Row { ..row, cells: kept.map(station => row.cells[station]) }),
+  }
+}
+
 // Names a cell, as in "half-breadth of sheer at station 4".
 pub fn Table.place(self, row: Size, station: Size) -> Text {
   "{@rows[row].block.noun} of {@rows[row].label} at station {@stations[station].name}"

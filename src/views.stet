@@ -253,9 +253,7 @@ pub fn sheets(offsets: Table, hull: Hull, found: Findings = Findings {}) -> Shee
   var side = plan.side_view(), top = plan.top_view(), end = plan.end_view()
 
   // An entry is ringed on its section, and in the view that shows its own line's curve.
-  ringed = found.suspects.filter_map(suspect => (try suspect.row, suspect.station))
-    + found.bumps.flat_map(bump => bump.stations.map(station => (bump.row, station)))
-  for (index, station) in ringed {
+  for (index, station) in found.entries() {
     (row, name) = (offsets.rows[index], offsets.place(index, station))
     point = plan.locate(row.line, station)
     in_end_view = plan.on_own_side(station, from_end(point))

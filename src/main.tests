@@ -528,6 +528,49 @@ test "on a strongback, each mold's measurements follow the files, in the same or
   })
 }
 
+test "the mold at a plumb transom goes down to the lowest line that ends there" with scenarios {
+  box = """
+    boat Box stern
+    station 0 1 2 3 4 5
+    position 0-0-0 2-0-0 4-0-0 6-0-0 8-0-0 10-0-0
+    heights
+    sheer {"2-0-0 ".repeat(6)}
+    chine {"0-3-0 ".repeat(6)}
+    half-breadths
+    sheer {"1-6-0 ".repeat(6)}
+    waterline 1-6-0 {"1-6-0 ".repeat(6)}
+    waterline 1-0-0 {"1-6-0 ".repeat(6)}
+    waterline 0-6-0 {"1-6-0 ".repeat(6)}
+    chine {"1-6-0 ".repeat(6)}
+    ends
+    sheer - 10-0-0
+    waterline 1-6-0 - 10-0-0
+    waterline 1-0-0 - 10-0-0
+    waterline 0-6-0 - 10-0-0
+    chine - 9-6-0
+    """
+  plumb = "14-0-0"
+  (text, options, measured) = each(
+    (box, "--plank 0-0-4 --at 10-0-0", "width 2-11-0, sheer 0-6-0, keel 2-0-0"),
+    (
+      samples.heron_ending_at([plumb, plumb, plumb, plumb, plumb]),
+      "--plank 0-0-0 --at 14-0-0",
+      "width 2-10-0, sheer 0-5-0, keel 2-0-0",
+    ),
+    (
+      samples.heron_ending_at([plumb, plumb, plumb, plumb, "13-11-0"]),
+      "--plank 0-0-0 --at 14-0-0",
+      "width 2-10-0, sheer 0-5-0, keel 1-9-0",
+    ),
+  )
+
+  with_tool(() => {
+    write_file("plumb", text)
+    ran = run_command("molds plumb {options} --strongback 2-6-0 -o m")
+    expect (ran.exit_code, ran.stderr) == (0, "") and ran.stdout.ends_with(": {measured}\n")
+  })
+}
+
 test "a mold can be wider than any length in a table" with scenarios {
   with_tool(() => {
     write_file("wide", samples.barge.replace("1-4-0", "999-0-0"))

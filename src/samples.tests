@@ -39,6 +39,16 @@ pub fn heron_with_foot(position: Str, height: Str) -> Text {
   fair_heron().replace("0-4-4   0-3-5", "{height}   0-3-5").replace("1-0-0  13", "{position}  13")
 }
 
+// The fair heron with its waterlines ending at other positions, from the highest down.
+pub fn heron_ending_at(positions: [Str]) -> Text {
+  var text = fair_heron()
+  for i, end in ["13-10-4", "13-9-7", "13-9-1", "13-8-4", "13-7-7"] {
+    text = text.replace(end, positions[i])
+  }
+
+  text
+}
+
 // Its side leans in by more than 45 degrees above the shoulder, and then stands upright.
 pub const canoe = """
   boat Shouldered canoe

@@ -342,6 +342,58 @@ test "whatever a bulkhead's entry, the molds are refused or move by little more 
   expect_same_molds(offsets, fair, [72.0], error.abs() + 0.25)
 }
 
+// Turns a table end for end.
+fn reversed(take offsets: Table) -> Table {
+  length = offsets.stations[offsets.stations.size - 1].position.in_inches()
+  offsets.stations.reverse()
+  for edit station in offsets.stations { station.position = from_far_end(station.position, length) }
+  for edit row in offsets.rows {
+    row.cells.reverse()
+    for edit cell in row.cells {
+      if row.block is :ends and edit cell is some(entry) {
+        entry.measure = from_far_end(entry.measure, length)
+      }
+    }
+  }
+
+  offsets
+}
+
+fn from_far_end(position: measure.Measure, length: F64) -> measure.Measure {
+  measure.nearest(length - position.in_inches()) else panic("it's on the boat")
+}
+
+// The heron's waterlines each end some way short of its sheer, most often by nothing. Those are in
+// order unless `is_ragged`.
+test "near either end, a mold goes through every entry that's ended at or beyond it" (
+  seed: Int,
+  is_ragged: Bool,
+  is_bow: Bool,
+) {
+  set_time_limit(120s)
+  var rng = random.new(seed)
+  choices: List<F64> = if is_ragged { [0.0, 0.0, 0.125] } else { [0.0, 0.0, 0.0, 0.125, 1.0, 3.0] }
+  var short = List.filled_by(5, _ => choices[rng.below(choices.size)])
+  if not is_ragged { short.sort_by(inches => inches) }
+  ends = short.map(inches => designs.spell(168.0 - inches))
+  heron = reading.read(samples.heron_ending_at(ends.map(end => end[..])))
+  hull = Hull(if is_bow { reversed(heron) } else { heron })
+
+  // The waterlines' entries at the transom.
+  entries = [(15.75, 18.0), (12.75, 15.0), (6.0, 12.0), (2.0, 9.0), (0.875, 6.0)]
+  for inside in [0.0, 0.0625, 0.125, 1.0] {
+    lowest = short.find_last_where(inches => inches <= inside) else continue
+    mold = Mold(hull, if is_bow { inside } else { 168.0 - inside }, 0.0)
+    expect mold.keel() < entries[lowest].1 + 0.125 and mold.sheer() > 24.75
+
+    // The hull widens by about half as much as the cut is inside its end.
+    outside = mold.outside.map(spot => vec3(0.0, spot.x, spot.y))
+    for (out, up) in entries[..lowest + 1] {
+      expect distance(vec3(0.0, out, up), outside) < 0.125 + inside / 2.0
+    }
+  }
+}
+
 test "there's no mold off the boat, or where it's all planking" {
   heron = Hull(reading.read(samples.heron()))
   expect Mold(heron, 168.125, 0.375) fails Problem.off_the_boat

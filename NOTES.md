@@ -55,6 +55,7 @@
 - The curves meet the entries of both of two close columns, but take their slope from the columns around them. So an eighth of rounding shows there as a small step, which the planks are taken to bridge.
 - A table is warned of or refused for just one reason: its first section that doubles back, or else its first columns that are too close.
 - The plank is measured square to the planking, so more comes off a mold near the bow, where the planks cross it at a slant.
+- A stem or a transom is plumb between two neighboring lines that end at the same position. A mold at or near it runs from the lowest line that reaches the mold to the highest, and follows the end's outline past any between them that fall short.
 - A mold ends level with the sheer, or at the strongback if there is one. Below, it closes straight across where the planking stops, and nothing but the notch is taken off for a keel, a stem or a transom.
 - A pattern has the centerline, and the table's waterlines that cross the hull there, or a level every 6 inches if the table has none. If none crosses it, it has the nearest.
 - If any mold that's asked for is refused, nothing is written, and the first such mold is named.

@@ -13,7 +13,9 @@ pub data Pin { along: F64, point: Point, give: F64 = 0.0 }
 // it.
 data Knot { along: F64, point: Point, bend: Point, loose_pin: Point? }
 
-pub type Batten { knots: List<Knot> }
+// `knuckles` are the pins at which a mold at or near a plumb end may stop, as fractions of the way
+// along the batten.
+pub type Batten { knots: List<Knot>, pub readonly knuckles: List<F64> = [] }
 
 // This is Reinsch's smoothing spline, which passes through every pin when none has any give.
 pub fn Batten.new(pins: [Pin]) -> Batten {
@@ -92,9 +94,12 @@ pub fn Batten.between(self, bay: Int, fraction: F64) -> Point {
   if fraction == 1.0 { return to.point }  // The sum below could miss it by a rounding error.
   width = to.along - from.along
   sag = from.bend.scale(2.0 - fraction) + to.bend.scale(1.0 + fraction)
-  from.point
+  point = from.point
     + (to.point - from.point).scale(fraction)
     - sag.scale(fraction * (1.0 - fraction) * width * width / 6.0)
+
+  // It's plumb between two points at the same position, however it rakes beyond them.
+  if from.point.x == to.point.x { Point { ..point, x: from.point.x } } else { point }
 }
 
 pub fn Batten.at(self, along: F64) -> Point {
@@ -157,7 +162,25 @@ pub fn spring_through(points: [Point]) -> Batten {
       }
     }
 
-    if is_held { return batten }
+    if is_held {
+      batten.hold_knuckles(pins)
+      return batten
+    }
+  }
+}
+
+// An end is nearly plumb where it rakes by less than this for each inch of its length.
+const slight_rake = 0.125
+
+// Where an end is nearly plumb or turns back, a little play fore and aft would move the bottom of a
+// mold a long way. So the pins there have none.
+fn Batten.hold_knuckles(edit self, pins: [Pin]) {
+  for i in 1..pins.size - 1 {
+    before = (pins[i].point.x - pins[i - 1].point.x) / span(pins, i - 1)
+    after = (pins[i + 1].point.x - pins[i].point.x) / span(pins, i)
+    if min(before, after) > slight_rake or max(before, after) < -slight_rake { continue }
+    @knots[i].point.x = pins[i].point.x
+    if before != 0.0 or after != 0.0 { @knuckles.push(pins[i].along / pins[pins.size - 1].along) }
   }
 }
 

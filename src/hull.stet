@@ -85,7 +85,8 @@ pub fn Hull.new(offsets: Table) -> Hull {
 // The most, in inches, that a section may bulge between two ribbands.
 const flatness = 0.004
 
-// Spaces a panel's ribbands, closest where the hull turns most. It leaves out the lower edge.
+// Spaces a panel's ribbands, closest where the hull turns most, and with one at each knuckle of the
+// stem and the transom. It leaves out the lower edge.
 fn ribband_fractions(battens: [Batten]) -> List<F64> {
   var fractions = List<F64>(), done = 0.0
   while done < 1.0 {
@@ -99,7 +100,8 @@ fn ribband_fractions(battens: [Batten]) -> List<F64> {
     fractions.push(done)
   }
 
-  fractions
+  for each_batten in battens { fractions.extend(each_batten.knuckles) }
+  fractions.sorted_by(fraction => fraction)
 }
 
 fn bulges(curve: Batten, from: F64, to: F64) -> Bool {
@@ -170,15 +172,11 @@ pub fn Hull.station(self, station: Size) -> List<Point> {
 pub data Crossing { point: Point, run: Point }
 
 // Cuts straight across the hull, and returns the section from the bottom up. It's empty beyond the
-// ends. Through a raked end, it stops where the planking does.
+// ends. Through a raked end, it stops where the planking does. Where an end is hollow, so that the
+// cut leaves the hull and comes back, it follows that end's outline.
 pub fn Hull.cut_across(self, position: F64) -> List<Crossing> {
-  top = @ribbands.find_last_where(ribband => reaches(ribband, position)) else return []
-  bottom = if @ribbands[..top].find_last_where(ribband => not reaches(ribband, position))
-      is some(short) {
-    short + 1
-  } else {
-    0
-  }
+  bottom = @ribbands.find_where(ribband => reaches(ribband, position)) else return []
+  top = @ribbands.find_last_where(ribband => reaches(ribband, position)) else panic("one reaches")
 
   var crossings = List<Crossing>()
   if bottom > 0 {
@@ -193,8 +191,11 @@ pub fn Hull.cut_across(self, position: F64) -> List<Crossing> {
   crossings
 }
 
+// The battens' arithmetic can leave a ribband this far short of the end that it was given.
+const hair = 1e-9
+
 fn reaches(ribband: [Point], position: F64) -> Bool {
-  ribband[0].x <= position <= ribband[ribband.size - 1].x
+  ribband[0].x - hair <= position <= ribband[ribband.size - 1].x + hair
 }
 
 fn cross(from: Point, to: Point, position: F64) -> Point {
@@ -212,9 +213,10 @@ const bridge = 1.5
 
 fn Hull.cross_ribband(self, ribband: [Point], position: F64) -> Crossing {
   step = step_at(ribband, position)
+  within = position.clamp(ribband[0].x, ribband[ribband.size - 1].x)
   reach = if @close_bays[step / @steps_per_bay] is none { 0.0 } else { bridge }
   Crossing {
-    point: cross(ribband[step], ribband[step + 1], position),
+    point: cross(ribband[step], ribband[step + 1], within),
     run: ribband[step_at(ribband, position + reach) + 1]
       - ribband[step_at(ribband, position - reach)],
   }

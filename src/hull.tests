@@ -110,6 +110,9 @@ test "a cut through a raked end stops at the stem or the transom" {
 }
 
 test "a stem whose curve swings past the next station is refused" {
-  text = samples.heron().replace("0-6-5  13", "1-8-7  13").replace("0-9-7  13", "1-8-7  13")
+  text = samples.heron().replace("0-6-5  13", "1-8-6  13").replace("0-9-7  13", "1-8-7  13")
   expect Hull(reading.read(text)) fails Folded { end: "stem", neighbor: "1" }
+
+  // Between two equal ends it's plumb, so it stays clear of the station, but is too close to it.
+  expect Hull(reading.read(text.replace("1-8-6  13", "1-8-7  13"))).flaw is some(:jog(_))
 }

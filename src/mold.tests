@@ -365,12 +365,7 @@ fn from_far_end(position: measure.Measure, length: F64) -> measure.Measure {
 
 // The heron's waterlines each end some way short of its sheer, most often by nothing. Those are in
 // order unless `is_ragged`.
-test "near either end, a mold goes through every entry that's ended at or beyond it" (
-  seed: Int,
-  is_ragged: Bool,
-  is_bow: Bool,
-) {
-  set_time_limit(120s)
+fn expect_full_depth(seed: Int, is_ragged: Bool, is_bow: Bool) {
   var rng = random.new(seed)
   choices: List<F64> = if is_ragged { [0.0, 0.0, 0.125] } else { [0.0, 0.0, 0.0, 0.125, 1.0, 3.0] }
   var short = List.filled_by(5, _ => choices[rng.below(choices.size)])
@@ -393,6 +388,17 @@ test "near either end, a mold goes through every entry that's ended at or beyond
     }
   }
 }
+
+test "near either end, a mold goes through every entry that's ended at or beyond it" (
+  seed: Int,
+  is_ragged: Bool,
+  is_bow: Bool,
+) {
+  set_time_limit(120s)
+  expect_full_depth(seed, is_ragged, is_bow)
+}
+
+test "so it does where the end is only nearly plumb" { expect_full_depth(48, false, false) }
 
 test "there's no mold off the boat, or where it's all planking" {
   heron = Hull(reading.read(samples.heron()))

@@ -61,6 +61,13 @@ test "a raked stem runs straight between the ends that are given" {
   expect stem.part_way(1.0) == vec3(0.0, 0.5, 26.0)
 }
 
+test "a transom is plumb between the lines that end at one position, however it rakes below" {
+  heron = reading.read(samples.heron_ending_at(List.filled(5, "14-0-0")))
+  for point in battens(heron, edges(heron), 8)[0].trace() {
+    expect if point.z > 6.125 { point.x == 168.0 } else { point.x <= 168.0 }
+  }
+}
+
 test "a mark with no end of its own keeps to the curve of the stem" {
   text = samples.fair_heron().replace("waterline 1-0-0         0-4-4", "waterline 1-0-0 -")
   heron = reading.read(text)

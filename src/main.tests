@@ -111,6 +111,15 @@ test "check points out a bump that either of two entries could have made" with s
   })
 }
 
+test "the feet of an edge's end aren't corrected if that would leave a bump" with scenarios {
+  with_tool(() => {
+    write_file("bumpy", samples.fair_heron().replace("7   2-1-0", "7   {each("365mm", "3-3-0")}"))
+    ran = run_command("check bumpy")
+    expect (ran.exit_code, ran.stdout)
+      == (1, "height of sheer has a bump at station 7 or transom\n0 suspect entries, 1 bump\n")
+  })
+}
+
 // The fair heron with one suspect and two bumps.
 fn bumpy_heron() -> Text {
   samples.fair_heron()

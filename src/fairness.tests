@@ -342,6 +342,31 @@ test "but an error there that's well off a whole number of feet gets no suggesti
   expect named_at_edge_ends(each(2.0, 6.0, 18.0), each(false, true)).1 == 0
 }
 
+test "an edge's end that's out by about a foot is mended with no bump left, or is the bump" {
+  set_time_limit(120s)
+  fair = reading.read(each(samples.fair_heron(), samples.skiff(), Design(1, :vee).offsets()))
+  (end, next) = each((0, 1), (fair.stations.size - 1, fair.stations.size - 2))
+  draft = Draft(fair, main_stations(fair))
+  for row, listed in fair.rows {
+    if listed.line is not :edge(_) or listed.block is :ends { continue }
+    for quarters in 34..=62 {
+      for sign in [-1.0, 1.0] {
+        var offsets = copy fair
+        _ = misprint(edit offsets, row, end, sign * F64(quarters) / 4.0) else continue
+        found = examine(offsets)
+        suspected =
+          found.suspects.filter(suspect => suspect.row == row).map(suspect => suspect.station)
+        bumps = found.bumps.filter(bump => bump.row == row).map(bump => bump.stations)
+        is_mended = suspected == [end] and bumps.is_empty()
+        is_bump = suspected.is_empty() and bumps == [[min(end, next), max(end, next)]]
+        may_sweep =
+          sign > 0.0 and draft.is_lowest(row, end) and suspected.is_empty() and bumps.is_empty()
+        expect is_mended or is_bump or may_sweep
+      }
+    }
+  }
+}
+
 test "a keel that ends a foot too high is mended three times in four" {
   (tried, named) = named_at_edge_ends(12.0, true)
   expect tried == 180 and named * 4 >= tried * 3

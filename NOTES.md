@@ -26,7 +26,7 @@
 - Where a line meets a chine right at a station, the section allows its entry 3/4 inch either way.
 - At the first and last stations, only the section can judge a waterline, a buttock or a diagonal, and its margin is half as wide again there, at a chine too. So more half-inch misprints are missed there.
 - An edge's entry that's off its batten isn't a suspect if moving the one beside it would fair the edge better. The two are pointed out as a bump, with no value.
-- An edge's entry at the first or last station is a suspect only if it's out by a whole number of feet, give or take at most 3 inches, and only its feet are corrected. If it's off its batten in any other way, it makes a bump with the entry beside it, unless it carries on the curve of the three entries before it.
+- An edge's entry at the first or last station is a suspect only if it's out by a whole number of feet, give or take at most 3 inches, and only its feet are corrected. If that would leave a bump in the edge's three entries at that end, it gets no value, and makes a bump with the entry beside it. So it does if it's off its batten in any other way, unless it carries on the curve of the three entries before it.
 - The lowest edge's height may sweep up at either end, and so may a chine that's level with it at the last two stations. That's neither a suspect nor a bump, unless a waterline, a buttock, a diagonal or a fair next edge is over an inch below it at that station. A hump near such a sweep is a bump.
 - An edge may round in sharply to a stem, where its half-breadth is within an inch of the lowest edge's. That alone isn't a bump.
 - Bumps are judged as if every suggestion were accepted. No entry is in two bumps, or in a bump and a suspect. So an edge's bump names just one station if the entries beside it are suspects already.

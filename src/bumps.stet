@@ -8,11 +8,11 @@ pub data Bump { row: Size, stations: List<Size> }
 // Returns the bumps in the order of the file. The suspects have to be put right in the draft.
 fn Draft.bumps(self, suspects: [Suspect], unclear: [Cell]) -> List<Bump> {
   var found = List<Bump>()
-  for row, listed in @offsets.rows {
+  for row in 0..@offsets.rows.size {
     wrong = unclear.filter(cell => cell.0 == row).map(cell => cell.1).sorted()
-    if listed.line is :edge(_) and listed.block is not :ends {
+    if @is_edge(row) {
       named = suspects.filter(suspect => suspect.row == row).map(suspect => suspect.station)
-      found.append(@bumps_in(row, named))
+      found.append(@bumps_in(row, named, wrong))
     } else {
       found.append(wrong.map(station => Bump { row, stations: [station] }))
     }
@@ -21,14 +21,16 @@ fn Draft.bumps(self, suspects: [Suspect], unclear: [Cell]) -> List<Bump> {
   found
 }
 
-fn Draft.bumps_in(self, row: Size, named: [Size]) -> List<Bump> {
+// The `named` stations are suspects already, and the `wrong` ones are known to be in a bump.
+fn Draft.bumps_in(self, row: Size, named: [Size], wrong: [Size]) -> List<Bump> {
   samples = @samples(row, 0, @offsets.stations.size - 1, none)
-  free = List.filled_by(samples.size, station => station).filter(station => not named.has(station))
+  free =
+    List.filled_by(samples.size, station => Size(station)).filter(station => not named.has(station))
   unfair = free.filter(station => @is_unfair(row, station))
 
   // One misprint puts the entries around it off their battens too, so the likeliest goes first.
   var found = List<Bump>()
-  for station in unfair.sorted_by(each_station => -forecast.blame(samples, each_station)) {
+  for station in wrong + unfair.sorted_by(each_station => -forecast.blame(samples, each_station)) {
     beside = free.filter(other => (other - station).abs() == 1)
     var stations: List<Size> = [station]
     if beside.max_by(other => forecast.blame(samples, other)) is some(other) {

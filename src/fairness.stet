@@ -112,8 +112,8 @@ pub fn examine(offsets: Table) -> Findings {
   rest
 }
 
-// Returns the suspects, and the entries that are wrong but have no clear value. It leaves both put
-// right in the draft.
+// Returns the suspects, and the entries that are wrong but have no clear value. It leaves the
+// suspects put right in the draft.
 fn correct(edit draft: Draft) -> (List<Suspect>, List<Cell>) {
   // `settled` has the printed value of each entry that's been put right.
   var doubts = Map<Cell, Doubt>(), settled = Map<Cell, Measure>()
@@ -142,7 +142,37 @@ fn correct(edit draft: Draft) -> (List<Suspect>, List<Cell>) {
     }
   }
 
+  unclear.append(withdraw_feet(edit draft, edit confirmed))
   (confirmed, unclear)
+}
+
+// An edge's end may have more wrong with it than its feet. Correcting those then leaves a bump in
+// its three entries, or goes on to make a suspect of one. Such suggestions are taken back, in the
+// draft too, and this returns their ends. The suspects are in the order that they were found.
+fn withdraw_feet(edit draft: Draft, edit suspects: List<Suspect>) -> List<Cell> {
+  var withdrawn = List<Cell>()
+  for first in copy suspects {
+    (some(row), some(at)) = (first.row, suspects.find(first)) else continue
+    end = first.station
+    if not draft.is_edge(row) or not draft.offsets.is_end(end) { continue }
+
+    led_to =
+      suspects[at..].filter(suspect => suspect.row == row and (suspect.station - end).abs() < 3)
+    bumps = draft.bumps_in(row, [], [])
+    if led_to.size > 1
+        or bumps.any(bump => bump.stations.any(station => (station - end).abs() < 3)) {
+      for suspect in led_to { _ = draft.put(row, suspect.station, suspect.printed) }
+      suspects.retain(suspect => not led_to.has(suspect))
+      withdrawn.push((row, end))
+    }
+  }
+
+  withdrawn
+}
+
+// Says whether a row has an edge's heights or half-breadths.
+fn Draft.is_edge(self, row: Size) -> Bool {
+  @offsets.rows[row].line is :edge(_) and @offsets.rows[row].block is not :ends
 }
 
 // The entry that's furthest out may only be next to the misprint. So this tries the worst few on

@@ -359,9 +359,11 @@ test "an edge's end that's out by about a foot is mended with no bump left, or i
         bumps = found.bumps.filter(bump => bump.row == row).map(bump => bump.stations)
         is_mended = suspected == [end] and bumps.is_empty()
         is_bump = suspected.is_empty() and bumps == [[min(end, next), max(end, next)]]
-        may_sweep =
-          sign > 0.0 and draft.is_lowest(row, end) and suspected.is_empty() and bumps.is_empty()
-        expect is_mended or is_bump or may_sweep
+
+        // A keel may really sweep up, and an edge round in to the keel's width.
+        may_be_real = (sign > 0.0 and draft.is_lowest(row, end))
+          or Draft(offsets, main_stations(offsets)).rounds_in(row, end)
+        expect is_mended or is_bump or (may_be_real and suspected.is_empty() and bumps.is_empty())
       }
     }
   }

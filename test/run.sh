@@ -73,6 +73,18 @@ expect_exit 0 "$PROGRAM" draw fair.txt --out plans
 expect_exit 0 "$PROGRAM" molds fair.txt --plank 0-2-0 --out plans
 [ "$(grep -l '</svg>' plans/*.svg | wc -l)" -eq $((4 + 199)) ]
 
+# With a bulkhead a sixteenth aft of every inner station, it still lofts, and its misprint is found.
+doubled() {
+  awk 'NF > 200 { for (i = NF - 199; i < NF; i++) $i = $i " " $i (NR == 2 ? "+" : "") } 1' "$1"
+}
+
+doubled fair.txt > bulkheads.txt
+expect_exit 0 "$PROGRAM" molds bulkheads.txt --plank 0-2-0 --at 500-0-0 --out bulkheads
+[ ! -s err ]
+doubled yacht.txt > bulkheads.txt
+expect_exit 1 "$PROGRAM" check bulkheads.txt
+expect_text out '1 suspect entry'
+
 # In millimeters, it's reprinted as it's written, and gets the same suggestion, drawings and molds.
 awk '{
   for (i = 2; i <= NF; i++)

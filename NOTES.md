@@ -1,7 +1,7 @@
 # Notes
 
 ## Open questions
-- Where should a length that was written in millimeters be shown that way? Rule 1 reprints it as written, but the program's answers stay in feet-inches-eighths. We keep millimeters wherever the table is reprinted or quoted, so that it can be checked against the plans. We count the drawings and the molds as answers, since they're used with the tape.
+- Should a bulkhead that leaves some lines blank borrow them from the station that it's close to? Today each column's section is sprung through its own entries. On a round hull that can leave the two over 1/4 inch apart, and then the table is refused as too close, though every entry is right.
 
 ## Rules that must always hold
 1. A measurement is reprinted just as I wrote it, to the eighth of an inch.

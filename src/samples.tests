@@ -1,4 +1,5 @@
 // Tables for the tests to share.
+import ./editing { with_entries, without_rows }
 
 pub const heron_bytes: [u8] = embed "../examples/heron.txt"
 pub const skiff_bytes: [u8] = embed "../examples/skiff.txt"
@@ -8,7 +9,10 @@ pub fn heron() -> Text { heron_bytes.utf8() else panic("the example is UTF-8") }
 
 // The same boat as it was designed.
 pub fn fair_heron() -> Text {
-  heron().replace("1-9-6   2-2-2", "1-9-6   2-1-2").replace("0-4-1   0-9-0", "0-4-7   0-9-0")
+  with_entries(heron(), [
+    ("height of buttock 1-0-0 at station 6", "0-4-7"),
+    ("half-breadth of waterline 0-9-0 at station 4", "2-1-2"),
+  ])
 }
 
 // A boat with a chine and a flat bottom.
@@ -34,19 +38,26 @@ pub fn skiff_with_bulkhead(position: Str) -> Text {
     """
 }
 
+// Takes the edge down the middle out of a skiff's table, so that its planking stops at the chine.
+pub fn without_bottom(text: Str) -> Text {
+  without_rows(text, ["height of bottom", "half-breadth of bottom", "end of bottom"])
+}
+
 // The fair heron, with its rabbet starting at another position and height.
 pub fn heron_with_foot(position: Str, height: Str) -> Text {
-  fair_heron().replace("0-4-4   0-3-5", "{height}   0-3-5").replace("1-0-0  13", "{position}  13")
+  with_entries(fair_heron(), [
+    ("end of rabbet at station stem", position),
+    ("height of rabbet at station stem", height),
+  ])
 }
 
 // The fair heron with its waterlines ending at other positions, from the highest down.
 pub fn heron_ending_at(positions: [Str]) -> Text {
-  var text = fair_heron()
-  for i, end in ["13-10-4", "13-9-7", "13-9-1", "13-8-4", "13-7-7"] {
-    text = text.replace(end, positions[i])
-  }
-
-  text
+  heights = ["1-6-0", "1-3-0", "1-0-0", "0-9-0", "0-6-0"]
+  with_entries(
+    fair_heron(),
+    List.filled_by(5, i => ("end of waterline {heights[i]} at station transom", "{positions[i]}")),
+  )
 }
 
 // Its side leans in by more than 45 degrees above the shoulder, and then stands upright.

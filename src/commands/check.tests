@@ -1,0 +1,122 @@
+// What `check` reports, and its exit code.
+import server/scenarios { CommandResult, read_file, run_command, write_file }
+import ../editing { with_entries, with_entry }
+import ../main { with_tool }
+import ../samples
+
+test "check lists the suspects with their suggested values, and changes nothing" with scenarios {
+  with_tool(() => {
+    expect run_command("check heron") == CommandResult {
+      exit_code: 1,
+      stdout: """
+        height of buttock 1-0-0 at station 6 is 0-4-1, but the batten suggests 0-4-7
+        half-breadth of waterline 0-9-0 at station 4 is 2-2-2, but the batten suggests 2-1-2
+        2 suspect entries
+
+        """,
+    }
+
+    expect read_file("heron") == samples.heron()
+    expect run_command("check skiff") == CommandResult { stdout: "0 suspect entries\n" }
+  })
+}
+
+// Misprints one entry of a table, and runs `check` on it.
+fn expect_mended(fair: Str, place: Str, wrong: Str, right: Str) {
+  with_tool(() => {
+    write_file("spoiled", with_entry(fair, place, wrong))
+    expect run_command("check spoiled") == CommandResult {
+      exit_code: 1,
+      stdout: "{place} is {wrong}, but the batten suggests {right}\n1 suspect entry\n",
+    }
+  })
+}
+
+test "check mends a large misprint in a line that curves hard" with scenarios {
+  (place, wrong, right) = each(
+    ("height of buttock 1-6-0 at station 3", "0-9-6", "0-5-6"),
+    ("half-breadth of waterline 0-6-0 at station 7", "0-11-7", "0-4-7"),
+    ("half-breadth of waterline 0-6-0 at station 6", "0-10-7", "1-3-7"),
+  )
+
+  expect_mended(samples.fair_heron(), place, wrong, right)
+}
+
+test "and one that's some way from a bulkhead" with scenarios {
+  (position, width, station, wrong, right) =
+    each(("6-1-0", "1-6-1", 5, "1-10-5", "1-5-5"), ("6-2-0", "1-6-2", 1, "0-10-5", "0-6-5"))
+  text = """
+    station   stem      1     2     3 bulkhead     4      5 transom
+    position 0-0-0  2-0-0 4-0-0 6-0-0 {position} 8-0-0 10-0-0  12-0-0
+    heights
+    sheer    2-2-0 1-10-1 1-7-4 1-6-0    1-6-0 1-5-4  1-6-2   1-8-0
+    chine    0-5-0  0-3-3 0-1-6 0-1-3    0-1-3 0-2-0  0-3-4   0-6-0
+    half-breadths
+    sheer    0-0-4  1-0-5 1-8-4 2-0-4    2-0-5 2-1-1 1-11-0   1-7-0
+    chine    0-0-4  0-6-5 1-1-7 1-6-0  {width} 1-7-0  1-5-5   1-2-4
+    ends
+    chine    0-9-0 11-8-0
+    """
+  place = "half-breadth of chine at station {station}"
+  expect_mended(text, place, wrong, right)
+}
+
+test "check points out a bump that either of two entries could have made" with scenarios {
+  (runabout, heron) = (samples.runabout, samples.fair_heron())
+  (fair, row, station, wrong, stations) = each(
+    (runabout, "half-breadth of sheer", "1", "2-5-0", "0 or 1"),
+    (runabout, "half-breadth of chine", "1", "1-9-0", "0 or 1"),
+    (runabout, "height of keel", "2", "0-6-4", "1 or 2"),
+    (runabout, "height of keel", "3", "0-6-0", "3 or 4"),
+    (heron, "height of sheer", "transom", "2-7-0", "7 or transom"),
+  )
+
+  bump = "{row} has a bump at station {stations}"
+  with_tool(() => {
+    write_file("bumpy", with_entry(fair, "{row} at station {station}", wrong))
+    expect run_command("check bumpy")
+      == CommandResult { exit_code: 1, stdout: "{bump}\n0 suspect entries, 1 bump\n" }
+  })
+}
+
+test "the feet of an edge's end aren't corrected if that would leave a bump" with scenarios {
+  with_tool(() => {
+    wrong = each("365mm", "3-3-0")
+    write_file(
+      "bumpy",
+      with_entry(samples.fair_heron(), "height of sheer at station transom", wrong),
+    )
+    ran = run_command("check bumpy")
+    expect (ran.exit_code, ran.stdout)
+      == (1, "height of sheer has a bump at station 7 or transom\n0 suspect entries, 1 bump\n")
+  })
+}
+
+test "with fewer than six stations, check and fix warn, and answer as usual" with scenarios {
+  stderr = "loft: warning: too few stations to check well, so a good entry may be blamed\n"
+  with_tool(() => {
+    write_file("short", samples.short_runabout)
+    expect run_command("check short") == CommandResult { stdout: "0 suspect entries\n", stderr }
+    expect run_command("draw short -o plans").stderr == ""
+
+    write_file(
+      "spoiled",
+      with_entry(samples.short_runabout, "height of sheer at station 2", "3-11-0"),
+    )
+    fixed = run_command("fix spoiled -o fair", input: "y\n")
+    expect (fixed.exit_code, fixed.stderr) == (0, stderr)
+    expect read_file("fair") == samples.short_runabout
+
+    write_file("six", samples.canoe)
+    expect run_command("fix six -o fair").stderr == ""
+
+    // A station that's just beside another is no help.
+    extra = with_entries(samples.punt, [
+      ("position of station 3", "4-1-0"),
+      ("position of station 4", "6-0-0"),
+      ("position of station 5", "8-0-0"),
+    ])
+    write_file("extra", extra)
+    expect run_command("check extra") == CommandResult { stdout: "0 suspect entries\n", stderr }
+  })
+}

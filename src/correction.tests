@@ -1,3 +1,4 @@
+import ./editing { with_entries }
 import ./reading
 import ./samples
 
@@ -27,8 +28,9 @@ test "each correction goes to its own entry, though the ones before it change th
     suggested: measure.parse(value),
   })
 
-  expect apply_all(text, skiff, accepted).utf8() == text.replace(
-    "0-0-0   0-0-0   0-0-0   0-0-0   0-0-0   0-0-0   0-0-0",
-    "0-0-0   10-10-1   0-0-1+   0-0-0   0-0-0   0-0-0   1-1-1",
-  )
+  expect apply_all(text, skiff, accepted).utf8() == with_entries(text, [
+    ("half-breadth of bottom at station 1", "10-10-1"),
+    ("half-breadth of bottom at station 2", "0-0-1+"),
+    ("half-breadth of bottom at station transom", "1-1-1"),
+  ])
 }

@@ -1,3 +1,4 @@
+import ./editing { with_entry }
 import ./reading
 import ./samples
 
@@ -22,7 +23,8 @@ fn jog_in(text: Str) -> Text {
 
 // The skiff's sheer widens by 1 in 6 ahead of station 3, so in an inch it may step by 2/3.
 fn jog_with_sheer(position: Str, half_breadth: Str) -> Text {
-  jog_in(samples.skiff_with_bulkhead(position).replace("2-0-5", half_breadth))
+  text = samples.skiff_with_bulkhead(position)
+  jog_in(with_entry(text, "half-breadth of sheer at station bulkhead", half_breadth))
 }
 
 test jog_with_sheer {
@@ -40,6 +42,7 @@ test "a line that's measured at just one of two close columns has to fit the oth
 }
 
 test "a waterline's end can be too close to a station, as an edge's can" {
-  expect jog_in(samples.heron_with_foot("1-8-7", "0-3-6").replace("0-9-7  13", "1-8-6  13"))
+  text = samples.heron_with_foot("1-8-7", "0-3-6")
+  expect jog_in(with_entry(text, "end of waterline 0-6-0 at station stem", "1-8-6"))
     == "stem, 1: waterline 0-6-0"
 }

@@ -1,6 +1,7 @@
 import random
 import vectors { vec3 }
 import ./designs { Design, Form, distance }
+import ./editing { with_entries, with_entry }
 import ./hull { Hull }
 import ./reading
 import ./samples
@@ -28,20 +29,22 @@ test "the fair examples are left alone" {
 
 test "so is a yacht with a hollow transom" { expect report(samples.yacht).is_empty() }
 
-fn report_after(right: Str, wrong: Str) -> Text {
-  report(samples.fair_heron().replace(right, wrong)).join("; ")
+// Misprints one entry of the fair heron.
+fn report_after(place: Str, wrong: Str) -> Text {
+  report(with_entry(samples.fair_heron(), place, wrong)).join("; ")
 }
 
 test report_after {
-  "1-10-1", "1-1-1"  => "height of sheer at station 3: 1-10-1"
-  "2-5-0", "3-5-0"   => "height of sheer at station stem: 2-5-0"
-  "2-3-4", "2-4-3"   => "distance of diagonal 1-9-0 3-0-0 at station 4: 2-3-3"  // An eighth out.
-  "1-3-6", "1-8-6"   => "half-breadth of waterline 1-6-0 at station transom: 1-3-6"
-  "13-9-1", "13-6-1" => "end of waterline 1-0-0 at station transom: 13-9-1"
+  "height of sheer at station 3", "1-1-1"                       => "height of sheer at station 3: 1-10-1"
+  "height of sheer at station stem", "3-5-0"                    => "height of sheer at station stem: 2-5-0"
+  "distance of diagonal 1-9-0 3-0-0 at station 4", "2-4-3"      => "distance of diagonal 1-9-0 3-0-0 at station 4: 2-3-3"  // An eighth out.
+  "half-breadth of waterline 1-6-0 at station transom", "1-8-6" => "half-breadth of waterline 1-6-0 at station transom: 1-3-6"
+  "end of waterline 1-0-0 at station transom", "13-6-1"         => "end of waterline 1-0-0 at station transom: 13-9-1"
 }
 
 test "a misprint in an edge isn't put on the entry beside it" {
-  expect report_after("0-3-5", "0-4-5") == "height of rabbet has a bump at station 1 or 2"
+  expect report_after("height of rabbet at station 1", "0-4-5")
+    == "height of rabbet has a bump at station 1 or 2"
 }
 
 test "an edge with just four stations still has a wild entry named" {
@@ -375,52 +378,65 @@ test "a keel that ends a foot too high is mended three times in four" {
 }
 
 test "it's named only if the rest of its section is below it" {
-  expect report_after("0-2-0   0-2-0\n", "0-2-0   1-2-0\n")
+  expect report_after("height of rabbet at station transom", "1-2-0")
     == "height of rabbet at station transom: 0-2-0"
 
   // With no other line that low, it could be a keel that sweeps up.
   bare = designs.without_slices(samples.fair_heron())
-  expect report(bare.replace("0-2-0   0-2-0\n", "0-2-0   1-2-0\n")).is_empty()
+  expect report(with_entry(bare, "height of rabbet at station transom", "1-2-0")).is_empty()
 }
 
 test "a keel may sweep up at either end, and a flat bottom's chine with it" {
   swept = each(
-    designs.without_slices(samples.fair_heron()).replace("0-4-4   0-3-5", "0-10-4  0-3-5"),
-    samples.runabout.replace("0-0-0 0-0-0\nhalf", "0-0-0 0-6-0\nhalf"),
-    samples.skiff().replace("0-5-0   0-3-3", "0-11-0  0-3-3"),
+    with_entry(
+      designs.without_slices(samples.fair_heron()),
+      "height of rabbet at station stem",
+      "0-10-4",
+    ),
+    with_entry(samples.runabout, "height of keel at station 6", "0-6-0"),
+    with_entries(samples.skiff(), [
+      ("height of chine at station stem", "0-11-0"),
+      ("height of bottom at station stem", "0-11-0"),
+    ]),
   )
   expect report(swept).is_empty()
 }
 
 test "but not above the rest of its section, and it can't drop" {
-  expect report_after("0-2-0   0-2-0\n", "0-2-0   0-8-0\n")
+  expect report_after("height of rabbet at station transom", "0-8-0")
     == "height of rabbet has a bump at station 7 or transom"
-  expect report(samples.yacht.replace("1-0-7", "0-6-7"))
+  expect report(with_entry(samples.yacht, "height of rabbet at station 6", "0-6-7"))
     .has("height of rabbet has a bump at station 5 or 6")
 }
 
 test "a chine that's too low at the stem doesn't make the keel's sweep a bump" {
-  expect report(samples.runabout.replace("chine 1-8-0", "chine 1-2-0"))
+  expect report(with_entry(samples.runabout, "height of chine at station 0", "1-2-0"))
     == ["height of chine has a bump at station 0 or 1"]
 }
 
 test "an end that carries on its edge's curve isn't a bump, though a suggestion nearby is a little out" {
-  expect report(samples.runabout.replace("2-9-4 3-1-0", "2-9-4 2-7-0"))
+  expect report(with_entry(samples.runabout, "half-breadth of sheer at station 3", "2-7-0"))
     == ["half-breadth of sheer at station 3: 3-1-3"]
-  expect report(samples.runabout.replace("2-9-4 3-1-0", "2-9-4 3-1-3")).is_empty()
+  expect report(with_entry(samples.runabout, "half-breadth of sheer at station 3", "3-1-3"))
+    .is_empty()
 }
 
 test "a full bow may round in to its stem" {
-  full = samples.runabout.replace("0-0-4 1-3-0 2-1-4 2-6-4", "0-0-4 1-10-0 2-3-4 2-6-6")
+  full = with_entries(samples.runabout, [
+    ("half-breadth of chine at station 1", "1-10-0"),
+    ("half-breadth of chine at station 2", "2-3-4"),
+    ("half-breadth of chine at station 3", "2-6-6"),
+  ])
   expect report(full).is_empty()
 }
 
 test "bumps are judged with the suggestions accepted, and come in the order of the file" {
-  text = samples.fair_heron()
-    .replace("2-5-0   2-2-0", "2-11-0  2-2-0")
-    .replace("1-10-2   1-5-0", "1-10-2  1-11-0")
-    .replace("2-2-6   2-3-2   2-1-6", "3-2-6   2-3-2   2-1-6")
-    .replace("1-10-7   2-1-0", "1-10-7   2-7-0")
+  text = with_entries(samples.fair_heron(), [
+    ("height of sheer at station stem", "2-11-0"),
+    ("height of sheer at station transom", "2-7-0"),
+    ("half-breadth of sheer at station 4", "3-2-6"),
+    ("half-breadth of sheer at station transom", "1-11-0"),
+  ])
   expect report(text) == [
     "half-breadth of sheer at station 4: 2-2-6",
     "height of sheer has a bump at station stem or 1",
@@ -446,7 +462,11 @@ test "a station that's really off the even spacing is left where it is" {
 }
 
 test "a bump whose only neighbor is a suspect is named by itself" {
-  expect report(samples.runabout.replace("3-2-0 3-0-4", "3-4-0 4-0-4"))
+  text = with_entries(samples.runabout, [
+    ("height of sheer at station 0", "3-4-0"),
+    ("height of sheer at station 1", "4-0-4"),
+  ])
+  expect report(text)
     == ["height of sheer at station 1: 3-0-4", "height of sheer has a bump at station 0"]
 }
 

@@ -1,4 +1,5 @@
 import ./designs { Design, Form, distance }
+import ./editing { with_entry }
 import ./measure { Measure }
 import ./reading
 import ./samples
@@ -57,7 +58,8 @@ test "they still do when an entry is wildly wrong" (row: u8, station: u8, wrong:
 }
 
 test "a crowded mark is still met beside one that's hundreds of feet out" {
-  expect worst_miss(reading.read(samples.fair_heron().replace("0-3-7", "891-0-0"))) < 0.125
+  text = with_entry(samples.fair_heron(), "height of buttock 1-0-0 at station 3", "891-0-0")
+  expect worst_miss(reading.read(text)) < 0.125
 }
 
 fn expect_true_shape(design: Design) {
@@ -110,9 +112,13 @@ test "a cut through a raked end stops at the stem or the transom" {
 }
 
 test "a stem whose curve swings past the next station is refused" {
-  text = samples.heron().replace("0-6-5  13", "1-8-6  13").replace("0-9-7  13", "1-8-7  13")
-  expect Hull(reading.read(text)) fails Folded { end: "stem", neighbor: "1" }
+  text = with_entry(samples.heron(), "end of waterline 0-6-0 at station stem", "1-8-7")
+  above = "end of waterline 0-9-0 at station stem"
+  expect Hull(reading.read(with_entry(text, above, "1-8-6"))) fails Folded {
+    end: "stem",
+    neighbor: "1",
+  }
 
   // Between two equal ends it's plumb, so it stays clear of the station, but is too close to it.
-  expect Hull(reading.read(text.replace("1-8-6  13", "1-8-7  13"))).flaw is some(:jog(_))
+  expect Hull(reading.read(with_entry(text, above, "1-8-7"))).flaw is some(:jog(_))
 }

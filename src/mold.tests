@@ -1,6 +1,7 @@
 import random
 import vectors { Vec3, vec3 }
 import ./designs { Design, Form, distance }
+import ./editing { with_entries }
 import ./measure
 import ./offsets { Station, Table }
 import ./prisms { are_alike, has_corners, prism }
@@ -316,10 +317,14 @@ test "and so does the foot of the stem or the transom" {
   expect_same_molds(reading.read(samples.heron_with_foot(foot, height)), heron, [21.0, 30.0], 0.25)
 
   // The skiff's transom, laid down until its foot is just aft of station 5.
-  raked = samples.skiff()
-    .replace("11-8-0", designs.spell(120.0 + gap))
-    .replace("0-3-4   0-6-0", "0-3-4   {designs.spell(3.5 + gap / 12.0 + rise)}")
-    .replace("1-5-5   1-2-4", "1-5-5   {designs.spell(17.625 - gap / 10.0 + rise)}")
+  (end, up) = (designs.spell(120.0 + gap), designs.spell(3.5 + gap / 12.0 + rise))
+  raked = with_entries(samples.skiff(), [
+    ("end of chine at station transom", end),
+    ("end of bottom at station transom", end),
+    ("height of chine at station transom", up),
+    ("height of bottom at station transom", up),
+    ("half-breadth of chine at station transom", designs.spell(17.625 - gap / 10.0 + rise)),
+  ])
   expect_same_molds(reading.read(raked), reading.read(samples.skiff()), [120.0], 0.25)
 }
 

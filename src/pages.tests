@@ -1,5 +1,6 @@
 import vectors { Vec3, vec3 }
 import ./designs { Design, Form, distance }
+import ./editing { reworded, with_level_rows }
 import ./finish { Finish, Notch }
 import ./hull { Hull }
 import ./measure
@@ -145,6 +146,14 @@ test "so do any design's" (seed: Int, form: Form, place: u8, rise: u8?, paper: P
   design_printout(seed, form, place, rise, paper).check_taped()
 }
 
+// The punt, just 10 inches wide, with its bottom and its sheer at other heights.
+fn narrow_punt(bottom: Str, sheer: Str) -> Text {
+  narrow =
+    with_level_rows(samples.punt, ["half-breadth of sheer", "half-breadth of chine"], "0-5-0")
+  raised = with_level_rows(narrow, ["height of chine", "height of bottom"], bottom)
+  with_level_rows(raised, ["height of sheer"], sheer)
+}
+
 test "a page says what it's part of, and names only the neighbors that have pages" {
   pages = printout(samples.punt, "4-0-0", notched_on("2-6-0"), :letter).pages
   expect svg_reader.texts(pages[4].svg).map(line => line.text).first_items(5).join("\n") == """
@@ -157,7 +166,7 @@ test "a page says what it's part of, and names only the neighbors that have page
 
   expect pages[1].svg.contains(">Adjoining pages: r1-c1 to the left, r1-c3 to the right.<")
 
-  small = samples.punt.replace("2-0-0 2-0-0", "0-5-0 0-5-0").replace("1-8-0", "0-8-0")
+  small = narrow_punt("0-2-0", "0-8-0")
   expect printout(small, "4-0-0", Finish {}, :a4).pages is [only]
     and only.svg.contains(">Adjoining pages: none.<")
 }
@@ -198,7 +207,7 @@ test "ink stays off the margins, and lettering in the clear, however long the na
     "W".repeat(300),
     "波".repeat(300),
   )
-  text = samples.barge.replace("Vee barge", name)
+  text = reworded(samples.barge, "Vee barge", name)
   for page in printout(text, "9-11-7+", notched_on("2-11-7+", "999-11-7+"), each(Paper.all)).pages {
     page.check_ink()
   }
@@ -253,10 +262,7 @@ test "so do any design's, on every page that shows them" (
 
 test "there's room to label every waterline that a table can spell" {
   set_time_limit(120s)
-  var text = samples.punt
-    .replace("1-8-0", "999-11-0")
-    .replace("0-2-0", "999-2-2")
-    .replace("2-0-0 2-0-0", "0-5-0 0-5-0")
+  var text = narrow_punt("999-2-2", "999-11-0")
   for eighths in 0..96 {
     for shade in ["-", "", "+"] {
       text += "\nwaterline 999-{eighths / 8}-{eighths % 8}{shade} - - - - - -"

@@ -1,3 +1,4 @@
+import ./editing { with_entry, without_rows }
 import ./reading
 import ./samples
 
@@ -53,7 +54,7 @@ test "a deck is a tangle" {
 }
 
 test "a raked stem runs straight between the ends that are given" {
-  text = samples.skiff().replace("sheer                   0-0-0  12-0-0", "")
+  text = without_rows(samples.skiff(), ["end of sheer"])
   skiff = reading.read("{text}\nhalf-breadths\nwaterline 1-3-4  0-0-4 - - - - - -")
   stem = battens(skiff, edges(skiff), 0)[1]
   expect stem.part_way(0.0) == vec3(9.0, 0.5, 5.0)
@@ -69,7 +70,7 @@ test "a transom is plumb between the lines that end at one position, however it 
 }
 
 test "a mark with no end of its own keeps to the curve of the stem" {
-  text = samples.fair_heron().replace("waterline 1-0-0         0-4-4", "waterline 1-0-0 -")
+  text = with_entry(samples.fair_heron(), "end of waterline 1-0-0 at station stem", "-")
   heron = reading.read(text)
 
   // It was 4 1/2 inches. A straight line between its neighbors would put it at 4 13/16.

@@ -1,6 +1,7 @@
 // These measure the finished SVG files against each other, as a builder would with dividers.
 import vectors { vec3 }
 import ./designs { Design, Form, distance }
+import ./editing { with_entries, with_entry }
 import ./fairness { Suspect }
 import ./reading
 import ./samples
@@ -374,7 +375,10 @@ test "a suspect is ringed where it's printed, on its section and on its own line
 }
 
 test "both entries of a bump are ringed" {
-  boat = reading.read(samples.runabout.replace("1-11-0", "2-5-0").replace("3-4 0-0-4", "3-4 0-6-4"))
+  boat = reading.read(with_entries(samples.runabout, [
+    ("half-breadth of sheer at station 1", "2-5-0"),
+    ("height of keel at station 2", "0-6-4"),
+  ]))
   made = sheets(boat, Hull(boat), fairness.examine(boat))
   expect rings(made.side) == [(32.0, 3.5), (64.0, 6.5)]
   expect rings(made.top) == [(0.0, 0.5), (32.0, 29.0)]
@@ -382,7 +386,7 @@ test "both entries of a bump are ringed" {
 }
 
 test "a suspect position is ringed at its station's sheer, where that's printed" {
-  heron = reading.read(samples.fair_heron().replace("1-9-0   3-6-0", "2-9-0   3-6-0"))
+  heron = reading.read(with_entry(samples.fair_heron(), "position of station 1", "2-9-0"))
   made = sheets(heron, Hull(heron), fairness.examine(heron))
   expect [made.side, made.top, made.end].map(rings)
     == [[(33.0, 26.0)], [(33.0, 10.875)], [(10.875, 26.0)]]

@@ -521,7 +521,7 @@ test "however wild the table, each suspect is a different entry, quoted as it's 
 }
 
 // Adds a bulkhead to a table, with its entries taken off the lofted hull as a builder would.
-fn with_bulkhead(fair: Table, position: F64) -> Table {
+fn with_lofted_bulkhead(fair: Table, position: F64) -> Table {
   hull = Hull(fair)
   cut = hull.cut_across(position).map(crossing => vec2(crossing.point.y, crossing.point.z))
   at = fair.stations.partition_point(station => station.position.in_inches() < position)
@@ -562,7 +562,7 @@ fn report_on(take offsets: Table, row: Size, name: Str, error: F64) -> List<Text
 // A misprint has to be reported just as it is without the bulkhead. If it's missed there, the
 // bulkhead may still show it up, as a bump between the two.
 fn expect_as_without(fair: Table, position: F64, errors: [F64]) {
-  extra = with_bulkhead(fair, position)
+  extra = with_lofted_bulkhead(fair, position)
   expect findings_in(extra).is_empty()
   for row, listed in fair.rows {
     if listed.block is :ends { continue }
@@ -590,7 +590,7 @@ test "nor does a bulkhead in a round hull" {
 }
 
 test "a misprint in the bulkhead is pointed out too, and so is a misprinted position" {
-  var offsets = with_bulkhead(reading.read(samples.fair_heron()), each(63.25, 65.0, 70.0))
+  var offsets = with_lofted_bulkhead(reading.read(samples.fair_heron()), each(63.25, 65.0, 70.0))
   expect report_on(offsets, each(0..14), "bulkhead", each(3.0, 12.0)) is [only]
     and only.contains("bulkhead")
 

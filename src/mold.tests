@@ -283,7 +283,7 @@ test "bulkheads beside a station leave any design's molds within 1/4 inch of wha
 
 // Copies a station to a bulkhead that's an odd number of sixteenths away, and moves each row's
 // entry.
-fn with_bulkhead(fair: Table, station: Size, sixteenths: Int, moves: [F64]) -> Table {
+fn with_copied_station(fair: Table, station: Size, sixteenths: Int, moves: [F64]) -> Table {
   var offsets = copy fair
   at = if sixteenths > 0 { station + 1 } else { station }
   place = fair.stations[station].position.in_inches() + F64(sixteenths) / 16.0
@@ -305,7 +305,7 @@ test "so does a copy of a station, however it's rounded" (seed: Int) {
   fair = reading.read(each(samples.skiff(), samples.fair_heron()))
   station = 1 + rng.below(fair.stations.size - 2)
   moves = fair.rows.map(_ => [-0.125, 0.0, 0.125][rng.below(3)])
-  offsets = with_bulkhead(fair, station, [-3, -1, 1, 3][rng.below(4)], moves)
+  offsets = with_copied_station(fair, station, [-3, -1, 1, 3][rng.below(4)], moves)
   expect_same_molds(offsets, fair, [fair.stations[station].position.in_inches()], 0.25)
 }
 
@@ -334,7 +334,7 @@ test "whatever a bulkhead's entry, the molds are refused or move by little more 
   (sixteenths, error) = (each(1, -7, 15, -33, 63), each(0.25, -0.5, 1.0, -2.0, 6.0))
   var moves = fair.rows.map(_ => 0.0)
   moves[each(0, 3, 4)] = error
-  offsets = with_bulkhead(fair, 3, sixteenths, moves)
+  offsets = with_copied_station(fair, 3, sixteenths, moves)
 
   // No fair curve turns aside by 45 degrees amidships.
   is_unfair = error.abs() > 0.25 + F64(sixteenths.abs()) / 16.0

@@ -1,6 +1,6 @@
 // What `check` reports, and its exit code.
 import server/scenarios { CommandResult, read_file, run_command, write_file }
-import ../editing { with_entries, with_entry }
+import ../editing { with_entries, with_entry, without_rows }
 import ../main { with_tool }
 import ../samples
 
@@ -42,23 +42,21 @@ test "check mends a large misprint in a line that curves hard" with scenarios {
   expect_mended(samples.fair_heron(), place, wrong, right)
 }
 
-test "and one that's some way from a bulkhead" with scenarios {
+// The skiff with a bulkhead that's taken off its drawings, and with no rows that it can do without.
+fn bare_skiff_with_bulkhead(position: Str, chine_width: Str) -> Text {
+  bare =
+    without_rows(samples.without_bottom(samples.skiff_with_bulkhead(position)), ["end of sheer"])
+  with_entries(bare, [
+    ("height of chine at station bulkhead", "0-1-3"),
+    ("half-breadth of chine at station bulkhead", chine_width),
+  ])
+}
+
+test "check mends a misprint that's some way from a bulkhead" with scenarios {
   (position, width, station, wrong, right) =
     each(("6-1-0", "1-6-1", 5, "1-10-5", "1-5-5"), ("6-2-0", "1-6-2", 1, "0-10-5", "0-6-5"))
-  text = """
-    station   stem      1     2     3 bulkhead     4      5 transom
-    position 0-0-0  2-0-0 4-0-0 6-0-0 {position} 8-0-0 10-0-0  12-0-0
-    heights
-    sheer    2-2-0 1-10-1 1-7-4 1-6-0    1-6-0 1-5-4  1-6-2   1-8-0
-    chine    0-5-0  0-3-3 0-1-6 0-1-3    0-1-3 0-2-0  0-3-4   0-6-0
-    half-breadths
-    sheer    0-0-4  1-0-5 1-8-4 2-0-4    2-0-5 2-1-1 1-11-0   1-7-0
-    chine    0-0-4  0-6-5 1-1-7 1-6-0  {width} 1-7-0  1-5-5   1-2-4
-    ends
-    chine    0-9-0 11-8-0
-    """
   place = "half-breadth of chine at station {station}"
-  expect_mended(text, place, wrong, right)
+  expect_mended(bare_skiff_with_bulkhead(position, width), place, wrong, right)
 }
 
 test "check points out a bump that either of two entries could have made" with scenarios {

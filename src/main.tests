@@ -28,6 +28,50 @@ test "table reprints every word but the comments" with scenarios {
   })
 }
 
+test "table lines up its columns, and keeps each length's form but not its leading zeros"
+    with scenarios {
+  ragged = """
+    # Copied from a magazine.
+    boat Little   Punt
+    station bow 1 stern
+    position 0-0-0 1219mm 08-00-0
+
+    heights
+    sheer 1-6-0 1-4-0+ 1-5-0  # at the top of the planking
+    buttock 152mm - 0-1-2 0-3-7-
+    keel 0-6-0 0-0-0 0-3-0
+    half-breadths
+    sheer 0-10-0 575mm 1-4-0
+    keel 0-0-0 0-0-0 0-0-0
+    ends
+    keel 1-0-0 -
+    """
+  neat = """
+    boat Little Punt
+
+    station           bow       1   stern
+    position        0-0-0  1219mm   8-0-0
+
+    heights
+    sheer           1-6-0  1-4-0+   1-5-0
+    buttock 152mm       -   0-1-2  0-3-7-
+    keel            0-6-0   0-0-0   0-3-0
+
+    half-breadths
+    sheer          0-10-0   575mm   1-4-0
+    keel            0-0-0   0-0-0   0-0-0
+
+    ends
+    keel            1-0-0               -
+
+    """
+
+  with_tool(() => {
+    write_file("ragged", ragged)
+    expect run_command("table ragged") == CommandResult { stdout: neat }
+  })
+}
+
 test "a table that can't be read is refused, with the place and the reason" with scenarios {
   with_tool(() => {
     write_file("bad", with_entry(samples.heron(), "height of sheer at station 2", "1-11-9"))
@@ -49,6 +93,15 @@ test "draw writes the three views, and a sheet with all of them" with scenarios 
     })
 
     expect shown == ["side", "top", "end", "side top end"]
+  })
+}
+
+test "draw writes all four sheets for a table that has suspects" with scenarios {
+  with_tool(() => {
+    expect run_command("draw heron --out plans") == CommandResult {
+      stdout: ["side", "top", "end", "lines"].map(name => "wrote plans/{name}.svg\n").join(""),
+      stderr: "loft: warning: using 2 suspect entries as printed (see loft check)\n",
+    }
   })
 }
 

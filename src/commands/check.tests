@@ -59,6 +59,55 @@ test "check mends a misprint that's some way from a bulkhead" with scenarios {
   expect_mended(bare_skiff_with_bulkhead(position, width), place, wrong, right)
 }
 
+test "check mends the end of a waterline at a raked transom" with scenarios {
+  place = "end of waterline 1-0-0 at station transom"
+  expect_mended(samples.fair_heron(), place, "13-6-1", "13-9-1")
+}
+
+test "check finds a stray position, though a bulkhead breaks the even spacing too" with scenarios {
+  skiff = bare_skiff_with_bulkhead("6-2-0", "1-6-2")
+  with_tool(() => {
+    write_file("moved", with_entry(skiff, "position of station 1", "3-0-0"))
+    expect run_command("check moved") == CommandResult {
+      exit_code: 1,
+      stdout: "position of station 1 is 3-0-0, but the spacing suggests 2-0-0\n1 suspect entry\n",
+    }
+  })
+}
+
+test "a step at a bulkhead is both a suspect and a warning that it's too close" with scenarios {
+  box = """
+    boat Box with a bulkhead
+    station 0 1 2 bulkhead 3 4 5 6
+    position 0-0-0 2-0-0 4-0-0 4-1-0 6-0-0 8-0-0 10-0-0 12-0-0
+    heights
+    sheer {"1-8-0 ".repeat(8)}
+    chine {"0-2-0 ".repeat(8)}
+    half-breadths
+    sheer {"2-0-0 ".repeat(8)}
+    chine {"1-6-0 ".repeat(8)}
+    """
+  place = "half-breadth of sheer at station bulkhead"
+  reason = "station 2 is too close to station bulkhead for sheer to run fair between them"
+  with_tool(() => {
+    write_file("box", with_entry(box, place, "2-0-5"))
+    expect run_command("check box") == CommandResult {
+      exit_code: 1,
+      stdout: "{place} is 2-0-5, but the batten suggests 2-0-0\n1 suspect entry\n",
+      stderr: "loft: warning: {reason}\n",
+    }
+  })
+}
+
+test "a table with no suspects still fails the check if a section doubles back" with scenarios {
+  with_tool(() => {
+    write_file("canoe", samples.canoe)
+    ran = run_command("check canoe")
+    expect (ran.exit_code, ran.stdout) == (1, "0 suspect entries\n")
+    expect ran.stderr.contains("doubles back")
+  })
+}
+
 test "check points out a bump that either of two entries could have made" with scenarios {
   (runabout, heron) = (samples.runabout, samples.fair_heron())
   (fair, row, station, wrong, stations) = each(

@@ -97,24 +97,26 @@ test "the mold at a plumb transom goes down to the lowest line that ends there" 
     chine - 9-6-0
     """
   plumb = "14-0-0"
-  (text, options, measured) = each(
-    (box, "--plank 0-0-4 --at 10-0-0", "width 2-11-0, sheer 0-6-0, keel 2-0-0"),
+  (text, plank, position, measured) = each(
+    (box, "0-0-4", "10-0-0", "width 2-11-0, sheer 0-6-0, keel 2-0-0"),
     (
       samples.heron_ending_at([plumb, plumb, plumb, plumb, plumb]),
-      "--plank 0-0-0 --at 14-0-0",
+      "0-0-0",
+      plumb,
       "width 2-10-0, sheer 0-5-0, keel 2-0-0",
     ),
     (
       samples.heron_ending_at([plumb, plumb, plumb, plumb, "13-11-0"]),
-      "--plank 0-0-0 --at 14-0-0",
+      "0-0-0",
+      plumb,
       "width 2-10-0, sheer 0-5-0, keel 1-9-0",
     ),
   )
 
   with_tool(() => {
     write_file("plumb", text)
-    ran = run_command("molds plumb {options} --strongback 2-6-0 -o m")
-    expect (ran.exit_code, ran.stderr) == (0, "") and ran.stdout.ends_with(": {measured}\n")
+    expect run_command("molds plumb --plank {plank} --at {position} --strongback 2-6-0 -o m")
+      == CommandResult { stdout: "wrote m/mold-{position}.svg\nmold at {position}: {measured}\n" }
   })
 }
 

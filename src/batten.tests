@@ -57,12 +57,12 @@ fn side(offsets: [(F64, F64)]) -> Batten {
   spring_through(offsets.map(((y, z)) => vec3(0.0, y, z)))
 }
 
-test "two crowded points that differ by an eighth don't throw it out" {
+test "a batten isn't thrown out by two close points that differ by an eighth" {
   batten = side([(0.0, 0.0), (0.0, 5.0), (0.0, 10.0), (0.125, 10.125), (0.0, 15.0), (0.0, 20.0)])
   for step in 0..=100 { expect batten.part_way(F64(step) / 100.0).y.abs() < 0.125 }
 }
 
-test "nor does a point that's an eighth from the end, and square to the rest" {
+test "a batten isn't thrown out by a point that's an eighth from its end, and square to the rest" {
   batten = side([(0.0, 5.0), (15.0, 5.0), (30.0, 5.0), (30.0, 5.125)])
   for step in 0..=100 {
     expect (batten.part_way(F64(step) / 100.0).z - 5.0).abs() < 0.13
@@ -76,7 +76,7 @@ test "a crowded point that's really out of line is still met" {
     .any(point => is_at(point, 1.0, 10.0, 0.125))
 }
 
-test "pressing it to a waterline that it grazes moves the crossing, and doesn't make it swing" {
+test "pressing a batten to a waterline that it grazes moves the crossing, and doesn't make it swing" {
   // The last point is a chine, which was rounded to the height of the waterline.
   loose = side([(0.0, 2.0), (7.0, 3.25), (14.0, 4.5), (21.5, 6.0), (22.0, 6.0)])
   var pressed = copy loose

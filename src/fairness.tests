@@ -27,7 +27,7 @@ test "the fair examples are left alone" {
   expect report(each(samples.fair_heron(), samples.skiff(), samples.runabout)).is_empty()
 }
 
-test "so is a yacht with a hollow transom" { expect report(samples.yacht).is_empty() }
+test "a fair yacht with a hollow transom is left alone" { expect report(samples.yacht).is_empty() }
 
 // Misprints one entry of the fair heron.
 fn report_after(place: Str, wrong: Str) -> Text {
@@ -139,14 +139,14 @@ test "fewer than one fair design in 200 raises a false alarm" {
   expect fair.count(offsets => examine(offsets).count() > 0) * 200 < fair.size
 }
 
-test "so it is when only the sheer and the keel have their ends given" {
+test "with ends for only the sheer and the keel, fewer than one fair design in 200 is accused" {
   set_time_limit(120s)
   form = each(Form.all)
   fair = List.filled_by(500, seed => reading.read(Design(seed, form).offsets_with_few_ends()))
   expect fair.count(offsets => examine(offsets).count() > 0) * 200 < fair.size
 }
 
-test "with overhangs and a shallow, hollow transom, fewer than one in 25 does" {
+test "with overhangs and a shallow, hollow transom, fewer than one fair design in 25 is accused" {
   set_time_limit(120s)
   lift = each(5.0, 8.0, 11.0)
   fair = List.filled_by(200, seed => reading.read(Design.with_overhangs(seed, lift).offsets()))
@@ -247,7 +247,7 @@ test "a misprint of six inches or more in an edge is nearly always pointed out" 
   expect share_pointed_out(fair, error, true) >= 95.0
 }
 
-test "between the examples' ends, it never passes in silence" {
+test "a large misprint in an edge never passes in silence between the examples' ends" {
   text = each(samples.runabout, samples.yacht, samples.fair_heron(), samples.skiff())
   var offsets = reading.read(text)
   (row, station) = (each(0..offsets.rows.size), each(1..offsets.stations.size - 1))
@@ -274,7 +274,7 @@ test "at the heron's inner stations, an entry that's over 2 inches off the secti
   }
 }
 
-test "on other round hulls, six inches in a waterline, a buttock or a diagonal is nearly always pointed out" {
+test "on generated round hulls, six inches in a waterline, a buttock or a diagonal is nearly always pointed out" {
   set_time_limit(120s)
   var tried = 0, found = 0
   for fair in tables((:round, true), 12, 0) {
@@ -341,7 +341,7 @@ test "a wrong number of feet at the end of an edge is nearly always mended" {
 }
 
 // These are the limits that NOTES.md gives, so it has to change if they do.
-test "but an error there that's well off a whole number of feet gets no suggestion" {
+test "an error at the end of an edge that's well off a whole number of feet gets no suggestion" {
   expect named_at_edge_ends(each(2.0, 6.0, 18.0), each(false, true)).1 == 0
 }
 
@@ -377,7 +377,7 @@ test "a keel that ends a foot too high is mended three times in four" {
   expect tried == 180 and named * 4 >= tried * 3
 }
 
-test "it's named only if the rest of its section is below it" {
+test "a keel that ends a foot too high is named only if the rest of its section is below it" {
   expect report_after("height of rabbet at station transom", "1-2-0")
     == "height of rabbet at station transom: 0-2-0"
 
@@ -402,7 +402,7 @@ test "a keel may sweep up at either end, and a flat bottom's chine with it" {
   expect report(swept).is_empty()
 }
 
-test "but not above the rest of its section, and it can't drop" {
+test "a keel's end that rises above the rest of its section, or drops, is a bump" {
   expect report_after("height of rabbet at station transom", "0-8-0")
     == "height of rabbet has a bump at station 7 or transom"
   expect report(with_entry(samples.yacht, "height of rabbet at station 6", "0-6-7"))
@@ -584,12 +584,12 @@ test "a fair bulkhead beside any station hides no misprint, and puts none on a g
   expect_as_without(reading.read(samples.skiff()), position, [-1.0, 2.0, -4.0, 5.0, 12.0])
 }
 
-test "nor does a bulkhead in a round hull" {
+test "a fair bulkhead in a round hull hides no misprint, and puts none on a good entry" {
   set_time_limit(120s)
   expect_as_without(reading.read(samples.fair_heron()), each(21.25, 41.0, 86.0, 143.0), [-2.0, 5.0])
 }
 
-test "a misprint in the bulkhead is pointed out too, and so is a misprinted position" {
+test "with a bulkhead, a misprint in its own entries or in a position is pointed out" {
   var offsets = with_lofted_bulkhead(reading.read(samples.fair_heron()), each(63.25, 65.0, 70.0))
   expect report_on(offsets, each(0..14), "bulkhead", each(3.0, 12.0)) is [only]
     and only.contains("bulkhead")

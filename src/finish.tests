@@ -91,7 +91,7 @@ test "a notch that would cut off a bulge is refused, even if it would hang by a 
   expect notched(leaning, 20.0, each(20.0, 21.0)) fails Problem.notch_too_deep
 }
 
-test "so is one in a piece that the planking has pinched off" {
+test "a notch that would leave some of a piece that the planking has pinched off is refused" {
   bulb = Mold(prism([(0.0, 0.0), (3.0, 0.0), (0.25, 8.0), (20.0, 20.0)]), 48.0, 0.5)
   expect notched(bulb, 1.0, 1.0) fails Problem.loose_pieces
   expect notched(bulb, 6.0, 9.0) succeeds

@@ -44,7 +44,11 @@ test "any design's sections go through its measurements" (seed: Int) {
   expect worst_miss(reading.read(Design(seed, each(Form.all)).offsets())) < 0.125
 }
 
-test "they still do when an entry is wildly wrong" (row: u8, station: u8, wrong: Measure) {
+test "the sections go through their measurements even when one is wildly wrong" (
+  row: u8,
+  station: u8,
+  wrong: Measure,
+) {
   var heron = reading.read(samples.fair_heron())
   edit cell = heron.rows[Int(row) % 14].cells[Int(station) % 9]
   if edit cell is some(entry) { entry.measure = wrong }
@@ -85,7 +89,7 @@ fn expect_true_shape(design: Design) {
   }
 }
 
-test "between stations, it's the hull that was measured" (seed: Int) {
+test "between stations, the lofted hull is the one that was measured" (seed: Int) {
   expect_true_shape(Design(seed, each(Form.all)))
 }
 

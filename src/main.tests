@@ -140,7 +140,8 @@ test "a section that doubles back gets no molds, and a warning from check and dr
   })
 }
 
-test "so it is for a section that would meet its waterlines out of order" with scenarios {
+test "a section that would meet its waterlines out of order gets no molds, and a warning"
+    with scenarios {
   reason = "the section at station c doubles back between waterline 0-11-0 and waterline 0-9-0"
   with_tool(() => {
     write_file("canoe", samples.canoe)
@@ -179,7 +180,7 @@ test "drawing from a table with suspects gives a warning" with scenarios {
   })
 }
 
-test "so does one that has only a bump" with scenarios {
+test "drawing from a table that has only a bump gives a warning" with scenarios {
   with_tool(() => {
     write_file("bumpy", with_entry(samples.runabout, "half-breadth of sheer at station 1", "2-5-0"))
     for command in ["draw bumpy -o plans", "molds bumpy --plank 0-0-3 -o plans"] {

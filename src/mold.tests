@@ -75,7 +75,11 @@ test "the examples' molds, once planked, are the size of the hull" {
   expect_whole(hull, position, plank)
 }
 
-test "so are any design's, wherever they're cut" (seed: Int, place: u8, thickness: u8) {
+test "any design's molds, once planked, are the size of the hull, wherever they're cut" (
+  seed: Int,
+  place: u8,
+  thickness: u8,
+) {
   set_time_limit(120s)
   design = Design(seed, each(Form.all))
   position = design.length * (0.08 + 0.84 * F64(place) / 255.0)
@@ -185,7 +189,7 @@ test "a mold goes through its waterlines from the lowest up, or is refused" (
   expect_in_order_or_refused(points, seed)
 }
 
-test "so it does at a shoulder that's measured by a waterline and any other line" {
+test "a mold meets a shoulder's waterline and any other line there in order, or is refused" {
   other = each(Gauge.all)
   (below, above) = each((other, Gauge.waterline), (Gauge.waterline, other))
   (tuck, rise) = (each(0.5, 1.5, 2.5, 4.0), each(1.0, 2.0, 3.0))
@@ -299,7 +303,9 @@ fn with_copied_station(fair: Table, station: Size, sixteenths: Int, moves: [F64]
   offsets
 }
 
-test "so does a copy of a station, however it's rounded" (seed: Int) {
+test "a close copy of a station moves the molds by under 1/4 inch, however it's rounded" (
+  seed: Int,
+) {
   set_time_limit(120s)
   var rng = random.new(seed)
   fair = reading.read(each(samples.skiff(), samples.fair_heron()))
@@ -309,7 +315,7 @@ test "so does a copy of a station, however it's rounded" (seed: Int) {
   expect_same_molds(offsets, fair, [fair.stations[station].position.in_inches()], 0.25)
 }
 
-test "and so does the foot of the stem or the transom" {
+test "a stem's or a transom's foot beside a station moves the molds by under 1/4 inch" {
   set_time_limit(120s)
   (gap, rise) = (each(0.125, 0.25, 1.0, 3.0), each(-0.125, 0.0, 0.125))
   (foot, height) = (designs.spell(21.0 - gap), designs.spell(3.625 + rise))
@@ -403,7 +409,9 @@ test "near either end, a mold goes through every entry that's ended at or beyond
   expect_full_depth(seed, is_ragged, is_bow)
 }
 
-test "so it does where the end is only nearly plumb" { expect_full_depth(48, false, false) }
+test "a mold goes through every entry that reaches it at a transom that's only nearly plumb" {
+  expect_full_depth(48, false, false)
+}
 
 test "there's no mold off the boat, or where it's all planking" {
   heron = Hull(reading.read(samples.heron()))

@@ -141,7 +141,13 @@ fn design_printout(seed: Int, form: Form, place: u8, rise: u8?, paper: Paper) ->
   )
 }
 
-test "so do any design's" (seed: Int, form: Form, place: u8, rise: u8?, paper: Paper) {
+test "taped together, any design's pages give the whole sheet's right half" (
+  seed: Int,
+  form: Form,
+  place: u8,
+  rise: u8?,
+  paper: Paper,
+) {
   set_time_limit(120s)
   design_printout(seed, form, place, rise, paper).check_taped()
 }
@@ -249,7 +255,7 @@ test "levels that are close together, or the same, or on the cutting line, each 
   }
 }
 
-test "so do any design's, on every page that shows them" (
+test "any design's levels each have a label, on every page that shows them" (
   seed: Int,
   form: Form,
   place: u8,

@@ -95,7 +95,7 @@ test "any design's pattern prints its whole mold, at full size and square to its
   check_pattern(design.offsets(), along(design, 0.08 + 0.84 * F64(place) / 255.0), 0.375)
 }
 
-test "so it does at the very ends, and wherever the table's waterlines are" (
+test "a pattern prints whole and square at the very ends, and wherever the waterlines are" (
   seed: Int,
   form: Form,
   level: u8,

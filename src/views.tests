@@ -221,13 +221,13 @@ test "the examples' views agree and go through their entries, misprints and all"
   expect check_views(samples.skiff()) == 30
 }
 
-test "so do any design's" (seed: Int) {
+test "any design's views agree and go through their entries" (seed: Int) {
   set_time_limit(120s)
   design = Design(seed, each(Form.all))
   expect check_views(design.offsets()) > if design.has_slices { 80 } else { 13 }
 }
 
-test "so they do where columns are close" {
+test "the views agree and go through their entries where columns are close" {
   set_time_limit(120s)
   design = Design(each(0..3), each(Form.round, :vee))
   beside = design.stations()[3]
@@ -327,7 +327,10 @@ test "lines.svg has the same three views in line, and every sheet prints at the 
   check_sheets(each(samples.heron(), samples.skiff()))
 }
 
-test "so it is for any design" (seed: Int, form: Form) {
+test "any design's views are in line on lines.svg, and print at the scale that's stated" (
+  seed: Int,
+  form: Form,
+) {
   set_time_limit(120s)
   check_sheets(Design(seed, form).offsets())
 }
@@ -336,7 +339,7 @@ fn spelled(lengths: [F64], size: F64) -> Text {
   lengths.map(length => designs.spell(length * size)).join(" ")
 }
 
-test "and for a model or a ship, wherever its stations start" {
+test "a model's or a ship's views are in line and to scale, wherever its stations start" {
   (start, size) = (each(0.0, 600.0), each(0.125, 1.0, 3.0, 8.0, 11.0, 20.0, 100.0, 900.0))
   check_sheets("""
     station a b c

@@ -213,38 +213,65 @@ test "a misprint at the first or last station is seldom put on another entry" {
 }
 
 // The entries that the check points to.
-fn pointed_out(offsets: Table) -> List<Cell> {
-  found = examine(offsets)
+fn named_in(found: Findings) -> List<Cell> {
   found.suspects.filter_map(suspect => (try suspect.row, suspect.station))
     + found.bumps.flat_map(bump => bump.stations.map(station => (bump.row, station)))
 }
 
-// Misprints each entry of each edge in turn, at the end stations or else between them, and returns
-// the percentage that's pointed out. The ends of the lowest edge's heights may really sweep up.
-fn share_pointed_out(fair_tables: [Table], error: F64, is_at_end: Bool) -> F64 {
-  var tried = 0, found = 0
+fn pointed_out(offsets: Table) -> List<Cell> { named_in(examine(offsets)) }
+
+// A lone misprint, the value that it took the place of, and what the check then found.
+data Outcome { cell: Cell, truth: F64, found: Findings }
+
+// Misprints each chosen entry of each table in turn.
+fn misprint_each(
+  fair_tables: [Table],
+  error: F64,
+  is_chosen: fn(Table, Size, Size) -> Bool,
+) -> List<Outcome> {
+  var outcomes = List<Outcome>()
   for fair in fair_tables {
-    lowest = fair.find_row(:heights, section.edges(fair)[0])
-    for row, listed in fair.rows {
-      if listed.line is not :edge(_) or listed.block is :ends { continue }
+    for row in 0..fair.rows.size {
       for station in 0..fair.stations.size {
-        if fair.is_end(station) != is_at_end or (is_at_end and row == lowest) { continue }
+        if not is_chosen(fair, row, station) { continue }
         var offsets = copy fair
-        _ = misprint(edit offsets, row, station, error) else continue
-        tried += 1
-        if pointed_out(offsets).has((row, station)) { found += 1 }
+        truth = misprint(edit offsets, row, station, error) else continue
+        outcomes.push(Outcome { cell: (row, station), truth, found: examine(offsets) })
       }
     }
   }
 
-  F64(100 * found) / F64(tried)
+  outcomes
+}
+
+fn percent_pointed_out(outcomes: [Outcome]) -> F64 {
+  pointed = outcomes.count(outcome => named_in(outcome.found).has(outcome.cell))
+  F64(100 * pointed) / F64(outcomes.size)
+}
+
+fn is_edge_row(offsets: Table, row: Size) -> Bool {
+  offsets.rows[row].line is :edge(_) and offsets.rows[row].block is not :ends
+}
+
+// Misprints each end of each edge. That's the lowest edge's heights if `is_keel`, and otherwise all
+// the rest. They're counted apart, since a keel may really sweep up.
+fn misprint_edge_ends(fair_tables: [Table], error: F64, is_keel: Bool) -> List<Outcome> {
+  misprint_each(fair_tables, error, (fair, row, station) => {
+    fair.is_end(station)
+      and is_edge_row(fair, row)
+      and (row == fair.find_row(:heights, section.edges(fair)[0])) == is_keel
+  })
 }
 
 test "a misprint of six inches or more in an edge is nearly always pointed out" {
   set_time_limit(120s)
   (fair, error) = (kinds.flat_map(kind => tables(kind, 4, 0)), each(-6.0, 6.0, 18.0))
-  expect share_pointed_out(fair, error, false) >= 99.0
-  expect share_pointed_out(fair, error, true) >= 95.0
+  inner = misprint_each(fair, error, (offsets, row, station) => {
+    is_edge_row(offsets, row) and not offsets.is_end(station)
+  })
+
+  expect percent_pointed_out(inner) >= 99.0
+  expect percent_pointed_out(misprint_edge_ends(fair, error, is_keel: false)) >= 95.0
 }
 
 test "a large misprint in an edge never passes in silence between the examples' ends" {
@@ -276,22 +303,12 @@ test "at the heron's inner stations, an entry that's over 2 inches off the secti
 
 test "on generated round hulls, six inches in a waterline, a buttock or a diagonal is nearly always pointed out" {
   set_time_limit(120s)
-  var tried = 0, found = 0
-  for fair in tables((:round, true), 12, 0) {
-    for row, listed in fair.rows {
-      if listed.line is :edge(_) { continue }
-      for station in 1..fair.stations.size - 1 {
-        for error in [-6.0, 6.0] {
-          var offsets = copy fair
-          _ = misprint(edit offsets, row, station, error) else continue
-          tried += 1
-          if pointed_out(offsets).has((row, station)) { found += 1 }
-        }
-      }
-    }
-  }
+  fair = tables((:round, true), 12, 0)
+  outcomes = [-6.0, 6.0].flat_map(error => misprint_each(fair, error, (offsets, row, station) => {
+    offsets.rows[row].line is not :edge(_) and not offsets.is_end(station)
+  }))
 
-  expect tried > 1000 and found * 100 >= tried * 99
+  expect outcomes.size > 1000 and percent_pointed_out(outcomes) >= 99.0
 }
 
 test "an entry whose line and section disagree is a bump if it's off both, and is left if it fits its line" {
@@ -307,32 +324,20 @@ test "an entry whose line and section disagree is a bump if it's off both, and i
     == ["height of buttock 2-3-0 has a bump at station 4"]
 }
 
-// Misprints each end of each edge of some designs. Returns how many there were, and how many were
-// named. That's for the lowest edge's heights if `is_keel`, and otherwise for all the rest.
+// Returns how many ends of some designs' edges were misprinted, and how many of those were
+// suspects. Each of those has to be given its true value.
 fn named_at_edge_ends(error: F64, is_keel: Bool) -> (Int, Int) {
-  var tried = 0, named = 0
-  for fair in kinds.flat_map(kind => tables(kind, 10, 0)) {
-    lowest = fair.find_row(:heights, section.edges(fair)[0])
-    for row, listed in fair.rows {
-      if listed.line is not :edge(_) or listed.block is :ends or (row == lowest) != is_keel {
-        continue
-      }
-
-      for station in [0, fair.stations.size - 1] {
-        var offsets = copy fair
-        truth = misprint(edit offsets, row, station, error) else continue
-        tried += 1
-        found =
-          suspects(offsets).first_where(suspect => (suspect.row, suspect.station) == (row, station))
-        if found is some(suspect) {
-          expect suspect.suggested.in_inches() == truth
-          named += 1
-        }
-      }
-    }
+  outcomes = misprint_edge_ends(kinds.flat_map(kind => tables(kind, 10, 0)), error, is_keel)
+  var named = 0
+  for outcome in outcomes {
+    suspect = outcome.found.suspects.first_where(
+      listed => (listed.row, listed.station) == (outcome.cell.0, outcome.cell.1)
+    ) else continue
+    expect suspect.suggested.in_inches() == outcome.truth
+    named += 1
   }
 
-  (tried, named)
+  (outcomes.size, named)
 }
 
 test "a wrong number of feet at the end of an edge is nearly always mended" {
@@ -340,7 +345,7 @@ test "a wrong number of feet at the end of an edge is nearly always mended" {
   expect tried > 100 and named * 100 >= tried * 95
 }
 
-// These are the limits that NOTES.md gives, so it has to change if they do.
+// These are the limits that README.md and NOTES.md give, so they have to change together.
 test "an error at the end of an edge that's well off a whole number of feet gets no suggestion" {
   expect named_at_edge_ends(each(2.0, 6.0, 18.0), each(false, true)).1 == 0
 }
@@ -350,8 +355,8 @@ test "an edge's end that's out by about a foot is mended with no bump left, or i
   fair = reading.read(each(samples.fair_heron(), samples.skiff(), Design(1, :vee).offsets()))
   (end, next) = each((0, 1), (fair.stations.size - 1, fair.stations.size - 2))
   draft = Draft(fair, main_stations(fair))
-  for row, listed in fair.rows {
-    if listed.line is not :edge(_) or listed.block is :ends { continue }
+  for row in 0..fair.rows.size {
+    if not is_edge_row(fair, row) { continue }
     for quarters in 34..=62 {
       for sign in [-1.0, 1.0] {
         var offsets = copy fair

@@ -57,26 +57,6 @@ fn Draft.is_unfair(self, row: Size, station: Size) -> Bool {
   }
 }
 
-// Beyond its last pin, a batten can be thrown wide by a change of curve further in. So an end is
-// let off if the plainer curve through the three entries beside it comes nearer to it than to the
-// batten.
-fn Draft.carries_on(self, row: Size, end: Size) -> Bool {
-  nearest = if end == 0 { @samples(row, 1, 3, none) } else { @samples(row, end - 3, end - 1, none) }
-  plain = forecast.curve_through(nearest, @position(@offsets.rows[row].line, end))
-  @along_line(row, end) is some(fair)
-    and (plain - @inches(row, end)).abs() < (plain - fair.value).abs()
-}
-
-// A full bow may turn in sharply to its stem, where the edge is within an inch of the keel's width.
-fn Draft.rounds_in(self, row: Size, end: Size) -> Bool {
-  printed = @inches(row, end)
-  @offsets.rows[row].block is :half_breadths
-    and @offsets.rows[row].line != @edges[0]
-    and printed <= @sections[end][0][0].spot.x + 1.0
-    and @along_line(row, end) is some(fair)
-    and printed < fair.value
-}
-
 // A keel's sweep widens the margins of several entries, enough to hide a hump among them. So an
 // entry that stands above the line between its neighbors is judged again without the sweep.
 fn Draft.is_hump(self, row: Size, station: Size) -> Bool {

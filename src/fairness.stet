@@ -12,7 +12,7 @@ import ./batten { Point }
 import ./crowding
 import ./forecast { Forecast }
 import ./measure { Measure }
-import ./offsets { Entry, Line, Table }
+import ./offsets { Address, Entry, Line, Table }
 import ./section { Mark, Track }
 import ./spacing
 
@@ -25,13 +25,10 @@ pub data Findings { suspects: List<Suspect> = [], bumps: List<Bump> = [] }
 
 pub fn Findings.count(self) -> Int { @suspects.size + @bumps.size }
 
-// A row and a station.
-pub type Cell = (Size, Size)
-
 // The entries that are named, which leaves out any position.
-pub fn Findings.entries(self) -> List<Cell> {
-  @suspects.filter_map(suspect => (try suspect.row, suspect.station))
-    + @bumps.flat_map(bump => bump.stations.map(station => (bump.row, station)))
+pub fn Findings.entries(self) -> List<Address> {
+  @suspects.filter_map(suspect => Address { row: try suspect.row, station: suspect.station })
+    + @bumps.flat_map(bump => bump.addresses())
 }
 
 // A station that's out of place puts a bump in every line. But a designer may have meant it, so

@@ -213,15 +213,15 @@ test "a misprint at the first or last station is seldom put on another entry" {
 }
 
 // The entries that the check points to.
-fn named_in(found: Findings) -> List<Cell> {
-  found.suspects.filter_map(suspect => (try suspect.row, suspect.station))
-    + found.bumps.flat_map(bump => bump.stations.map(station => (bump.row, station)))
+fn named_in(found: Findings) -> List<Address> {
+  found.suspects.filter_map(suspect => Address { row: try suspect.row, station: suspect.station })
+    + found.bumps.flat_map(bump => bump.stations.map(station => Address { row: bump.row, station }))
 }
 
-fn pointed_out(offsets: Table) -> List<Cell> { named_in(examine(offsets)) }
+fn pointed_out(offsets: Table) -> List<Address> { named_in(examine(offsets)) }
 
 // A lone misprint, the value that it took the place of, and what the check then found.
-data Outcome { cell: Cell, truth: F64, found: Findings }
+data Outcome { address: Address, truth: F64, found: Findings }
 
 // Misprints each chosen entry of each table in turn.
 fn misprint_each(
@@ -236,7 +236,7 @@ fn misprint_each(
         if not is_chosen(fair, row, station) { continue }
         var offsets = copy fair
         truth = misprint(edit offsets, row, station, error) else continue
-        outcomes.push(Outcome { cell: (row, station), truth, found: examine(offsets) })
+        outcomes.push(Outcome { address: Address { row, station }, truth, found: examine(offsets) })
       }
     }
   }
@@ -245,7 +245,7 @@ fn misprint_each(
 }
 
 fn percent_pointed_out(outcomes: [Outcome]) -> F64 {
-  pointed = outcomes.count(outcome => named_in(outcome.found).has(outcome.cell))
+  pointed = outcomes.count(outcome => named_in(outcome.found).has(outcome.address))
   F64(100 * pointed) / F64(outcomes.size)
 }
 
@@ -295,7 +295,7 @@ test "at the heron's inner stations, an entry that's over 2 inches off the secti
       var offsets = copy fair
       spot = track.at(error + (misprint(edit offsets, row, station, error) else continue))
       if distance(vec3(0.0, spot.x, spot.y), truth) > 2.0 {
-        expect pointed_out(offsets) == [(row, station)]
+        expect pointed_out(offsets) == [Address { row, station }]
       }
     }
   }
@@ -380,12 +380,12 @@ test "with the suggestions accepted, an edge is off its batten only at or beside
   var draft = Draft(offsets, main_stations(offsets))
   for suspect in found.suspects {
     row = suspect.row else panic("the spacing is even")
-    _ = draft.put(row, suspect.station, suspect.suggested)
+    _ = draft.put(Address { row, station: suspect.station }, suspect.suggested)
   }
 
   for row in 0..6 {
     for station in 0..7 {
-      if named.has((row, station)) or not draft.is_unfair(row, station) { continue }
+      if named.has(Address { row, station }) or not draft.is_unfair(row, station) { continue }
       expect found.bumps.any(
         bump => bump.row == row and bump.stations.any(at => (at - station).abs() == 1)
       ) or [(1, 0), (5, 6)].any(((inner, end)) => station == inner and draft.sweeps_up(row, end))
@@ -420,5 +420,5 @@ test "a keel's foot that's just beside a station hides no misprint further along
   keel = offsets.find_row(:heights, section.edges(offsets)[0]) else panic("it's an edge")
   station = each(2, 3, offsets.stations.size - 3)
   _ = misprint(edit offsets, keel, station, 3.0)
-  expect pointed_out(offsets).has((keel, station))
+  expect pointed_out(offsets).has(Address { row: keel, station })
 }

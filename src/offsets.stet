@@ -45,6 +45,9 @@ pub fn Station.entry(self) -> Entry {
 
 pub data Table { boat: Text, stations: List<Station>, rows: List<Row> }
 
+// Where an entry is in a table.
+pub data Address { row: Size, station: Size }
+
 pub fn Table.find_row(self, block: Block, line: Line) -> Size? {
   @rows.find_where(row => row.block == block and row.line == line)
 }

@@ -253,8 +253,9 @@ pub fn sheets(offsets: Table, hull: Hull, found: Findings = Findings {}) -> Shee
   var side = plan.side_view(), top = plan.top_view(), end = plan.end_view()
 
   // An entry is ringed on its section, and in the view that shows its own line's curve.
-  for (index, station) in found.entries() {
-    (row, name) = (offsets.rows[index], offsets.place(index, station))
+  for address in found.entries() {
+    station = address.station
+    (row, name) = (offsets.rows[address.row], offsets.place(address.row, station))
     point = plan.locate(row.line, station)
     in_end_view = plan.on_own_side(station, from_end(point))
     if row.block is not :ends { end.strokes.push(plan.ring(name, in_end_view)) }

@@ -5,11 +5,15 @@ part of fairness
 // if the entries beside that are suspects already, and in any other line.
 pub data Bump { row: Size, stations: List<Size> }
 
+fn Bump.addresses(self) -> List<Address> {
+  @stations.map(station => Address { row: @row, station })
+}
+
 // Returns the bumps in the order of the file. The suspects have to be put right in the draft.
-fn Draft.bumps(self, suspects: [Suspect], unclear: [Cell]) -> List<Bump> {
+fn Draft.bumps(self, suspects: [Suspect], unclear: [Address]) -> List<Bump> {
   var found = List<Bump>()
   for row in 0..@offsets.rows.size {
-    wrong = unclear.filter(cell => cell.0 == row).map(cell => cell.1).sorted()
+    wrong = unclear.filter(address => address.row == row).map(address => address.station).sorted()
     if @is_edge(row) {
       named = suspects.filter(suspect => suspect.row == row).map(suspect => suspect.station)
       found.append(@bumps_in(row, named, wrong))

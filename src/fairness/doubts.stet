@@ -5,7 +5,8 @@ part of fairness
 // isn't clear only stands in while the other entries are judged, and the builder is told of a bump.
 data Doubt { excess: F64, suggested: Measure, is_clear: Bool = true }
 
-fn Draft.doubt(self, row: Size, station: Size) -> Doubt? {
+fn Draft.doubt(self, address: Address) -> Doubt? {
+  Address { row, station } = address
   printed = (try @offsets.rows[row].cells[station]).measure
   line = @offsets.rows[row].line
   if @offsets.rows[row].block is :ends { return @doubt_end(line, station, printed) }

@@ -26,7 +26,8 @@ fn Draft.new(whole: Table, stations: [Size]) -> Draft {
 }
 
 // Returns the value that was there.
-fn Draft.put(edit self, row: Size, station: Size, value: Measure) -> Measure {
+fn Draft.put(edit self, address: Address, value: Measure) -> Measure {
+  Address { row, station } = address
   edit entry = @offsets.rows[row].cells[station] else panic("only entries are corrected")
   before = replace(edit entry.measure, value)
   @sections[station] = section.panels(@offsets, @edges, station)
@@ -65,13 +66,13 @@ fn Draft.is_in_end_bay(self, station: Size, end: F64) -> Bool {
   if station == 0 { end < @inner.0 } else { end > @inner.1 }
 }
 
-// The cells that share a batten with this one, including itself.
-fn Draft.neighbors(self, row: Size, station: Size) -> List<Cell> {
-  var cells = List<Cell>()
-  for other in 0..@offsets.rows.size { cells.push((other, station)) }
-  for other in 0..@offsets.stations.size {
-    if other != station { cells.push((row, other)) }
+// The entries that share a batten with this one, including itself.
+fn Draft.neighbors(self, address: Address) -> List<Address> {
+  var found = List<Address>()
+  for row in 0..@offsets.rows.size { found.push(Address { ..address, row }) }
+  for station in 0..@offsets.stations.size {
+    if station != address.station { found.push(Address { ..address, station }) }
   }
 
-  cells
+  found
 }

@@ -19,8 +19,8 @@ fn Draft.doubt_feet(self, row: Size, station: Size, printed: Measure) -> Doubt? 
 // An edge's end may have more wrong with it than its feet. Correcting those then leaves a bump in
 // its three entries, or goes on to make a suspect of one. Such suggestions are taken back, in the
 // draft too, and this returns their ends. The suspects are in the order that they were found.
-fn withdraw_feet(edit draft: Draft, edit suspects: List<Suspect>) -> List<Cell> {
-  var withdrawn = List<Cell>()
+fn withdraw_feet(edit draft: Draft, edit suspects: List<Suspect>) -> List<Address> {
+  var withdrawn = List<Address>()
   for first in copy suspects {
     (some(row), some(at)) = (first.row, suspects.find(first)) else continue
     end = first.station
@@ -31,9 +31,12 @@ fn withdraw_feet(edit draft: Draft, edit suspects: List<Suspect>) -> List<Cell> 
     bumps = draft.bumps_in(row, [], [])
     if led_to.size > 1
         or bumps.any(bump => bump.stations.any(station => (station - end).abs() < 3)) {
-      for suspect in led_to { _ = draft.put(row, suspect.station, suspect.printed) }
+      for suspect in led_to {
+        _ = draft.put(Address { row, station: suspect.station }, suspect.printed)
+      }
+
       suspects.retain(suspect => not led_to.has(suspect))
-      withdrawn.push((row, end))
+      withdrawn.push(Address { row, station: end })
     }
   }
 

@@ -10,7 +10,7 @@ fn named_at_edge_ends(error: F64, is_keel: Bool) -> (Int, Int) {
   var named = 0
   for outcome in outcomes {
     suspect = outcome.found.suspects.first_where(
-      listed => (listed.row, listed.station) == (outcome.cell.0, outcome.cell.1)
+      listed => (listed.row, listed.station) == (outcome.address.row, outcome.address.station)
     ) else continue
     expect suspect.suggested.in_inches() == outcome.truth
     named += 1

@@ -72,19 +72,22 @@ fn examine_stations(offsets: Table) -> Findings {
     // An extra entry that's in line with the main ones isn't the misprint, whatever else may be.
     both = (stations + main.filter(station => not stations.has(station))).sorted()
     draft = Draft(offsets, both)
-    strays = turn.entries().filter(((row, station)) => {
+    strays = turn.entries().filter(address => {
+      Address { row, station } = address
       at = both.find(station) else panic("it took its turn")
       not main.has(station) and (draft.along_line(row, at) is none or draft.is_off_line(row, at))
     })
 
     found.suspects.append(
       turn.suspects.filter(
-        suspect => suspect.row is some(row) and strays.has((row, suspect.station))
+        suspect => suspect.row is some(row)
+          and strays.has(Address { row, station: suspect.station })
       )
     )
     for bump in turn.bumps {
-      cells = bump.stations.map(station => (bump.row, station))
-      if cells.any(cell => strays.has(cell)) and not cells.any(cell => found.entries().has(cell)) {
+      addresses = bump.addresses()
+      if addresses.any(address => strays.has(address))
+          and not addresses.any(address => found.entries().has(address)) {
         found.bumps.push(bump)
       }
     }

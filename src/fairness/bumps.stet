@@ -10,31 +10,37 @@ fn Bump.addresses(self) -> List<Address> {
 }
 
 // Returns the bumps in the order of the file. The suspects have to be put right in the draft.
-fn Draft.bumps(self, suspects: [Suspect], unclear: [Address]) -> List<Bump> {
+fn Draft.bumps(self, verdicts: Verdicts) -> List<Bump> {
+  suspects = verdicts.suspects.map(trial => trial.address)
   var found = List<Bump>()
   for row in 0..@offsets.rows.size {
-    wrong = unclear.filter(address => address.row == row).map(address => address.station).sorted()
+    unclear = stations_in(row, verdicts.unclear)
     if @is_edge(row) {
-      named = suspects.filter(suspect => suspect.row == row).map(suspect => suspect.station)
-      found.append(@bumps_in(row, named, wrong))
+      found.append(@edge_bumps(row, stations_in(row, suspects), unclear))
     } else {
-      found.append(wrong.map(station => Bump { row, stations: [station] }))
+      found.append(unclear.map(station => Bump { row, stations: [station] }))
     }
   }
 
   found
 }
 
-// The `named` stations are suspects already, and the `wrong` ones are known to be in a bump.
-fn Draft.bumps_in(self, row: Size, named: [Size], wrong: [Size]) -> List<Bump> {
+fn stations_in(row: Size, addresses: [Address]) -> List<Size> {
+  addresses.filter(address => address.row == row).map(address => address.station).sorted()
+}
+
+// The `suspected` stations can't be in a bump, and the `unclear` ones are known to be.
+fn Draft.edge_bumps(self, row: Size, suspected: [Size], unclear: [Size]) -> List<Bump> {
   samples = @samples(row, 0, @offsets.stations.size - 1, none)
-  free =
-    List.filled_by(samples.size, station => Size(station)).filter(station => not named.has(station))
+  free = List
+    .filled_by(samples.size, station => Size(station))
+    .filter(station => not suspected.has(station))
   unfair = free.filter(station => @is_unfair(row, station))
 
   // One misprint puts the entries around it off their battens too, so the likeliest goes first.
   var found = List<Bump>()
-  for station in wrong + unfair.sorted_by(each_station => -forecast.blame(samples, each_station)) {
+  for station in unclear
+      + unfair.sorted_by(each_station => -forecast.blame(samples, each_station)) {
     beside = free.filter(other => (other - station).abs() == 1)
     var stations: List<Size> = [station]
     if beside.max_by(other => forecast.blame(samples, other)) is some(other) {
@@ -52,10 +58,7 @@ fn Draft.bumps_in(self, row: Size, named: [Size], wrong: [Size]) -> List<Bump> {
 // Says whether an edge's entry is off its batten, in a way that a boat wouldn't really be.
 fn Draft.is_unfair(self, row: Size, station: Size) -> Bool {
   if @offsets.is_end(station) {
-    @is_off_line(row, station)
-      and not @carries_on(row, station)
-      and not @sweeps_up(row, station)
-      and not @rounds_in(row, station)
+    @is_unfair_end(row, station)
   } else {
     @is_off_line(row, station) or @is_hump(row, station)
   }
@@ -64,9 +67,7 @@ fn Draft.is_unfair(self, row: Size, station: Size) -> Bool {
 // A keel's sweep widens the margins of several entries, enough to hide a hump among them. So an
 // entry that stands above the line between its neighbors is judged again without the sweep.
 fn Draft.is_hump(self, row: Size, station: Size) -> Bool {
-  var first = 0, last = @offsets.stations.size - 1
-  if @is_lowest(row, first) and @inches(row, first) > @inches(row, first + 1) { first += 1 }
-  if @is_lowest(row, last) and @inches(row, last) > @inches(row, last - 1) { last -= 1 }
+  (first, last) = @between_sweeps(row)
   if not first < station < last { return false }
 
   around = @samples(row, station - 1, station + 1, none)

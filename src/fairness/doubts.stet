@@ -1,9 +1,15 @@
 // Decides from its battens' forecasts whether one entry is in doubt, and what it should be.
 part of fairness
 
-// `excess` is how many margins the entry is from its forecast, and is more than 1. A value that
-// isn't clear only stands in while the other entries are judged, and the builder is told of a bump.
-data Doubt { excess: F64, suggested: Measure, is_clear: Bool = true }
+// `excess` is how many margins the entry is from its forecast, and is more than 1.
+data Doubt { excess: F64, suggested: Measure, clarity: Clarity = :clear }
+
+// How far a doubt's value can be trusted.
+type Clarity =
+  | clear    // It can be suggested.
+  | unclear  // It only stands in while the others are judged, and the entry is a bump.
+  // It's new feet for an edge's end, which can't be judged until the rest is settled.
+  | provisional
 
 fn Draft.doubt(self, address: Address) -> Doubt? {
   Address { row, station } = address
@@ -36,7 +42,7 @@ fn judge_by_both(printed: Measure, along: Forecast, around: Forecast) -> Doubt? 
   if (inches - around.value).abs() <= max(2.0 * around.margin, far_off) { return none }
   doubt = try judge(printed, around)
   if not is_off(around.value, along) { return doubt }
-  if is_off(inches, along) { Doubt { ..doubt, is_clear: false } } else { none }
+  if is_off(inches, along) { Doubt { ..doubt, clarity: :unclear } } else { none }
 }
 
 // Anything under a quarter of an inch could be rounding, and is left for the plane.

@@ -1,46 +1,48 @@
-// The rules for an edge's entries at the first and last stations.
+// What happens to an edge's entry at the first or last station.
+//
+// Nothing lies beyond it to hold its batten, and a real boat often turns hardest there. So an end
+// that's off its batten goes one of three ways:
+// - It's a suspect if it's out by a whole number of feet (`doubt_feet`), and new feet leave that
+//   end of the edge fair (`are_feet_enough`). If they don't, it's a bump.
+// - It's let off if a boat could really go there. A keel may sweep up (`sweeps_up`), which rules
+//   out new feet too. Any edge may carry on its own curve (`carries_on`) or round in (`rounds_in`).
+// - Otherwise it's a bump, with the entry beside it (`is_unfair_end`).
 part of fairness
 
-// Nothing lies beyond the end of an edge to hold its batten, so only a wrong number of feet shows.
-fn Draft.doubt_feet(self, row: Size, station: Size, printed: Measure) -> Doubt? {
-  fair = try @along_line(row, station)
+// The forecast at an end is too rough to show anything finer than a wrong number of feet.
+fn Draft.doubt_feet(self, row: Size, end: Size, printed: Measure) -> Doubt? {
+  fair = try @along_line(row, end)
   shift = ((fair.value - printed.in_inches()) / 12.0).round() * 12.0
   suggested = try moved(printed, shift)
-  is_clear = shift != 0.0
+  is_out_by_feet = shift != 0.0
     and fair.margin < 6.0
     and (suggested.in_inches() - fair.value).abs() <= min(fair.margin, 3.0)
-  if is_clear and not @sweeps_up(row, station) {
-    Doubt { excess: shift.abs() / fair.margin, suggested }
+  if is_out_by_feet and not @sweeps_up(row, end) {
+    Doubt { excess: shift.abs() / fair.margin, suggested, clarity: :provisional }
   } else {
     none
   }
 }
 
-// An edge's end may have more wrong with it than its feet. Correcting those then leaves a bump in
-// its three entries, or goes on to make a suspect of one. Such suggestions are taken back, in the
-// draft too, and this returns their ends. The suspects are in the order that they were found.
-fn withdraw_feet(edit draft: Draft, edit suspects: List<Suspect>) -> List<Address> {
-  var withdrawn = List<Address>()
-  for first in copy suspects {
-    (some(row), some(at)) = (first.row, suspects.find(first)) else continue
-    end = first.station
-    if not draft.is_edge(row) or not draft.offsets.is_end(end) { continue }
+// An end may have more wrong with it than its feet. Correcting those then leaves a bump near it, or
+// leads to a `later` correction there. The draft has to have all the corrections in it.
+fn Draft.are_feet_enough(self, end: Address, later: [Trial]) -> Bool {
+  in_bumps = @edge_bumps(end.row, [], []).flat_map(bump => bump.addresses())
+  not later.any(trial => is_near_end(trial.address, end))
+    and not in_bumps.any(address => is_near_end(address, end))
+}
 
-    led_to =
-      suspects[at..].filter(suspect => suspect.row == row and (suspect.station - end).abs() < 3)
-    bumps = draft.bumps_in(row, [], [])
-    if led_to.size > 1
-        or bumps.any(bump => bump.stations.any(station => (station - end).abs() < 3)) {
-      for suspect in led_to {
-        _ = draft.put(Address { row, station: suspect.station }, suspect.printed)
-      }
+// Says whether an entry is one of the edge's three at that end.
+fn is_near_end(address: Address, end: Address) -> Bool {
+  address.row == end.row and (address.station - end.station).abs() < 3
+}
 
-      suspects.retain(suspect => not led_to.has(suspect))
-      withdrawn.push(Address { row, station: end })
-    }
-  }
-
-  withdrawn
+// Says whether an end is off its batten, in a way that a boat wouldn't really be.
+fn Draft.is_unfair_end(self, row: Size, end: Size) -> Bool {
+  @is_off_line(row, end)
+    and not @carries_on(row, end)
+    and not @sweeps_up(row, end)
+    and not @rounds_in(row, end)
 }
 
 // Beyond its last pin, a batten can be thrown wide by a change of curve further in. So an end is
@@ -74,6 +76,14 @@ fn Draft.sweeps_up(self, row: Size, station: Size) -> Bool {
       and @offsets.find_row(:heights, mark.line) is some(next)
       and @is_off_line(next, station)
   })
+}
+
+// The first and last stations of an edge, leaving out either end where it's the lowest and rises.
+fn Draft.between_sweeps(self, row: Size) -> (Size, Size) {
+  var first = 0, last = @offsets.stations.size - 1
+  if @is_lowest(row, first) and @inches(row, first) > @inches(row, first + 1) { first += 1 }
+  if @is_lowest(row, last) and @inches(row, last) > @inches(row, last - 1) { last -= 1 }
+  (first, last)
 }
 
 // A full bow may turn in sharply to its stem, where the edge is within an inch of the keel's width.

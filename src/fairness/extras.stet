@@ -100,10 +100,15 @@ fn examine_stations(offsets: Table) -> Findings {
 // The findings have the whole table's numbers for its stations.
 fn examine_only(offsets: Table, stations: [Size]) -> Findings {
   var draft = Draft(offsets, stations)
-  (suspects, unclear) = correct(edit draft)
+  verdicts = draft.search()
   Findings {
-    suspects: suspects.map(suspect => Suspect { ..suspect, station: stations[suspect.station] }),
-    bumps: draft.bumps(suspects, unclear).map(bump => Bump {
+    suspects: verdicts.suspects.map(trial => Suspect {
+      row: trial.address.row,
+      station: stations[trial.address.station],
+      printed: trial.printed,
+      suggested: trial.doubt.suggested,
+    }),
+    bumps: draft.bumps(verdicts).map(bump => Bump {
       row: bump.row,
       stations: bump.stations.map(station => stations[station]),
     }),

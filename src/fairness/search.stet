@@ -1,45 +1,70 @@
 // Searches a draft for its misprints, putting each right before it accuses another.
 part of fairness
 
-// Returns the suspects, and the entries that are wrong but have no clear value. It leaves the
-// suspects put right in the draft.
-fn correct(edit draft: Draft) -> (List<Suspect>, List<Address>) {
-  // `settled` has the printed value of each entry that's been put right.
-  var doubts = Map<Address, Doubt>(), settled = Map<Address, Measure>()
-  for row in 0..draft.offsets.rows.size {
-    for station in 0..draft.offsets.stations.size {
-      draft.review(edit doubts, Address { row, station })
-    }
+// A correction that has been made in the draft.
+data Trial { address: Address, printed: Measure, doubt: Doubt }
+
+// The `unclear` entries are wrong, but have no value that can be suggested.
+data Verdicts { suspects: List<Trial> = [], unclear: List<Address> = [] }
+
+// Leaves the suspects put right in the draft.
+fn Draft.search(edit self) -> Verdicts {
+  corrected = @correct_worst_first()
+  trials = @hear_again(corrected)
+  @give_verdicts(trials)
+}
+
+// Corrects entries until no other is in doubt. Returns the printed value of each, in that order.
+fn Draft.correct_worst_first(edit self) -> Map<Address, Measure> {
+  var doubts = Map<Address, Doubt>(), corrected = Map<Address, Measure>()
+  for row in 0..@offsets.rows.size {
+    for station in 0..@offsets.stations.size { @review(edit doubts, Address { row, station }) }
   }
 
-  while draft.culprit(doubts) is some(culprit) {
+  while @culprit(doubts) is some(culprit) {
     doubt = doubts.swap_remove(culprit) else panic("the culprit is in doubt")
-    settled[culprit] = draft.put(culprit, doubt.suggested)
-    for neighbor in draft.neighbors(culprit) {
-      if not settled.has(neighbor) { draft.review(edit doubts, neighbor) }
+    corrected[culprit] = @put(culprit, doubt.suggested)
+    for neighbor in @neighbors(culprit) {
+      if not corrected.has(neighbor) { @review(edit doubts, neighbor) }
     }
   }
 
-  // Each is heard again with all the others put right, which may clear it or refine its value.
-  var confirmed = List<Suspect>(), unclear = List<Address>()
-  for address, printed in settled {
-    _ = draft.put(address, printed)
-    doubt = draft.doubt(address) else continue
-    _ = draft.put(address, doubt.suggested)
-    if doubt.is_clear {
-      confirmed.push(Suspect {
-        row: address.row,
-        station: address.station,
-        printed,
-        suggested: doubt.suggested,
-      })
-    } else {
-      unclear.push(address)
+  corrected
+}
+
+// Judges each entry again with all the others put right, which may let it off or refine its value.
+fn Draft.hear_again(edit self, corrected: Map<Address, Measure>) -> List<Trial> {
+  var trials = List<Trial>()
+  for address, printed in corrected {
+    _ = @put(address, printed)
+    doubt = @doubt(address) else continue
+    _ = @put(address, doubt.suggested)
+    trials.push(Trial { address, printed, doubt })
+  }
+
+  trials
+}
+
+// Decides which of the corrections to suggest. They're in the order that they were found.
+fn Draft.give_verdicts(edit self, take trials: List<Trial>) -> Verdicts {
+  var verdicts = Verdicts {}
+  while not trials.is_empty() {
+    trial = trials.remove(0)
+    match trial.doubt.clarity {
+      :clear => verdicts.suspects.push(trial)
+      :unclear => verdicts.unclear.push(trial.address)
+      :provisional if @are_feet_enough(trial.address, trials) => verdicts.suspects.push(trial)
+      :provisional => {
+        // The wrong feet may have led to the later corrections beside them, so those fall too.
+        fallen = [trial] + trials.filter(later => is_near_end(later.address, trial.address))
+        for each_trial in fallen { _ = @put(each_trial.address, each_trial.printed) }
+        trials.retain(later => not fallen.has(later))
+        verdicts.unclear.push(trial.address)
+      }
     }
   }
 
-  unclear.append(withdraw_feet(edit draft, edit confirmed))
-  (confirmed, unclear)
+  verdicts
 }
 
 fn Draft.review(self, edit doubts: Map<Address, Doubt>, address: Address) {

@@ -4,6 +4,11 @@
 // misprint is off both, and in the same direction, where a real feature of the hull bends just one.
 // It also drags the battens away from its neighbors. So each suspect is put right on a copy of the
 // table before another is accused.
+//
+// That copy is the `draft`. The `witnesses` forecast an entry from each of its battens, and
+// `doubts` weighs those, with the rules in `edge_ends` at the ends of an edge. The `search` decides
+// which entries to blame, and `bumps` finds what it leaves. `extras` sets a bulkhead aside for its
+// own turn.
 part fairness/draft, fairness/witnesses, fairness/doubts, fairness/edge_ends
 part fairness/search, fairness/bumps, fairness/extras
 
@@ -13,7 +18,7 @@ import ./crowding
 import ./forecast { Forecast }
 import ./measure { Measure }
 import ./offsets { Address, Entry, Line, Table }
-import ./section { Mark, Track }
+import ./section { Mark, Spot, Track }
 import ./spacing
 
 // `row` is none for the station's own position.
@@ -31,19 +36,40 @@ pub fn Findings.entries(self) -> List<Address> {
     + @bumps.flat_map(bump => bump.addresses())
 }
 
+// Checks the whole table: its positions as well as its entries.
+//
 // A station that's out of place puts a bump in every line. But a designer may have meant it, so
 // it's a suspect only if the table is fairer with the station moved.
 pub fn examine(offsets: Table) -> Findings {
-  as_printed = examine_stations(offsets)
+  as_printed = judge_main_then_extras(offsets)
   (station, suggested) =
     (spacing.stray(offsets) else stray_among_main(offsets)) else return as_printed
 
   var respaced = copy offsets
   printed = replace(edit respaced.stations[station].position, suggested)
-  var rest = examine_stations(respaced)
+  var rest = judge_main_then_extras(respaced)
   if rest.count() >= as_printed.count() { return as_printed }
   rest.suspects.insert(0, Suspect { row: none, station, printed, suggested })
   rest
+}
+
+// Judges some of a table's stations together, as if it had no others. The findings have the whole
+// table's numbers for them.
+fn judge_in_one_draft(offsets: Table, stations: [Size]) -> Findings {
+  var draft = Draft(offsets, stations)
+  verdicts = draft.search()
+  Findings {
+    suspects: verdicts.suspects.map(trial => Suspect {
+      row: trial.address.row,
+      station: stations[trial.address.station],
+      printed: trial.printed,
+      suggested: trial.doubt.suggested,
+    }),
+    bumps: draft.bumps(verdicts).map(bump => Bump {
+      row: bump.row,
+      stations: bump.stations.map(station => stations[station]),
+    }),
+  }
 }
 
 pub fn Suspect.place(self, offsets: Table) -> Text {

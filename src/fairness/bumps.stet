@@ -31,7 +31,7 @@ fn stations_in(row: Size, addresses: [Address]) -> List<Size> {
 
 // The `suspected` stations can't be in a bump, and the `unclear` ones are known to be.
 fn Draft.edge_bumps(self, row: Size, suspected: [Size], unclear: [Size]) -> List<Bump> {
-  samples = @samples(row, 0, @offsets.stations.size - 1, none)
+  samples = @samples(row, 0, @offsets.stations.size - 1)
   free = List
     .filled_by(samples.size, station => Size(station))
     .filter(station => not suspected.has(station))
@@ -70,8 +70,8 @@ fn Draft.is_hump(self, row: Size, station: Size) -> Bool {
   (first, last) = @between_sweeps(row)
   if not first < station < last { return false }
 
-  around = @samples(row, station - 1, station + 1, none)
-  fair = forecast.along(@samples(row, first, last, station), around[1].x) else return false
+  around = @samples(row, station - 1, station + 1)
+  fair = forecast.along(@samples_to_judge(row, station, first, last), around[1].x) else return false
   (around[2] - around[0]).cross(around[1] - around[0]) > 0.0 and is_off(around[1].y, fair)
 }
 

@@ -86,7 +86,7 @@ fn Draft.doubt_edge(self, row: Size, station: Size, printed: Measure) -> Doubt? 
   if @offsets.is_end(station) { return @doubt_feet(row, station, printed) }
 
   doubt = try judge(printed, try @along_line(row, station))
-  samples = @samples(row, 0, @offsets.stations.size - 1, none)
+  samples = @samples(row, 0, @offsets.stations.size - 1)
 
   // With only four stations every entry ties, and rounding mustn't settle that.
   own = forecast.blame(samples, station) * 1.001

@@ -49,7 +49,7 @@ fn Draft.is_unfair_end(self, row: Size, end: Size) -> Bool {
 // let off if the plainer curve through the three entries beside it comes nearer to it than to the
 // batten.
 fn Draft.carries_on(self, row: Size, end: Size) -> Bool {
-  nearest = if end == 0 { @samples(row, 1, 3, none) } else { @samples(row, end - 3, end - 1, none) }
+  nearest = if end == 0 { @samples(row, 1, 3) } else { @samples(row, end - 3, end - 1) }
   plain = forecast.curve_through(nearest, @position(@offsets.rows[row].line, end))
   @along_line(row, end) is some(fair)
     and (plain - @inches(row, end)).abs() < (plain - fair.value).abs()

@@ -62,11 +62,12 @@ fn stray_among_main(offsets: Table) -> (Size, Measure)? {
   }
 }
 
-fn examine_stations(offsets: Table) -> Findings {
+// Judges every entry of a table, and takes its positions as right.
+fn judge_main_then_extras(offsets: Table) -> Findings {
   main = main_stations(offsets)
-  var found = examine_only(offsets, main)
+  var found = judge_in_one_draft(offsets, main)
   for stations in turns(offsets, main) {
-    turn = examine_only(offsets, stations)
+    turn = judge_in_one_draft(offsets, stations)
     if turn.count() == 0 { continue }
 
     // An extra entry that's in line with the main ones isn't the misprint, whatever else may be.
@@ -95,22 +96,4 @@ fn examine_stations(offsets: Table) -> Findings {
 
   found.bumps.sort_by(bump => (bump.row, bump.stations[0]))
   found
-}
-
-// The findings have the whole table's numbers for its stations.
-fn examine_only(offsets: Table, stations: [Size]) -> Findings {
-  var draft = Draft(offsets, stations)
-  verdicts = draft.search()
-  Findings {
-    suspects: verdicts.suspects.map(trial => Suspect {
-      row: trial.address.row,
-      station: stations[trial.address.station],
-      printed: trial.printed,
-      suggested: trial.doubt.suggested,
-    }),
-    bumps: draft.bumps(verdicts).map(bump => Bump {
-      row: bump.row,
-      stations: bump.stations.map(station => stations[station]),
-    }),
-  }
 }

@@ -9,7 +9,7 @@ fn Draft.along_line(self, row: Size, station: Size) -> Forecast? {
     and cells[station + 1..last + 1].any(cell => cell is not none)
   if not is_inside and line is not :edge(_) { return none }
 
-  forecast.along(@samples(row, first, last, station), @position(line, station))
+  forecast.along(@samples_to_judge(row, station, first, last), @position(line, station))
 }
 
 fn Draft.is_off_line(self, row: Size, station: Size) -> Bool {
@@ -38,16 +38,32 @@ fn Draft.turns_corner(self, track: Track, bay: Size) -> Bool {
   false
 }
 
-// The positions and values of a row's entries, from one station to another. If one is `left_out` to
-// be judged, so is an end that crowds some other station, since its rounding would tilt the batten.
-fn Draft.samples(self, row: Size, first: Size, last: Size, left_out: Size?) -> List<section.Spot> {
+// The positions and values of a row's entries, from one station to another.
+fn Draft.samples(self, row: Size, first: Size, last: Size) -> List<Spot> {
+  @samples_where(row, first, last, _ => true)
+}
+
+// The samples that an entry is judged by, which leave out the entry itself. They also leave out an
+// end that crowds some other station, since the rounding between those two would tilt the batten.
+fn Draft.samples_to_judge(self, row: Size, judged: Size, first: Size, last: Size) -> List<Spot> {
+  @samples_where(row, first, last, station => {
+    would_tilt = (station - judged).abs() > 1 and @is_crowded_end(@offsets.rows[row].line, station)
+    station != judged and not would_tilt
+  })
+}
+
+fn Draft.samples_where(
+  self,
+  row: Size,
+  first: Size,
+  last: Size,
+  is_kept: fn(Size) -> Bool,
+) -> List<Spot> {
   (line, cells) = (@offsets.rows[row].line, @offsets.rows[row].cells)
-  var samples = List<section.Spot>()
+  var samples = List<Spot>()
   for station in first..=last {
     entry = cells[station] else continue
-    is_left_out = left_out is some(judged)
-      and (station == judged or ((station - judged).abs() > 1 and @is_crowded_end(line, station)))
-    if not is_left_out {
+    if is_kept(station) {
       samples.push(vec2(@position(line, station), entry.measure.in_inches()))
     }
   }

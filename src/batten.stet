@@ -1,6 +1,7 @@
 // A thin wooden strip, sprung through a row of pins. It takes the shape that bends it least, which
 // is the natural cubic spline, and runs out straight at its ends.
 import vectors { Vec3 }
+import ./closeness { Job }
 
 // In inches: x is along the boat, y is out from the centerline, and z is up from the base line.
 pub type Point = Vec3<F64>
@@ -8,6 +9,10 @@ pub type Point = Vec3<F64>
 // `along` is how far along the batten the pin is. A pin with no `give` holds the batten exactly,
 // and any other acts as a spring, which is weaker the more give it has.
 pub data Pin { along: F64, point: Point, give: F64 = 0.0 }
+
+// Returns the give of a pin that yields about as much as some length of batten does, held at one
+// end. A beam's sag grows as the cube of its length.
+pub fn give_over(length: F64) -> F64 { length.powi(3) }
 
 // `bend` is the second derivative. `loose_pin` is the pin's own place, if the batten may stray from
 // it.
@@ -125,7 +130,7 @@ pub fn Batten.trace(self) -> List<Point> {
 // Points nearer than this, in inches, are the same point.
 const same_point = 0.004
 
-// The furthest that a crowded pin lets the batten stray, in inches. It's under an eighth.
+// The furthest that a close pin lets the batten stray, in inches. It's under an eighth.
 const play = 0.115
 
 // How far rounding can seem to put a point out of line with its neighbor, in inches.
@@ -142,10 +147,11 @@ pub fn spring_through(points: [Point]) -> Batten {
   var pins = spaced_pins(points)
   usual_span = pins[pins.size - 1].along / F64(pins.size - 1)
   for i in 1..pins.size - 1 {
-    is_crowded = min(span(pins, i - 1), span(pins, i)) < usual_span / 3.0
+    is_close = Job.springing_a_section.is_close(min(span(pins, i - 1), span(pins, i)), usual_span)
 
-    // Rounding is no finer on a narrow panel, so the give doesn't shrink below an inch's worth.
-    if is_crowded { pins[i].give = max(usual_span / 5.0, 1.0).powi(3) }
+    // A fifth of a span's give holds the batten in place, without turning it. Rounding is no finer
+    // on a narrow panel, so the give doesn't shrink below an inch's worth.
+    if is_close { pins[i].give = give_over(max(usual_span / 5.0, 1.0)) }
   }
 
   loop {

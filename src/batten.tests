@@ -69,7 +69,7 @@ test "a batten isn't thrown out by a point that's an eighth from its end, and sq
   }
 }
 
-test "a crowded point that's really out of line is still met" {
+test "a close point that's really out of line is still met" {
   batten = side([(0.0, 0.0), (0.0, 10.0), (1.0, 10.0), (0.0, 20.0)])
   expect List
     .filled_by(2001, step => batten.part_way(F64(step) / 2000.0))

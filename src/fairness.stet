@@ -14,7 +14,7 @@ part fairness/search, fairness/bumps, fairness/extras
 
 import vectors { vec2 }
 import ./batten { Point }
-import ./crowding
+import ./closeness { Job }
 import ./forecast { Forecast }
 import ./measure { Measure }
 import ./offsets { Address, Entry, Line, Table }

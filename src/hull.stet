@@ -5,7 +5,8 @@
 // ribbands are sprung fore and aft over the stations, each at a fixed fraction of a panel's girth.
 import vectors { vec3 }
 import ./batten { Batten, Pin, Point }
-import ./crowding { Jog }
+import ./close_columns { Jog }
+import ./closeness { Bay }
 import ./offsets { Line, Table }
 import ./section { Tangle }
 
@@ -17,7 +18,7 @@ pub type Hull {
   pub readonly ribbands: List<List<Point>>,
   pub readonly edges: List<Edge>,
   pub readonly flaw: Flaw?,
-  close_bays: List<F64?>,
+  bays: List<Bay>,
   steps_per_bay: Size,
 }
 
@@ -36,7 +37,7 @@ pub Flaw is Shown {
 pub fn first_flaw(offsets: Table) -> Flaw? {
   edge_lines = section.edges(offsets)
   if section.first_tangle(offsets, edge_lines) is some(tangle) { return :tangle(tangle) }
-  :jog(try crowding.first_jog(offsets, edge_lines))
+  :jog(try close_columns.first_jog(offsets, edge_lines))
 }
 
 // The curve of a raked end reaches the next station, so that the hull would fold back on itself.
@@ -53,14 +54,10 @@ pub fn Hull.new(offsets: Table) -> Hull {
   sections =
     List.filled_by(offsets.stations.size, station => section.battens(offsets, edge_lines, station))
   steps_per_bay = max(8, 256.ceil_div(offsets.stations.size - 1))
-  close_bays = crowding.close_bays(offsets, edge_lines)
+  bays = close_columns.bays_of(offsets, edge_lines)
 
-  keel = spring_ribband(
-    offsets,
-    close_bays,
-    sections.map(battens => battens[0].part_way(0.0)),
-    steps_per_bay,
-  )
+  keel =
+    spring_ribband(offsets, bays, sections.map(battens => battens[0].part_way(0.0)), steps_per_bay)
   var ribbands: List<List<Point>> = [keel]
   var edges: List<Edge> = [Edge { line: edge_lines[0], ribband: 0 }]
   for panel in 0..edge_lines.size - 1 {
@@ -69,7 +66,7 @@ pub fn Hull.new(offsets: Table) -> Hull {
       ribbands.push(
         spring_ribband(
           offsets,
-          close_bays,
+          bays,
           battens.map(each_batten => each_batten.part_way(fraction)),
           steps_per_bay,
         )
@@ -79,7 +76,7 @@ pub fn Hull.new(offsets: Table) -> Hull {
     edges.push(Edge { line: edge_lines[panel + 1], ribband: ribbands.size - 1 })
   }
 
-  Hull { ribbands, edges, flaw: first_flaw(offsets), close_bays, steps_per_bay }
+  Hull { ribbands, edges, flaw: first_flaw(offsets), bays, steps_per_bay }
 }
 
 // The most, in inches, that a section may bulge between two ribbands.
@@ -115,7 +112,7 @@ fn bulges(curve: Batten, from: F64, to: F64) -> Bool {
 // `crossings` has the ribband's point on each station.
 fn spring_ribband(
   offsets: Table,
-  close_bays: [F64?],
+  bays: [Bay],
   crossings: [Point],
   steps_per_bay: Size,
 ) -> List<Point> {
@@ -127,13 +124,15 @@ fn spring_ribband(
   }
 
   // It may pass between the points of close columns, and is then eased over to meet each of them.
-  ribband = Batten(pins_at(crossings, close_bays))
+  ribband = Batten(pins_at(crossings, bays))
   var points: List<Point> = [crossings[0]]
   for bay in 0..crossings.size - 1 {
     start = crossings[bay] - ribband.between(bay, 0.0)
     end = crossings[bay + 1] - ribband.between(bay, 1.0)
     for step in 1..steps_per_bay {
       share = F64(step) / F64(steps_per_bay)
+
+      // Each end's shift fades as a square, so that it has died away with no kink at the far end.
       eased = start.scale((1.0 - share).powi(2)) + end.scale(share.powi(2))
       points.push(ribband.between(bay, share) + eased)
     }
@@ -145,18 +144,27 @@ fn spring_ribband(
   points.map(point => vec3(point.x, max(point.y, 0.0), point.z))
 }
 
+// The pins of two close inner columns give like a fifth of a bay of ribband. That's stiff enough to
+// hold the ribband between them, but with so little leverage they can hardly turn it.
+const inner_stiffening = 5.0
+
+// The pin of a close end gives like up to three bays of ribband, so it hardly holds it at all.
+const end_softening = 3.0
+
 // Only the pins of close columns have any give.
-fn pins_at(crossings: [Point], close_bays: [F64?]) -> List<Pin> {
+fn pins_at(crossings: [Point], bays: [Bay]) -> List<Pin> {
   var pins = crossings.map(point => Pin { along: point.x, point })
-  for bay, close in close_bays {
-    usual = close else continue
-    if bay == 0 or bay == close_bays.size - 1 {
+  for bay in 0..bays.size {
+    :close(usual) = bays[bay] else continue
+    if bay == 0 or bay == bays.size - 1 {
       // A ribband that starts a little way up a raked end goes more around the section than along
-      // the boat, so it's no guide either. The end holds it more firmly as the rake opens the gap.
-      gap = crossings[bay + 1].x - crossings[bay].x
-      pins[if bay == 0 { 0 } else { bay + 1 }].give = (3.0 * max(usual - gap, 0.0)).powi(3)
+      // the boat, so it's no guide either. The end holds it more firmly as the rake opens the gap,
+      // and exactly once that's a whole bay.
+      shortfall = max(usual - (crossings[bay + 1].x - crossings[bay].x), 0.0)
+      pins[if bay == 0 { 0 } else { bay + 1 }].give = batten.give_over(end_softening * shortfall)
     } else {
-      for edit pin in pins[bay..bay + 2] { pin.give = max(pin.give, (usual / 5.0).powi(3)) }
+      give = batten.give_over(usual / inner_stiffening)
+      for edit pin in pins[bay..bay + 2] { pin.give = max(pin.give, give) }
     }
   }
 
@@ -214,7 +222,7 @@ const bridge = 1.5
 fn Hull.cross_ribband(self, ribband: [Point], position: F64) -> Crossing {
   step = step_at(ribband, position)
   within = position.clamp(ribband[0].x, ribband[ribband.size - 1].x)
-  reach = if @close_bays[step / @steps_per_bay] is none { 0.0 } else { bridge }
+  reach = if @bays[step / @steps_per_bay] is :ordinary { 0.0 } else { bridge }
   Crossing {
     point: cross(ribband[step], ribband[step + 1], within),
     run: ribband[step_at(ribband, position + reach) + 1]

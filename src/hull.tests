@@ -61,7 +61,7 @@ test "the sections go through their measurements even when one is wildly wrong" 
   expect miss <= 0.125
 }
 
-test "a crowded mark is still met beside one that's hundreds of feet out" {
+test "a close mark is still met beside one that's hundreds of feet out" {
   text = with_entry(samples.fair_heron(), "height of buttock 1-0-0 at station 3", "891-0-0")
   expect worst_miss(reading.read(text)) < 0.125
 }

@@ -4,9 +4,6 @@
 // judged as if the extra ones weren't there, and then each of those takes a turn among them.
 part of fairness
 
-// A station is extra within this share of the usual bay. A half station just isn't.
-const extra_closeness = 0.5
-
 // Returns the stations that are left when one of each close pair is set aside as an extra. The
 // first and last always stay, and otherwise the one that leaves the bays more even.
 pub fn main_stations(offsets: Table) -> List<Size> {
@@ -14,13 +11,13 @@ pub fn main_stations(offsets: Table) -> List<Size> {
   loop {
     places = kept.map(station => offsets.stations[station].position.in_inches())
     lengths = List.filled_by(kept.size - 1, bay => places[bay + 1] - places[bay])
-    close = crowding.close_among(places, extra_closeness)
+    bays = Job.checking_stations.bays(places)
     bay = List
-        .filled_by(close.size, each_bay => each_bay)
-        .filter(each_bay => close[each_bay] is not none)
+        .filled_by(bays.size, each_bay => each_bay)
+        .filter(each_bay => bays[each_bay] is :close(_))
         .min_by(each_bay => lengths[each_bay])
       else return kept
-    is_first_extra = bay == close.size - 1 or (bay > 0 and lengths[bay - 1] < lengths[bay + 1])
+    is_first_extra = bay == bays.size - 1 or (bay > 0 and lengths[bay - 1] < lengths[bay + 1])
     _ = kept.remove(if is_first_extra { bay } else { bay + 1 })
   }
 }

@@ -44,10 +44,10 @@ fn Draft.samples(self, row: Size, first: Size, last: Size) -> List<Spot> {
 }
 
 // The samples that an entry is judged by, which leave out the entry itself. They also leave out an
-// end that crowds some other station, since the rounding between those two would tilt the batten.
+// end that's close to another station, since the rounding between those two would tilt the batten.
 fn Draft.samples_to_judge(self, row: Size, judged: Size, first: Size, last: Size) -> List<Spot> {
   @samples_where(row, first, last, station => {
-    would_tilt = (station - judged).abs() > 1 and @is_crowded_end(@offsets.rows[row].line, station)
+    would_tilt = (station - judged).abs() > 1 and @is_close_end(@offsets.rows[row].line, station)
     station != judged and not would_tilt
   })
 }
@@ -71,14 +71,14 @@ fn Draft.samples_where(
   samples
 }
 
-// Says whether a line ends under an eighth of a bay from the next station.
-fn Draft.is_crowded_end(self, line: Line, station: Size) -> Bool {
+// Says whether a line ends close to the next station, for the length of the bay beyond that.
+fn Draft.is_close_end(self, line: Line, station: Size) -> Bool {
   if not @offsets.is_end(station) { return false }
   inward = if station == 0 { 1 } else { -1 }
   [next, beyond] = [1, 2].map(
     count => @offsets.stations[station + inward * count].position.in_inches()
   ) else panic("there are two")
-  8.0 * (next - @position(line, station)).abs() < (beyond - next).abs()
+  Job.judging_by_an_end.is_close((next - @position(line, station)).abs(), (beyond - next).abs())
 }
 
 // A line that meets a chine, to within rounding, may really cross either panel, and may graze one.

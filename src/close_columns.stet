@@ -1,18 +1,13 @@
-// Columns that are close together, such as a bulkhead beside a station, or the foot of a stem.
-//
-// Their entries differ by little more than rounding, so they say nothing of which way a line runs.
-// A batten that's forced through both would take its slope from that rounding, and swing wide.
+// Finds the columns that are close for lofting, such as a bulkhead beside a station or the foot of
+// a stem, and those that differ by too much to be lofted at all.
 import vectors { vec2 }
 import ./batten { Point }
+import ./closeness { Bay, Job }
 import ./offsets { Line, Table }
 import ./section { Mark, Spot }
 
-// Columns are close within this share of the usual bay.
-const closeness = 0.25
-
-// For each bay whose columns are close, returns the length of the usual bay there. A raked stem or
-// transom is taken where it's nearest to the next station.
-pub fn close_bays(offsets: Table, edge_lines: [Line]) -> List<F64?> {
+// A raked stem or transom is taken where it's nearest to the next station.
+pub fn bays_of(offsets: Table, edge_lines: [Line]) -> List<Bay> {
   var places = offsets.stations.map(station => station.position.in_inches())
   last = places.size - 1
   [stem, transom] = [0, last].map(
@@ -20,30 +15,7 @@ pub fn close_bays(offsets: Table, edge_lines: [Line]) -> List<F64?> {
   ) else panic("there are two")
   places[0] = stem[stem.size - 1]
   places[last] = transom[0]
-  close_among(places, closeness)
-}
-
-// The same, for columns that are close within any `share` of the usual bay. That's the bay beside
-// them, or the average if it's shorter. So neither stations that draw together by degrees are
-// close, nor those beside one very long bay.
-pub fn close_among(places: [F64], share: F64) -> List<F64?> {
-  bays = places.size - 1
-  average = (places[bays] - places[0]) / F64(bays)
-  var found = List.filled(bays, 0.0)
-  for beside in 0..bays {
-    usual = min(places[beside + 1] - places[beside], average)
-    for bay in reverse 0..beside {
-      if places[beside] - places[bay] >= share * usual { break }
-      found[bay] = max(found[bay], usual)
-    }
-
-    for bay in beside + 1..bays {
-      if places[bay + 1] - places[beside + 1] >= share * usual { break }
-      found[bay] = max(found[bay], usual)
-    }
-  }
-
-  found.map(usual => if usual > 0.0 { some(usual) } else { none })
+  Job.lofting.bays(places)
 }
 
 // Two close columns that differ by more than a fair curve could, and the line that shows it.
@@ -58,22 +30,22 @@ pub Jog is Shown {
 // Finds the first place where the hull steps too far between close columns. It goes by their
 // sections, since a line that grazes the hull may move a long way while the planking hardly does.
 pub fn first_jog(offsets: Table, edge_lines: [Line]) -> Jog? {
-  close = close_bays(offsets, edge_lines)
-  if close.all(bay => bay is none) { return none }
+  bays = bays_of(offsets, edge_lines)
+  if bays.all(bay => bay is :ordinary) { return none }
   sections = List.filled_by(
     offsets.stations.size,
     station => section.battens(offsets, edge_lines, station).map(curve => curve.trace()),
   )
 
-  for bay in 0..close.size {
-    if close[bay] is none { continue }
+  for bay in 0..bays.size {
+    if bays[bay] is :ordinary { continue }
     columns = [bay, bay + 1].map(station => section.panels(offsets, edge_lines, station))
     for panel, lower_edge in edge_lines[..edge_lines.size - 1] {
       for mark in columns.flat_map(panels => panels[panel]) {
         // A stem has no width, so a step is measured from an end, and never to it.
         start = point_for(mark, lower_edge, sections[if bay == 0 { 0 } else { bay + 1 }][panel])
         moved = Mark { ..mark, spot: from_end(start) }
-        if is_jog(close, bay, station => point_for(moved, lower_edge, sections[station][panel])) {
+        if is_jog(bays, bay, station => point_for(moved, lower_edge, sections[station][panel])) {
           (from, to) = (offsets.stations[bay].name, offsets.stations[bay + 1].name)
           return Jog { from, to, line: offsets.label(mark.line) }
         }
@@ -90,15 +62,15 @@ const rounding = 0.25
 const steepening = 0.25
 
 // `point_at` follows one part of the hull from station to station.
-fn is_jog(close: [F64?], bay: Size, point_at: fn(Size) -> Point) -> Bool {
-  usual = close[bay] else return false
+fn is_jog(bays: [Bay], bay: Size, point_at: fn(Size) -> Point) -> Bool {
+  :close(usual) = bays[bay] else return false
   step = point_at(bay + 1) - point_at(bay)
 
   // Higher up a raked end, the columns are no longer close.
-  if step.x >= closeness * usual { return false }
+  if not Job.lofting.is_close(step.x, usual) { return false }
 
-  ahead = close[..bay].find_last_where(other => other is none)
-  astern = close[bay..].find_where(other => other is none).map(count => bay + count)
+  ahead = bays[..bay].find_last_where(other => other is :ordinary)
+  astern = bays[bay..].find_where(other => other is :ordinary).map(count => bay + count)
   var slope = 0.0
   for beside in [ahead, astern].filter_map(other => other) {
     run = point_at(beside + 1) - point_at(beside)

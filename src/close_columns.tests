@@ -2,20 +2,6 @@ import ./editing { with_entry }
 import ./reading
 import ./samples
 
-// Numbers the bays that are close.
-fn close_in(places: [F64]) -> List<Int> {
-  found = close_among(places, closeness)
-  List.filled_by(found.size, bay => bay).filter(bay => found[bay] is not none)
-}
-
-test close_in {
-  [0.0, 24.0, 48.0, 53.0, 72.0, 96.0, 120.0]    => []
-  [0.0, 24.0, 48.0, 52.0, 72.0, 96.0, 120.0]    => [2]
-  [0.0, 1.0, 24.0, 47.0, 47.5, 48.0, 72.0]      => [0, 3, 4]
-  [0.0, 3.0, 6.0, 12.0, 24.0, 48.0, 72.0, 96.0] => []
-  [0.0, 12.0, 24.0, 144.0, 156.0, 168.0]        => []
-}
-
 fn jog_in(text: Str) -> Text {
   offsets = reading.read(text)
   first_jog(offsets, section.edges(offsets)).map(jog => "{jog.from}, {jog.to}: {jog.line}") else ""

@@ -2,26 +2,28 @@
 //
 // Measurements that are close differ by little more than their rounding, so they say nothing of
 // which way a curve runs. A batten that's forced through both takes its slope from that rounding,
-// and swings wide. Four jobs have to allow for that, and they draw the line in different places,
-// since the less it costs to treat two points as close, the sooner a job does so.
+// and swings wide. Several jobs have to allow for that, and they draw the line in different places.
+// The less it costs to treat two points as close, the sooner a job does so.
 
 // Two points are close if they're nearer than the usual gap divided by the job's `divisor`.
-pub table Job         | divisor: F64 {
+pub table Job           | divisor: F64 {
   // Two stations are checked one at a time, which costs little, as each still gets its turn. A half
   // station is just too far away. The one that's set aside is called extra.
-  checking_stations   | 2.0
+  checking_stations     | 2.0
 
-  // Two marks of a section let its batten stray from them, though by less than an eighth of an
-  // inch.
-  springing_a_section | 3.0
+  // Two marks of a section let its batten stray from them, though by under 1/8 inch.
+  springing_a_section   | 3.0
+
+  // A mark is left out when its section forecasts an entry, and the next one along takes its place.
+  forecasting_a_section | 4.0
 
   // Two columns let the ribbands take their slope from elsewhere, and the table is refused if they
   // differ by too much. These are the columns that README.md calls close.
-  lofting             | 4.0
+  lofting               | 4.0
 
   // A line's raked end is left out when entries further along are judged. That loses it altogether,
   // and an ordinary rake may well take up most of its bay.
-  judging_by_an_end   | 8.0
+  judging_by_an_end     | 8.0
 }
 
 pub fn Job.is_close(self, gap: F64, usual_gap: F64) -> Bool { gap < usual_gap / @divisor }

@@ -16,6 +16,7 @@ test "in a bay of two feet, each job's points stop being close at its own gap" {
   (job, gap) = each(
     (Job.checking_stations, 12.0),
     (Job.springing_a_section, 8.0),
+    (Job.forecasting_a_section, 6.0),
     (Job.lofting, 6.0),
     (Job.judging_by_an_end, 3.0),
   )

@@ -4,6 +4,7 @@
 // sway the answer. The batten is then tried one pin further each way, and the more those answers
 // differ, the less any of them is trusted.
 import vectors { vec2 }
+import ./closeness { Job }
 import ./section { Spot, Track }
 
 // A fair measurement is within `margin` of `value`. Both are in inches.
@@ -126,13 +127,13 @@ pub fn across(spots: [Spot], track: Track, near: F64) -> Forecast? {
 }
 
 // Straightens out the first few spots on one side of a gap. Each becomes its distance around the
-// curve and its distance from the chord. Spots that crowd the one before are left out, since their
-// rounding would tilt the curve.
+// curve and its distance from the chord. Spots that are close to the one before, or within an
+// inch of it, are left out, since their rounding would tilt the curve.
 fn unroll(spots: [Spot], chord: Track, start: F64, sense: F64, width: F64) -> List<Spot> {
   var samples: List<Spot> = [vec2(start, 0.0)], last = spots[0], girth = start
   for spot in spots[1..] {
     step = (spot - last).length()
-    if step < max(width / 4.0, 1.0) { continue }
+    if Job.forecasting_a_section.is_close(step, width) or step < 1.0 { continue }
     girth += sense * step
     samples.push(vec2(girth, chord.offset(spot)))
     last = spot

@@ -18,7 +18,7 @@ spec fn between(text: [u8], from: Int, to: Int) -> [u8] {
 }
 
 spec fn entry_of(offsets: Table, suspect: Suspect) -> Entry? {
-  index = suspect.row else return (try offsets.stations.get(suspect.station)).entry()
+  index = suspect.row else return (try offsets.stations.get(suspect.station)).position
   row = try offsets.rows.get(index)
   try row.cells.get(suspect.station)
 }

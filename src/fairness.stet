@@ -46,7 +46,7 @@ pub fn examine(offsets: Table) -> Findings {
     (spacing.stray(offsets) else stray_among_main(offsets)) else return as_printed
 
   var respaced = copy offsets
-  printed = replace(edit respaced.stations[station].position, suggested)
+  printed = respaced.stations[station].position.set(suggested)
   var rest = judge_main_then_extras(respaced)
   if rest.count() >= as_printed.count() { return as_printed }
   rest.suspects.insert(0, Suspect { row: none, station, printed, suggested })
@@ -78,6 +78,6 @@ pub fn Suspect.place(self, offsets: Table) -> Text {
 }
 
 pub fn Suspect.entry(self, offsets: Table) -> Entry {
-  row = @row else return offsets.stations[@station].entry()
+  row = @row else return offsets.stations[@station].position
   offsets.rows[row].cells[@station] else panic("a blank is never a suspect")
 }

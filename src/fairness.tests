@@ -91,8 +91,8 @@ test "a chine with no ends of its own is judged where it meets the raked stem" {
 // would go below zero.
 fn misprint(edit offsets: Table, row: Size, station: Size, error: F64) -> F64? {
   edit entry = offsets.rows[row].cells[station] else return none
-  truth = entry.measure.in_inches()
-  entry.measure = try measure.nearest(truth + error)
+  truth = entry.in_inches()
+  _ = entry.set(try measure.nearest(truth + error))
   truth
 }
 
@@ -400,7 +400,7 @@ test "however wild the table, each suspect is a different entry, quoted as it's 
   for (row, station, wrong) in changes {
     // The last rows are the ends, which the reader keeps in their own bays.
     if edit heron.rows[Int(row) % 14].cells[Int(station) % 9] is some(entry) {
-      entry.measure = wrong
+      _ = entry.set(wrong)
     }
   }
 

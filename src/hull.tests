@@ -51,7 +51,7 @@ test "the sections go through their measurements even when one is wildly wrong" 
 ) {
   var heron = reading.read(samples.fair_heron())
   edit cell = heron.rows[Int(row) % 14].cells[Int(station) % 9]
-  if edit cell is some(entry) { entry.measure = wrong }
+  if edit cell is some(entry) { _ = entry.set(wrong) }
   miss = worst_miss(heron) catch folded {
     // On a raked end, it can throw the batten past the next station, and then there's no hull.
     expect folded.end == heron.stations[Int(station) % 9].name

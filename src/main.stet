@@ -287,7 +287,8 @@ fn molds(file: cli.File, options: Molds) {
   offsets = read_table(file)
   _ = warn_of_suspects(offsets)
   hull = loft(file, offsets)
-  inner_stations = offsets.stations[1..offsets.stations.size - 1].map(station => station.position)
+  inner_stations =
+    offsets.stations[1..offsets.stations.size - 1].map(station => station.position.measure)
   positions = if options.at.is_empty() { inner_stations } else { options.at }
 
   patterns = positions.map(position => cut_mold(file, hull, position, options))

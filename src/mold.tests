@@ -3,7 +3,7 @@ import vectors { Vec3, vec3 }
 import ./designs { Design, Form, distance }
 import ./editing { with_entries }
 import ./measure
-import ./offsets { Station, Table }
+import ./offsets { Entry, Station, Table }
 import ./prisms { are_alike, has_corners, prism }
 import ./reading
 import ./samples
@@ -291,12 +291,12 @@ fn with_copied_station(fair: Table, station: Size, sixteenths: Int, moves: [F64]
   var offsets = copy fair
   at = if sixteenths > 0 { station + 1 } else { station }
   place = fair.stations[station].position.in_inches() + F64(sixteenths) / 16.0
-  position = measure.parse(designs.spell(place - 0.0625) + "+")
-  offsets.stations.insert(at, Station { ..fair.stations[station], name: "bulkhead", position })
+  position = Entry(measure.parse_written(designs.spell(place - 0.0625) + "+"), 0, 0)
+  offsets.stations.insert(at, Station { name: "bulkhead", position })
   for i, edit row in offsets.rows {
     row.cells.insert(at, row.cells[station])
     if edit row.cells[at] is some(entry) {
-      entry.measure = measure.nearest(entry.measure.in_inches() + moves[i]) else entry.measure
+      _ = entry.set(measure.nearest(entry.in_inches() + moves[i]) else entry.measure)
     }
   }
 
@@ -357,12 +357,12 @@ test "whatever a bulkhead's entry, the molds are refused or move by little more 
 fn reversed(take offsets: Table) -> Table {
   length = offsets.stations[offsets.stations.size - 1].position.in_inches()
   offsets.stations.reverse()
-  for edit station in offsets.stations { station.position = from_far_end(station.position, length) }
+  for edit station in offsets.stations { measure_from_far_end(edit station.position, length) }
   for edit row in offsets.rows {
     row.cells.reverse()
     for edit cell in row.cells {
       if row.block is :ends and edit cell is some(entry) {
-        entry.measure = from_far_end(entry.measure, length)
+        measure_from_far_end(edit entry, length)
       }
     }
   }
@@ -370,8 +370,8 @@ fn reversed(take offsets: Table) -> Table {
   offsets
 }
 
-fn from_far_end(position: measure.Measure, length: F64) -> measure.Measure {
-  measure.nearest(length - position.in_inches()) else panic("it's on the boat")
+fn measure_from_far_end(edit position: Entry, length: F64) {
+  _ = position.set(measure.nearest(length - position.in_inches()) else panic("it's on the boat"))
 }
 
 // The heron's waterlines each end some way short of its sheer, most often by nothing. Those are in

@@ -29,19 +29,36 @@ pub Line is Shown {
   }
 }
 
-// A measurement, how the file writes it, and the bytes that spell it there.
-pub data Entry { measure: Measure, written: Written, start: Size, end: Size }
+// A length in the table, which may be a station's position. `start` and `end` are the bytes of the
+// file that it was read from.
+pub type Entry {
+  pub readonly measure: Measure,
+  pub readonly written: Written,
+  pub readonly start: Size,
+  pub readonly end: Size,
+}
+  claim @measure == @written.measure()
+
+pub fn Entry.new(written: Written, start: Size, end: Size) -> Entry {
+  Entry { measure: written.measure(), written, start, end }
+}
+
+// Gives the entry another value, written in feet-inches-eighths, and returns the one that it had.
+pub fn Entry.set(edit self, value: Measure) -> Measure {
+  before = @measure
+  self = Entry(:imperial(value), @start, @end)
+  before
+}
+
+pub fn Entry.sixteenths(self) -> Int { @measure.sixteenths() }
+
+pub fn Entry.in_inches(self) -> F64 { @measure.in_inches() }
 
 // A row has a cell for every station, which is none where the line doesn't reach that station.
 // `label` is how this row writes its line, which another row may write in other units.
 pub data Row { block: Block, line: Line, label: Text, cells: List<Entry?> }
 
-// `written`, `start` and `end` are the position's, as in an Entry.
-pub data Station { name: Text, position: Measure, written: Written, start: Size, end: Size }
-
-pub fn Station.entry(self) -> Entry {
-  Entry { measure: @position, written: @written, start: @start, end: @end }
-}
+pub data Station { name: Text, position: Entry }
 
 pub data Table { boat: Text, stations: List<Station>, rows: List<Row> }
 
@@ -62,7 +79,7 @@ pub fn Table.label(self, line: Line) -> Text {
 // Returns none if there's no such row, or its cell is blank.
 pub fn Table.inches(self, block: Block, line: Line, station: Size) -> F64? {
   entry = try @rows[try @find_row(block, line)].cells[station]
-  entry.measure.in_inches()
+  entry.in_inches()
 }
 
 pub fn Table.is_end(self, station: Int) -> Bool { station == 0 or station == @stations.size - 1 }
@@ -91,7 +108,7 @@ pub fn Table.reprint(self) -> Text {
   var names: List<Text> = ["station"], positions: List<Text> = ["position"]
   for station in @stations {
     names.push(station.name)
-    positions.push("{station.written}")
+    positions.push("{station.position.written}")
   }
 
   var grid: List<List<Text>> = [names, positions], block: Block? = none

@@ -88,19 +88,14 @@ fn Reader.read_positions(edit self, words: [Word]) {
   }
 
   for index, word in words {
-    written = @read_length(word)
-    position = written.measure()
+    position = @read_entry(word)
     if @stations.last() is some(before) and before.position.sixteenths() >= position.sixteenths() {
-      fail @mistake("positions have to increase, but {written} comes after {before.written}")
+      fail @mistake(
+        "positions have to increase, but {position.written} comes after {before.position.written}"
+      )
     }
 
-    @stations.push(Station {
-      name: @names[index],
-      position,
-      written,
-      start: word.start,
-      end: word.start + word.text.size,
-    })
+    @stations.push(Station { name: @names[index], position })
   }
 }
 
@@ -177,21 +172,23 @@ fn Reader.read_row(edit self, first: Str, rest: [Word]) {
   @rows.push(Row { block, line, label, cells })
 }
 
+fn Reader.read_entry(self, word: Word) -> Entry {
+  Entry(@read_length(word), word.start, word.start + word.text.size)
+}
+
 fn Reader.read_cell(self, word: Word) -> Entry? {
-  if word.text == "-" { return none }
-  written = @read_length(word)
-  Entry { measure: written.measure(), written, start: word.start, end: word.start + word.text.size }
+  if word.text == "-" { none } else { @read_entry(word) }
 }
 
 // Puts the two ends of a line in the first and last columns.
 fn Reader.spread_ends(self, first: Entry?, last: Entry?) -> List<Entry?> {
   second = @stations[1]
-  if first is some(entry) and entry.measure.sixteenths() >= second.position.sixteenths() {
+  if first is some(entry) and entry.sixteenths() >= second.position.sixteenths() {
     fail @mistake("{entry.written} has to be before station {second.name}")
   }
 
   second_last = @stations[@stations.size - 2]
-  if last is some(entry) and entry.measure.sixteenths() <= second_last.position.sixteenths() {
+  if last is some(entry) and entry.sixteenths() <= second_last.position.sixteenths() {
     fail @mistake("{entry.written} has to be past station {second_last.name}")
   }
 

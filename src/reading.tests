@@ -84,6 +84,12 @@ test "a line goes by either form under ends" {
   expect offsets.label(line) == "waterline {listed}"
 }
 
+test "a position that's given another value is reprinted with that value" {
+  var offsets = read(with_entry(punt, "position of station 1", "1220mm"))
+  expect offsets.stations[1].position.set(measure.parse("3-0-0")) == measure.parse("4-0-0+")
+  expect offsets.reprint() == read(with_entry(punt, "position of station 1", "3-0-0")).reprint()
+}
+
 test "each entry knows its place in the file" {
   text =
     each("", "\u{feff}") + punt.replace("\n", each("\n", "\r\n")).replace("  ", each("  ", "\t"))

@@ -62,7 +62,7 @@ pub fn edges(offsets: Table) -> List<Line> {
 fn tracked_mark(row: Row, station: Size) -> Mark? {
   if row.block is :ends { return none }
   entry = try row.cells[station]
-  Mark { line: row.line, spot: (try track(row.line)).at(entry.measure.in_inches()) }
+  Mark { line: row.line, spot: (try track(row.line)).at(entry.in_inches()) }
 }
 
 // Returns a station's marks in order, in a list for each panel. A panel runs from one edge to the

@@ -32,7 +32,7 @@ pub fn stray(offsets: Table) -> (Size, Measure)? {
 fn passes_an_end(offsets: Table, station: Size, place: F64) -> Bool {
   offsets.rows.filter(row => row.block is :ends).any(row => {
     (start, finish) = (row.cells[station - 1], row.cells[station + 1])
-    (start is some(first) and first.measure.in_inches() >= place)
-      or (finish is some(last) and last.measure.in_inches() <= place)
+    (start is some(first) and first.in_inches() >= place)
+      or (finish is some(last) and last.in_inches() <= place)
   })
 }

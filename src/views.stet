@@ -264,7 +264,7 @@ pub fn sheets(offsets: Table, hull: Hull, found: Findings = Findings {}) -> Shee
       :half_breadths => top.strokes.push(plan.ring(name, from_top(point)))
       :diagonals => {
         entry = row.cells[station] else panic("a blank is never ringed")
-        top.strokes.push(plan.ring(name, vec2(point.x, -entry.measure.in_inches())))
+        top.strokes.push(plan.ring(name, vec2(point.x, -entry.in_inches())))
       }
     }
   }

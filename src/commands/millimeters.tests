@@ -165,7 +165,7 @@ test "any mix of millimeters gives the suspects, bumps, curves and molds of its 
 fn drawings(offsets: Table) -> List<Text> {
   hull = Hull(offsets) catch _ { return [] }
   lines = views.sheets(offsets, hull).all.svg()
-  middle = offsets.stations[offsets.stations.size / 2].position
+  middle = offsets.stations[offsets.stations.size / 2].position.measure
   plank = measure.parse("0-0-3")
   cut = Pattern(hull, middle, plank, Finish {}, is_paged: false) catch _ { return [lines] }
   [lines, cut.sheet(offsets).svg()]

@@ -29,7 +29,7 @@ fn Draft.new(whole: Table, stations: [Size]) -> Draft {
 fn Draft.put(edit self, address: Address, value: Measure) -> Measure {
   Address { row, station } = address
   edit entry = @offsets.rows[row].cells[station] else panic("only entries are corrected")
-  before = replace(edit entry.measure, value)
+  before = entry.set(value)
   @sections[station] = section.panels(@offsets, @edges, station)
   if station == 0 {
     @stem = section.places(@offsets, @edges, station)
@@ -42,7 +42,7 @@ fn Draft.put(edit self, address: Address, value: Measure) -> Measure {
 
 fn Draft.inches(self, row: Size, station: Size) -> F64 {
   entry = @offsets.rows[row].cells[station] else panic("a blank is never judged")
-  entry.measure.in_inches()
+  entry.in_inches()
 }
 
 // Says whether a row has an edge's heights or half-breadths.

@@ -1,6 +1,11 @@
 import ../hull { Hull }
+import ../offsets { Station }
 import ../reading
 import ../samples
+
+fn entry_of(inches: F64) -> Entry {
+  Entry(:imperial(measure.nearest(inches) else panic("it's on the boat")), 0, 0)
+}
 
 // Adds a bulkhead to a table, with its entries taken off the lofted hull as a builder would.
 fn with_lofted_bulkhead(fair: Table, position: F64) -> Table {
@@ -8,9 +13,7 @@ fn with_lofted_bulkhead(fair: Table, position: F64) -> Table {
   cut = hull.cut_across(position).map(crossing => vec2(crossing.point.y, crossing.point.z))
   at = fair.stations.partition_point(station => station.position.in_inches() < position)
   var offsets = copy fair
-  offsets.stations.insert(at, fair.stations[at])
-  offsets.stations[at].name = "bulkhead"
-  offsets.stations[at].position = measure.nearest(position) else panic("it's on the boat")
+  offsets.stations.insert(at, Station { name: "bulkhead", position: entry_of(position) })
   for edit row in offsets.rows {
     inches: F64? = if row.block is :ends {
       none
@@ -23,12 +26,7 @@ fn with_lofted_bulkhead(fair: Table, position: F64) -> Table {
       if row.block is :heights { spot.y } else { spot.x }
     }
 
-    entry = inches.map(length => {
-      measured = measure.nearest(length) else panic("it's on the boat")
-      Entry { measure: measured, written: :imperial(measured), start: 0, end: 0 }
-    })
-
-    row.cells.insert(at, entry)
+    row.cells.insert(at, inches.map(entry_of))
   }
 
   offsets
@@ -76,6 +74,6 @@ test "with a bulkhead, a misprint in its own entries or in a position is pointed
   expect report_on(offsets, each(0..14), "bulkhead", each(3.0, 12.0)) is [only]
     and only.contains("bulkhead")
 
-  offsets.stations[1].position = measure.parse("2-0-0")
+  _ = offsets.stations[1].position.set(measure.parse("2-0-0"))
   expect findings_in(offsets) == ["position of station 1: 1-9-0"]
 }

@@ -64,7 +64,7 @@ fn Draft.samples_where(
   for station in first..=last {
     entry = cells[station] else continue
     if is_kept(station) {
-      samples.push(vec2(@position(line, station), entry.measure.in_inches()))
+      samples.push(vec2(@position(line, station), entry.in_inches()))
     }
   }
 

@@ -18,9 +18,10 @@ spec fn between(text: [u8], from: Int, to: Int) -> [u8] {
 }
 
 spec fn entry_of(offsets: Table, suspect: Suspect) -> Entry? {
-  index = suspect.row else return (try offsets.stations.get(suspect.station)).position
-  row = try offsets.rows.get(index)
-  try row.cells.get(suspect.station)
+  match suspect.site {
+    :position(station) => (try offsets.stations.get(station)).position
+    :entry(at) => try (try offsets.rows.get(at.row)).cells.get(at.station)
+  }
 }
 
 // Returns the text with every accepted suggestion in it. They have to be in the order of the file.
@@ -37,7 +38,7 @@ pub fn apply_all(text: [u8], offsets: Table, accepted: [Suspect]) -> List<u8> {
 
     invariant corrected == text[..untouched] + rewritten(text, offsets, accepted[at..], untouched)
 
-    entry = suspect.entry(offsets)
+    entry = offsets.entry(suspect.site)
     if entry.end > untouched { panic("the suspects are in the order of the file") }
     corrected = apply(corrected, entry, suspect.suggested)
     untouched = entry.start

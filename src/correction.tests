@@ -1,4 +1,5 @@
 import ./editing { with_entries }
+import ./offsets { Address }
 import ./reading
 import ./samples
 
@@ -15,8 +16,7 @@ test "each correction goes to its own entry, though the ones before it change th
   text = samples.skiff()
   skiff = reading.read(text)
   accepted = [(1, "10-10-1"), (2, "0-0-1+"), (6, "1-1-1")].map(((station, value)) => Suspect {
-    row: 5,
-    station,
+    site: :entry(Address { row: 5, station }),
     printed: measure.parse("0-0-0"),
     suggested: measure.parse(value),
   })

@@ -17,12 +17,11 @@ import ./batten { Point }
 import ./closeness { Job }
 import ./forecast { Forecast }
 import ./measure { Measure }
-import ./offsets { Address, Entry, Line, Table }
+import ./offsets { Address, Line, Site, Table }
 import ./section { Mark, Spot, Track }
 import ./spacing
 
-// `row` is none for the station's own position.
-pub data Suspect { row: Size?, station: Size, printed: Measure, suggested: Measure }
+pub data Suspect { site: Site, printed: Measure, suggested: Measure }
 
 // The suspects are worst first, after any position. The bumps are those that would be left if every
 // suggestion were accepted. No entry is named twice.
@@ -30,10 +29,9 @@ pub data Findings { suspects: List<Suspect> = [], bumps: List<Bump> = [] }
 
 pub fn Findings.count(self) -> Int { @suspects.size + @bumps.size }
 
-// The entries that are named, which leaves out any position.
-pub fn Findings.entries(self) -> List<Address> {
-  @suspects.filter_map(suspect => Address { row: try suspect.row, station: suspect.station })
-    + @bumps.flat_map(bump => bump.addresses())
+// All that's named, the suspects first.
+pub fn Findings.sites(self) -> List<Site> {
+  @suspects.map(suspect => suspect.site) + @bumps.flat_map(bump => bump.sites())
 }
 
 // Checks the whole table: its positions as well as its entries.
@@ -49,7 +47,7 @@ pub fn examine(offsets: Table) -> Findings {
   printed = respaced.stations[station].position.set(suggested)
   var rest = judge_main_then_extras(respaced)
   if rest.count() >= as_printed.count() { return as_printed }
-  rest.suspects.insert(0, Suspect { row: none, station, printed, suggested })
+  rest.suspects.insert(0, Suspect { site: :position(station), printed, suggested })
   rest
 }
 
@@ -60,8 +58,7 @@ fn judge_in_one_draft(offsets: Table, stations: [Size]) -> Findings {
   verdicts = draft.search()
   Findings {
     suspects: verdicts.suspects.map(trial => Suspect {
-      row: trial.address.row,
-      station: stations[trial.address.station],
+      site: :entry(Address { ..trial.address, station: stations[trial.address.station] }),
       printed: trial.printed,
       suggested: trial.doubt.suggested,
     }),
@@ -70,14 +67,4 @@ fn judge_in_one_draft(offsets: Table, stations: [Size]) -> Findings {
       stations: bump.stations.map(station => stations[station]),
     }),
   }
-}
-
-pub fn Suspect.place(self, offsets: Table) -> Text {
-  row = @row else return "position of station {offsets.stations[@station].name}"
-  offsets.place(row, @station)
-}
-
-pub fn Suspect.entry(self, offsets: Table) -> Entry {
-  row = @row else return offsets.stations[@station].position
-  offsets.rows[row].cells[@station] else panic("a blank is never a suspect")
 }

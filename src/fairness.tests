@@ -6,13 +6,15 @@ import ./hull { Hull }
 import ./reading
 import ./samples
 
+fn site_at(row: Size, station: Size) -> Site { :entry(Address { row, station }) }
+
 fn suspects(offsets: Table) -> List<Suspect> { examine(offsets).suspects }
 
 fn report(text: Str) -> List<Text> { findings_in(reading.read(text)) }
 
 fn findings_in(offsets: Table) -> List<Text> {
   found = examine(offsets)
-  found.suspects.map(suspect => "{suspect.place(offsets)}: {suspect.suggested}")
+  found.suspects.map(suspect => "{offsets.place(suspect.site)}: {suspect.suggested}")
     + found.bumps.map(bump => bump.describe(offsets))
 }
 
@@ -97,8 +99,7 @@ fn misprint(edit offsets: Table, row: Size, station: Size, error: F64) -> F64? {
 }
 
 fn mends(suspect: Suspect, row: Size, station: Size, truth: F64, within: F64) -> Bool {
-  (suspect.row, suspect.station) == (row, station)
-    and (suspect.suggested.in_inches() - truth).abs() <= within
+  suspect.site == site_at(row, station) and (suspect.suggested.in_inches() - truth).abs() <= within
 }
 
 test "a misprint between the skiff's ends is the only entry that's named" {
@@ -189,7 +190,7 @@ fn score(kind: Kind, error: F64, is_at_end: Bool) -> Score {
       mended += 1
     }
 
-    if found.suspects.any(suspect => (suspect.row, suspect.station) != (row, station))
+    if found.suspects.any(suspect => suspect.site != site_at(row, station))
         or found.bumps.any(bump => not is_made_by(bump, offsets, row, station)) {
       accused += 1
     }
@@ -212,9 +213,13 @@ test "a misprint at the first or last station is seldom put on another entry" {
   expect score(each(kinds), each(0.5, 1.0, 2.0, 12.0), true).accused <= 6.0
 }
 
+fn address_of(suspect: Suspect) -> Address? {
+  if suspect.site is :entry(address) { address } else { none }
+}
+
 // The entries that the check points to.
 fn named_in(found: Findings) -> List<Address> {
-  found.suspects.filter_map(suspect => Address { row: try suspect.row, station: suspect.station })
+  found.suspects.filter_map(address_of)
     + found.bumps.flat_map(bump => bump.stations.map(station => Address { row: bump.row, station }))
 }
 
@@ -379,8 +384,8 @@ test "with the suggestions accepted, an edge is off its batten only at or beside
   found = examine(offsets)
   var draft = Draft(offsets, main_stations(offsets))
   for suspect in found.suspects {
-    row = suspect.row else panic("the spacing is even")
-    _ = draft.put(Address { row, station: suspect.station }, suspect.suggested)
+    :entry(address) = suspect.site else panic("the spacing is even")
+    _ = draft.put(address, suspect.suggested)
   }
 
   for row in 0..6 {
@@ -408,8 +413,8 @@ test "however wild the table, each suspect is a different entry, quoted as it's 
   named = pointed_out(heron)
   expect Set.of(named).size == named.size
   for suspect in found {
-    expect heron.rows[suspect.row else panic("the spacing is even")].cells[suspect.station]?.measure
-      == suspect.printed
+    :entry(at) = suspect.site else panic("the spacing is even")
+    expect heron.rows[at.row].cells[at.station]?.measure == suspect.printed
     expect suspect.suggested.sixteenths() != suspect.printed.sixteenths()
   }
 }

@@ -9,7 +9,7 @@ import ./finish { Finish, Notch, NotchSize }
 import ./hull { Flaw, Hull, first_flaw }
 import ./measure { Measure }
 import ./mold
-import ./offsets { Table }
+import ./offsets { Site, Table }
 import ./pages { Paper }
 import ./pattern { Pattern }
 import ./picture { Sheet }
@@ -84,10 +84,14 @@ fn loft(file: cli.File, offsets: Table) -> Hull {
 // Prints a line that may have the table's own words in it.
 fn say(line: Str) { io.write_stdout("{printf.replace_control_chars(line)}\n") }
 
+table witness(site: Site) -> Str {
+  :position(_) => "spacing"
+  :entry(_)    => "batten"
+}
+
 fn describe(offsets: Table, suspect: Suspect) -> Text {
-  witness = if suspect.row is none { "spacing" } else { "batten" }
-  written = suspect.entry(offsets).written
-  "{suspect.place(offsets)} is {written}, but the {witness} suggests {suspect.suggested}"
+  written = offsets.entry(suspect.site).written
+  "{offsets.place(suspect.site)} is {written}, but the {witness(suspect.site)} suggests {suspect.suggested}"
 }
 
 fn tally(found: Findings) -> Text {
@@ -230,7 +234,7 @@ fn fix(file: cli.File, out: Path) {
 
   warn_if_short(offsets)
   found = fairness.examine(offsets)
-  suspects = found.suspects.sorted_by(suspect => suspect.entry(offsets).start)
+  suspects = found.suspects.sorted_by(suspect => offsets.entry(suspect.site).start)
   accepted = ask_about(offsets, suspects)
   for bump in found.bumps { say(bump.describe(offsets)) }
   say("accepted {accepted.size} of {suspects.size.with_noun("suggestion", "suggestions")}")

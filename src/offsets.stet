@@ -65,6 +65,16 @@ pub data Table { boat: Text, stations: List<Station>, rows: List<Row> }
 // Where an entry is in a table.
 pub data Address { row: Size, station: Size }
 
+// Where any length that can be a suspect is.
+pub type Site = position(station: Size) | entry(Address)
+
+pub fn Table.entry(self, site: Site) -> Entry {
+  match site {
+    :position(station) => @stations[station].position
+    :entry(at) => @rows[at.row].cells[at.station] else panic("a site is never a blank")
+  }
+}
+
 pub fn Table.find_row(self, block: Block, line: Line) -> Size? {
   @rows.find_where(row => row.block == block and row.line == line)
 }
@@ -93,9 +103,15 @@ pub fn Table.with_stations(self, kept: [Size]) -> Table {
   }
 }
 
-// Names a cell, as in "half-breadth of sheer at station 4".
-pub fn Table.place(self, row: Size, station: Size) -> Text {
-  "{@rows[row].block.noun} of {@rows[row].label} at station {@stations[station].name}"
+// Names a site, as in "half-breadth of sheer at station 4".
+pub fn Table.place(self, site: Site) -> Text {
+  match site {
+    :position(station) => "position of station {@stations[station].name}"
+    :entry(at) => {
+      row = @rows[at.row]
+      "{row.block.noun} of {row.label} at station {@stations[at.station].name}"
+    }
+  }
 }
 
 // Heads a drawing with the boat's name, if it has one.

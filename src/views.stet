@@ -5,7 +5,7 @@ import vectors { vec2 }
 import ./batten { Point }
 import ./fairness { Findings }
 import ./hull { Hull }
-import ./offsets { Line, Table }
+import ./offsets { Line, Site, Table }
 import ./picture { Bounds, Inset, Label, Pen, Picture, Place, Sheet, Side, Stroke, mirrored }
 import ./section
 import ./slicing
@@ -214,6 +214,34 @@ fn Plan.locate(self, line: Line, station: Size) -> Point {
   places.get(line) else panic("an entry has a place")
 }
 
+// Where a site is ringed in each view that shows it.
+data Centers { side: Place? = none, top: Place? = none, end: Place? = none }
+
+fn Plan.ring_centers(self, site: Site) -> Centers {
+  match site {
+    // A position has no point of its own, so its station's sheer is ringed.
+    :position(station) => {
+      sheer = section.edges(@offsets).last() else panic("a table has edges")
+      point = @locate(sheer, station)
+      end = @on_own_side(station, from_end(point))
+      Centers { side: from_side(point), top: from_top(point), end }
+    }
+
+    // An entry is ringed on its section, and in the view that shows its own line's curve.
+    :entry(at) => {
+      row = @offsets.rows[at.row]
+      point = @locate(row.line, at.station)
+      end = @on_own_side(at.station, from_end(point))
+      match row.block {
+        :heights => Centers { side: from_side(point), end }
+        :half_breadths => Centers { top: from_top(point), end }
+        :diagonals => Centers { top: vec2(point.x, -@offsets.entry(site).in_inches()), end }
+        :ends => Centers { side: from_side(point) }
+      }
+    }
+  }
+}
+
 fn Plan.ring(self, name: Str, center: Place) -> Stroke {
   points = List.filled_by(25, step => {
     angle = tau * F64(step) / 24.0
@@ -252,30 +280,12 @@ pub fn sheets(offsets: Table, hull: Hull, found: Findings = Findings {}) -> Shee
   plan = Plan(offsets, hull)
   var side = plan.side_view(), top = plan.top_view(), end = plan.end_view()
 
-  // An entry is ringed on its section, and in the view that shows its own line's curve.
-  for address in found.entries() {
-    station = address.station
-    (row, name) = (offsets.rows[address.row], offsets.place(address.row, station))
-    point = plan.locate(row.line, station)
-    in_end_view = plan.on_own_side(station, from_end(point))
-    if row.block is not :ends { end.strokes.push(plan.ring(name, in_end_view)) }
-    match row.block {
-      :heights | :ends => side.strokes.push(plan.ring(name, from_side(point)))
-      :half_breadths => top.strokes.push(plan.ring(name, from_top(point)))
-      :diagonals => {
-        entry = row.cells[station] else panic("a blank is never ringed")
-        top.strokes.push(plan.ring(name, vec2(point.x, -entry.in_inches())))
-      }
-    }
-  }
-
-  // A position has no point of its own, so its station's sheer is ringed.
-  for suspect in found.suspects.filter(each_suspect => each_suspect.row is none) {
-    sheer = hull.edges[hull.edges.size - 1].line
-    (name, point) = (suspect.place(offsets), plan.locate(sheer, suspect.station))
-    side.strokes.push(plan.ring(name, from_side(point)))
-    top.strokes.push(plan.ring(name, from_top(point)))
-    end.strokes.push(plan.ring(name, plan.on_own_side(suspect.station, from_end(point))))
+  // A position's rings go last, on top of any others.
+  for site in found.sites().sorted_by(each_site => each_site is :position(_)) {
+    (name, centers) = (offsets.place(site), plan.ring_centers(site))
+    if centers.side is some(center) { side.strokes.push(plan.ring(name, center)) }
+    if centers.top is some(center) { top.strokes.push(plan.ring(name, center)) }
+    if centers.end is some(center) { end.strokes.push(plan.ring(name, center)) }
   }
 
   side_bounds = side.bounds()

@@ -3,6 +3,7 @@ import vectors { vec3 }
 import ./designs { Design, Form, distance }
 import ./editing { with_entries, with_entry }
 import ./fairness { Suspect }
+import ./offsets { Address }
 import ./reading
 import ./samples
 import ./svg_reader
@@ -406,7 +407,8 @@ test "a ring at the stem or the transom is on its line's curve, whichever ends a
   for row, listed in offsets.rows {
     for station in [0, offsets.stations.size - 1] {
       if listed.block is not :ends and listed.cells[station] is some(entry) {
-        ringed.push(Suspect { row, station, printed: entry.measure, suggested: entry.measure })
+        site = Site.entry(Address { row, station })
+        ringed.push(Suspect { site, printed: entry.measure, suggested: entry.measure })
       }
     }
   }
@@ -414,9 +416,10 @@ test "a ring at the stem or the transom is on its line's curve, whichever ends a
   made = sheets(offsets, Hull(offsets), Findings { suspects: ringed })
   (side, top) = (svg_reader.curves(made.side.svg()), svg_reader.curves(made.top.svg()))
   for suspect in ringed {
-    row = offsets.rows[suspect.row else panic("each is in a row")]
+    :entry(at) = suspect.site else panic("each is in a row")
+    row = offsets.rows[at.row]
     view = if row.block is :heights { side } else { top }
-    ring = named(view, "suspect {suspect.place(offsets)}")
+    ring = named(view, "suspect {offsets.place(suspect.site)}")
     center = ring.points[0].mix(ring.points[12], 0.5)
     expect passes_through(view, "{row.line}", center.x, center.y, 0.125)
   }

@@ -9,6 +9,8 @@ fn Bump.addresses(self) -> List<Address> {
   @stations.map(station => Address { row: @row, station })
 }
 
+fn Bump.sites(self) -> List<Site> { @addresses().map(address => Site.entry(address)) }
+
 // Returns the bumps in the order of the file. The suspects have to be put right in the draft.
 fn Draft.bumps(self, verdicts: Verdicts) -> List<Bump> {
   suspects = verdicts.suspects.map(trial => trial.address)

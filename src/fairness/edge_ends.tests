@@ -9,9 +9,8 @@ fn named_at_edge_ends(error: F64, is_keel: Bool) -> (Int, Int) {
   outcomes = misprint_edge_ends(kinds.flat_map(kind => tables(kind, 10, 0)), error, is_keel)
   var named = 0
   for outcome in outcomes {
-    suspect = outcome.found.suspects.first_where(
-      listed => (listed.row, listed.station) == (outcome.address.row, outcome.address.station)
-    ) else continue
+    suspect = outcome.found.suspects.first_where(listed => listed.site == :entry(outcome.address))
+      else continue
     expect suspect.suggested.in_inches() == outcome.truth
     named += 1
   }
@@ -42,7 +41,7 @@ test "an edge's end that's out by about a foot is mended with no bump left, or i
         _ = misprint(edit offsets, row, end, sign * F64(quarters) / 4.0) else continue
         found = examine(offsets)
         suspected =
-          found.suspects.filter(suspect => suspect.row == row).map(suspect => suspect.station)
+          found.suspects.filter_map(address_of).filter(at => at.row == row).map(at => at.station)
         bumps = found.bumps.filter(bump => bump.row == row).map(bump => bump.stations)
         is_mended = suspected == [end] and bumps.is_empty()
         is_bump = suspected.is_empty() and bumps == [[min(end, next), max(end, next)]]

@@ -70,22 +70,16 @@ fn judge_main_then_extras(offsets: Table) -> Findings {
     // An extra entry that's in line with the main ones isn't the misprint, whatever else may be.
     both = (stations + main.filter(station => not stations.has(station))).sorted()
     draft = Draft(offsets, both)
-    strays = turn.entries().filter(address => {
-      Address { row, station } = address
+    strays = turn.sites().filter(site => {
+      :entry(Address { row, station }) = site else panic("a draft never doubts a position")
       at = both.find(station) else panic("it took its turn")
       not main.has(station) and (draft.along_line(row, at) is none or draft.is_off_line(row, at))
     })
 
-    found.suspects.append(
-      turn.suspects.filter(
-        suspect => suspect.row is some(row)
-          and strays.has(Address { row, station: suspect.station })
-      )
-    )
+    found.suspects.append(turn.suspects.filter(suspect => strays.has(suspect.site)))
     for bump in turn.bumps {
-      addresses = bump.addresses()
-      if addresses.any(address => strays.has(address))
-          and not addresses.any(address => found.entries().has(address)) {
+      sites = bump.sites()
+      if sites.any(site => strays.has(site)) and not sites.any(site => found.sites().has(site)) {
         found.bumps.push(bump)
       }
     }

@@ -1,5 +1,5 @@
 import ../hull { Hull }
-import ../offsets { Station }
+import ../offsets { Entry, Station }
 import ../reading
 import ../samples
 

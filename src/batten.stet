@@ -2,6 +2,7 @@
 // is the natural cubic spline, and runs out straight at its ends.
 import vectors { Vec3 }
 import ./closeness { Job }
+import ./measure { rounding }
 
 // In inches: x is along the boat, y is out from the centerline, and z is up from the base line.
 pub type Point = Vec3<F64>
@@ -132,9 +133,6 @@ const same_point = 0.004
 
 // The furthest that a close pin lets the batten stray, in inches. It's under an eighth.
 const play = 0.115
-
-// How far rounding can seem to put a point out of line with its neighbor, in inches.
-const rounding = 0.25
 
 // Springs a batten through points in order, however the curve turns.
 //

@@ -1,10 +1,10 @@
 // Finds the columns that are close for lofting, such as a bulkhead beside a station or the foot of
 // a stem, and those that differ by too much to be lofted at all.
-import vectors { vec2 }
 import ./batten { Point }
 import ./closeness { Bay, Job }
+import ./measure { rounding }
 import ./offsets { Line, Table }
-import ./section { Mark, Spot }
+import ./section { Mark, from_end }
 
 // A raked stem or transom is taken where it's nearest to the next station.
 pub fn bays_of(offsets: Table, edge_lines: [Line]) -> List<Bay> {
@@ -56,9 +56,8 @@ pub fn first_jog(offsets: Table, edge_lines: [Line]) -> Jog? {
   none
 }
 
-// Between close columns the hull may step by this many inches for rounding, and may slope this much
-// more steeply than it does in the bays beside them.
-const rounding = 0.25
+// Between close columns the hull may step by their rounding, and may slope this much more steeply
+// than it does in the bays beside them.
 const steepening = 0.25
 
 // `point_at` follows one part of the hull from station to station.
@@ -88,15 +87,12 @@ fn point_for(mark: Mark, lower_edge: Line, curve: [Point]) -> Point {
 
   var nearest = curve[0]
   for i in 1..curve.size {
-    side = from_end(curve[i] - curve[i - 1])
-    if side.length_squared() == 0.0 { continue }
-    share = (mark.spot - from_end(curve[i - 1])).dot(side) / side.length_squared()
-    point = curve[i - 1].mix(curve[i], share.clamp(0.0, 1.0))
+    (from, to) = (from_end(curve[i - 1]), from_end(curve[i]))
+    if (to - from).length_squared() == 0.0 { continue }
+    point = curve[i - 1].mix(curve[i], section.nearest_share(from, to, mark.spot))
     (gap, least) = (from_end(point) - mark.spot, from_end(nearest) - mark.spot)
     if gap.length_squared() < least.length_squared() { nearest = point }
   }
 
   nearest
 }
-
-fn from_end(point: Point) -> Spot { vec2(point.y, point.z) }

@@ -37,12 +37,12 @@ pub fn Finish.apply(self, take mold: Mold) -> Mold {
 }
 
 // Lengths that should be equal can differ by this much, in inches, after the battens' arithmetic.
-const rounding = 1e-6
+const float_error = 1e-6
 
 fn notched_edge(mold: Mold, notch: Notch) -> List<Spot> {
   // It's a hair oversize, so that an edge that lies right along its wall or its floor goes with it.
   corner = vec2(notch.width.in_inches() / 2.0, mold.keel() + notch.depth.in_inches())
-    + vec2(rounding, rounding)
+    + vec2(float_error, float_error)
   if corner.y > mold.top_corner().y - fineness { fail Problem.notch_too_deep }
 
   // A bottom that runs downhill goes below the keel, and can pass in and out of the notch.
@@ -54,7 +54,7 @@ fn notched_edge(mold: Mold, notch: Notch) -> List<Spot> {
     comes_back = i < kept.size - 1
     if comes_back and encloses_wood(stretch, corner) { fail Problem.loose_pieces }
 
-    leaves_by_wall = stretch[0].y < corner.y - rounding
+    leaves_by_wall = stretch[0].y < corner.y - float_error
     if leaves_by_wall and comes_back { continue }  // It's only a sliver.
     if leaves_by_wall { edge.push(corner) }
     edge.extend(stretch)
@@ -83,7 +83,7 @@ fn is_pinched_off(edge: [Spot]) -> Bool {
 }
 
 fn carry_up(edit mold: Mold, height: F64) {
-  if height < mold.sheer() - rounding { fail Problem.below_the_sheer }
+  if height < mold.sheer() - float_error { fail Problem.below_the_sheer }
   mold.inside.push(vec2(mold.top_corner().x, height))
 }
 

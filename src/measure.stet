@@ -121,6 +121,10 @@ pub fn Measure.sixteenths(self) -> Int {
 // This is exact, since a float holds any whole number of sixteenths.
 pub fn Measure.in_inches(self) -> F64 { F64(@sixteenths()) / 16.0 }
 
+// How far rounding to eighths can seem to put a measured point out of line with its neighbor, in
+// inches.
+pub const rounding = 0.25
+
 const most_eighths = 1000 * 96 - 1
 
 // Returns none for a length that can't be written: one below zero, or of 1,000 feet or more.

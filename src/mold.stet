@@ -4,7 +4,7 @@
 // a tight bilge, so whatever is left inside the planking, or past the centerline, is trimmed away.
 import vectors { vec2 }
 import ./hull { Crossing, Hull }
-import ./section { Spot }
+import ./section { Spot, from_end }
 
 // Both curves are of one side, from the bottom up. `inside` is the edge of the mold.
 pub data Mold { outside: List<Spot>, inside: List<Spot> }
@@ -29,7 +29,7 @@ data Facet { from: Spot, to: Spot, inward: Spot, depth: F64 }
 pub fn Mold.new(hull: Hull, position: F64, plank: F64) -> Mold {
   if hull.flaw is some(flaw) { fail flaw }
   crossings = hull.cut_across(position)
-  outside = crossings.map(spot_of)
+  outside = crossings.map(crossing => from_end(crossing.point))
   top = outside.last() else fail Problem.off_the_boat
   facets = facets_of(crossings, plank)
   faces = trim(moved_inward(facets), spot => spot.x >= 0.0 and spot.y <= top.y)
@@ -50,19 +50,17 @@ pub fn Mold.new(hull: Hull, position: F64, plank: F64) -> Mold {
 // Less than this, in inches, can't be drawn or sawn.
 pub const fineness = 0.002
 
-fn spot_of(crossing: Crossing) -> Spot { vec2(crossing.point.y, crossing.point.z) }
-
 fn facets_of(crossings: [Crossing], plank: F64) -> List<Facet> {
   var facets = List<Facet>(), start = crossings[0]
   for end in crossings[1..] {
-    (from, to) = (spot_of(start), spot_of(end))
+    (from, to) = (from_end(start.point), from_end(end.point))
     length = (to - from).length()
     if length < fineness { continue }
 
     // A plank that crosses the mold at a slant takes up more than its own thickness.
     inward = vec2(from.y - to.y, to.x - from.x).scale(1.0 / length)
     run = start.run + end.run
-    slant = vec2(run.y, run.z).dot(inward) / run.x
+    slant = from_end(run).dot(inward) / run.x
     facets.push(Facet { from, to, inward, depth: plank * slant.hypot(1.0) })
     start = end
   }
@@ -103,8 +101,7 @@ fn around_hollow(facet: Facet, next: Facet) -> List<Spot> {
 
 fn is_clear(facets: [Facet], spot: Spot) -> Bool {
   facets.all(facet => {
-    side = facet.to - facet.from
-    share = ((spot - facet.from).dot(side) / side.length_squared()).clamp(0.0, 1.0)
+    share = section.nearest_share(facet.from, facet.to, spot)
     (spot - facet.from.mix(facet.to, share)).length() > facet.depth - fineness
   })
 }

@@ -6,6 +6,15 @@ import ./offsets { Line, Row, Table }
 // A place as it's seen from the end of the boat: x is the half-breadth and y is the height.
 pub type Spot = Vec2<F64>
 
+pub fn from_end(point: Point) -> Spot { vec2(point.y, point.z) }
+
+// Returns how far along a segment its nearest point to a spot is, from 0 to 1. The segment has to
+// have some length.
+pub fn nearest_share(from: Spot, to: Spot, spot: Spot) -> F64 {
+  side = to - from
+  ((spot - from).dot(side) / side.length_squared()).clamp(0.0, 1.0)
+}
+
 // The straight line, seen from the end, along which an entry is measured from `origin`.
 pub data Track { origin: Spot, direction: Spot }
 

@@ -3,10 +3,9 @@
 // The surface is split into triangles, two between each pair of steps on neighboring ribbands. The
 // plane goes into a triangle through one side and out through another, and following those sides
 // from triangle to triangle traces the curve.
-import vectors { vec2 }
 import ./batten { Point }
 import ./hull { Hull }
-import ./section { Track }
+import ./section { Track, from_end }
 
 // A point of the surface, as its ribband and its step along that.
 type Corner = (Size, Size)
@@ -17,17 +16,18 @@ data Side { left: Corner, right: Corner }
 // Returns the curves where the hull meets the fore-and-aft plane through a track. There can be
 // several, as when a waterline runs out at the sheer and comes back.
 pub fn slice(hull: Hull, track: Track) -> List<List<Point>> {
-  offsets = hull.ribbands.map(ribband => ribband.map(point => track.offset(vec2(point.y, point.z))))
+  // How far each point of the surface is to the left of the plane.
+  distances = hull.ribbands.map(ribband => ribband.map(point => track.offset(from_end(point))))
   var exits = Map<Side, Side>()
-  for row in 1..offsets.size {
-    for step in 1..offsets[row].size {
-      link(edit exits, offsets, [(row - 1, step - 1), (row - 1, step), (row, step)])
-      link(edit exits, offsets, [(row - 1, step - 1), (row, step), (row, step - 1)])
+  for row in 1..distances.size {
+    for step in 1..distances[row].size {
+      link(edit exits, distances, [(row - 1, step - 1), (row - 1, step), (row, step)])
+      link(edit exits, distances, [(row - 1, step - 1), (row, step), (row, step - 1)])
     }
   }
 
   chains(exits).map(chain => chain.map(side => {
-    (left, right) = (offsets[side.left.0][side.left.1], offsets[side.right.0][side.right.1])
+    (left, right) = (distances[side.left.0][side.left.1], distances[side.right.0][side.right.1])
     from = hull.ribbands[side.left.0][side.left.1]
     from.mix(hull.ribbands[side.right.0][side.right.1], left / (left - right))
   }))
@@ -35,11 +35,11 @@ pub fn slice(hull: Hull, track: Track) -> List<List<Point>> {
 
 // Records the way through a triangle, if the plane cuts it. Every triangle's corners are in the
 // same sense, so the way out of one is the way into the next.
-fn link(edit exits: Map<Side, Side>, offsets: [List<F64>], corners: [Corner; 3]) {
+fn link(edit exits: Map<Side, Side>, distances: [List<F64>], corners: [Corner; 3]) {
   var way_in: Side? = none, way_out: Side? = none
   for i, from in corners {
     to = corners[(i + 1) % 3]
-    (is_from_left, is_to_left) = (offsets[from.0][from.1] > 0.0, offsets[to.0][to.1] > 0.0)
+    (is_from_left, is_to_left) = (distances[from.0][from.1] > 0.0, distances[to.0][to.1] > 0.0)
     if is_from_left and not is_to_left { way_in = Side { left: from, right: to } }
     if is_to_left and not is_from_left { way_out = Side { left: to, right: from } }
   }

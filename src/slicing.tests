@@ -1,4 +1,4 @@
-import vectors { vec3 }
+import vectors { vec2, vec3 }
 import ./designs { distance }
 import ./reading
 import ./samples

@@ -7,7 +7,7 @@ import ./fairness { Findings }
 import ./hull { Hull }
 import ./offsets { Line, Site, Table }
 import ./picture { Bounds, Inset, Label, Pen, Picture, Place, Sheet, Side, Stroke, mirrored }
-import ./section
+import ./section { from_end }
 import ./slicing
 
 data Curve { line: Line, pieces: List<List<Point>> }
@@ -50,8 +50,6 @@ fn Plan.new(offsets: Table, hull: Hull) -> Plan {
 fn from_side(point: Point) -> Place { vec2(point.x, point.z) }
 
 fn from_top(point: Point) -> Place { vec2(point.x, point.y) }
-
-fn from_end(point: Point) -> Place { vec2(point.y, point.z) }
 
 table pen_for(line: Line) -> Pen {
   :edge(_)        => :outline

@@ -46,10 +46,9 @@ fn Draft.samples(self, row: Size, first: Size, last: Size) -> List<Spot> {
 // The samples that an entry is judged by, which leave out the entry itself. They also leave out an
 // end that's close to another station, since the rounding between those two would tilt the batten.
 fn Draft.samples_to_judge(self, row: Size, judged: Size, first: Size, last: Size) -> List<Spot> {
-  @samples_where(row, first, last, station => {
-    would_tilt = (station - judged).abs() > 1 and @is_close_end(@offsets.rows[row].line, station)
-    station != judged and not would_tilt
-  })
+  from = if judged > first + 1 and @is_close_end(row, first) { first + 1 } else { first }
+  to = if judged < last - 1 and @is_close_end(row, last) { last - 1 } else { last }
+  @samples_where(row, from, to, station => station != judged)
 }
 
 fn Draft.samples_where(
@@ -71,14 +70,15 @@ fn Draft.samples_where(
   samples
 }
 
-// Says whether a line ends close to the next station, for the length of the bay beyond that.
-fn Draft.is_close_end(self, line: Line, station: Size) -> Bool {
-  if not @offsets.is_end(station) { return false }
+// Says whether a row's line ends close to the next station, for the length of the bay beyond that.
+fn Draft.is_close_end(self, row: Size, station: Size) -> Bool {
+  if not @offsets.is_end(station) or @offsets.rows[row].cells[station] is none { return false }
   inward = if station == 0 { 1 } else { -1 }
   [next, beyond] = [1, 2].map(
     count => @offsets.stations[station + inward * count].position.in_inches()
   ) else panic("there are two")
-  Job.judging_by_an_end.is_close((next - @position(line, station)).abs(), (beyond - next).abs())
+  end = @position(@offsets.rows[row].line, station)
+  Job.judging_by_an_end.is_close((next - end).abs(), (beyond - next).abs())
 }
 
 // A line that meets a chine, to within rounding, may really cross either panel, and may graze one.

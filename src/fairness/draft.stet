@@ -25,7 +25,8 @@ fn Draft.new(whole: Table, stations: [Size]) -> Draft {
   Draft { offsets, edges, sections, stem, transom, inner }
 }
 
-// Returns the value that was there.
+// Returns the value that was there. Putting that back doesn't restore a spelling in millimeters, so
+// entries are quoted from the builder's table, and never from a draft.
 fn Draft.put(edit self, address: Address, value: Measure) -> Measure {
   Address { row, station } = address
   edit entry = @offsets.rows[row].cells[station] else panic("only entries are corrected")
